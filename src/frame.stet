@@ -1,0 +1,47 @@
+// Where a grid lies on the map, and the whole numbers that the geometry is done in.
+
+import ./problem { Problem }
+
+// Lengths are whole billionths of a cell's side. Whole numbers cancel exactly, so a cell outside a
+// zone is left with no trace of it.
+pub const side = 1_000_000_000
+
+// This is as many cells as keeps the difference of two positions within an Int.
+pub const max_cells = 1_000_000_000
+
+const max_position = max_cells * side
+
+pub type Position = Int where -max_position <= it <= max_position
+
+// A place on the map, in the same coordinates as the frame.
+pub data Point { x: F64, y: F64 }
+
+// A place on the grid. x grows with the column, and y with the row.
+pub data GridPoint { x: Position, y: Position }
+
+// Where a grid lies on the map. The cell at (row, column) reaches from
+// (origin.x + column * step_x, origin.y + row * step_y) to one step further in each direction.
+// So step_y is negative if row 0 is the northernmost, as in a GeoTIFF.
+pub data Frame { origin: Point, step_x: F64, step_y: F64, columns: Int, rows: Int }
+
+pub fn Frame.validate(self) fails Problem {
+  claim if succeeds { 1 <= @columns <= max_cells and 1 <= @rows <= max_cells }
+
+  if not (@origin.x.is_finite() and @origin.y.is_finite()) { fail :bad_frame }
+  if not (is_step(@step_x) and is_step(@step_y)) { fail :bad_frame }
+  if not (1 <= @columns <= max_cells and 1 <= @rows <= max_cells) { fail :bad_frame }
+}
+
+fn is_step(step: F64) -> Bool { step.is_finite() and step != 0.0 }
+
+// Returns none if the point isn't finite, or is more than max_cells from the origin.
+pub fn Frame.locate(self, point: Point) -> GridPoint? {
+  GridPoint {
+    x: try to_position((point.x - @origin.x) / @step_x),
+    y: try to_position((point.y - @origin.y) / @step_y),
+  }
+}
+
+fn to_position(cells: F64) -> Position? {
+  (cells * F64(side)).round().to_int(-max_position, max_position)
+}

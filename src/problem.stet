@@ -1,0 +1,17 @@
+// Everything that a call can be refused for.
+
+// Which point of a zone. Ring 0 is the polygon's outer ring, and ring 1 is its first hole.
+pub data PointIndex { polygon: Int, ring: Int, point: Int }
+
+pub type Problem = bad_frame | bad_point(PointIndex)
+
+Problem is Shown {
+  fn text(self) -> Text {
+    match self {
+      :bad_frame =>
+        "a frame needs a finite origin, finite steps other than 0, and 1 to 10^9 rows and columns"
+      :bad_point(at) => "point {at.point} of ring {at.ring} of polygon {at.polygon} "
+        + "isn't within 10^9 cells of the grid's origin"
+    }
+  }
+}
