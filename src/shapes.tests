@@ -1,0 +1,14 @@
+// Shapes and frames for the other tests.
+
+import ./frame { Frame, Point }
+
+// A frame whose map coordinates are just columns and rows.
+pub fn unit_frame(columns: Int, rows: Int) -> Frame {
+  Frame { origin: Point { x: 0.0, y: 0.0 }, step_x: 1.0, step_y: 1.0, columns, rows }
+}
+
+pub fn ring(corners: [(F64, F64)]) -> List<Point> { corners.map(((x, y)) => Point { x, y }) }
+
+pub fn box(left: F64, top: F64, right: F64, bottom: F64) -> List<Point> {
+  ring([(left, top), (right, top), (right, bottom), (left, bottom)])
+}
