@@ -1,1 +1,29 @@
 // Grid totals for planning zones. This file has the functions that C calls.
+//
+// They keep nothing between calls, and only read their arguments.
+
+import ./src/coverage { footprint, in_cells }
+import ./src/frame { Frame }
+import ./src/outline { Polygon }
+import ./src/problem { Problem }
+
+// `count` cells of one row, from `column` on. The zone covers `fraction` of each, which is above 0
+// and at most 1.
+pub data Span { row: Int, column: Int, count: Int, fraction: F64 }
+
+// The spans are in order of row and then column, and a cell that's in none isn't covered.
+// `off_grid` is the zone's area outside the frame, in cells.
+pub data Coverage { spans: List<Span>, off_grid: F64 }
+
+// Returns how much of each cell the zone covers.
+export fn cover(frame: Frame, zone: [Polygon]) -> Coverage fails Problem {
+  found = footprint(frame, zone)
+  spans = found.runs.map(run => {
+    Span { row: run.row, column: run.column, count: run.count, fraction: in_cells(run.cover) }
+  })
+
+  Coverage { spans, off_grid: found.off_grid }
+}
+
+// Returns a message for a log or a user.
+export fn describe(problem: Problem) -> Text { "{problem}" }

@@ -1,0 +1,134 @@
+// Works out how much of each cell a zone covers.
+//
+// A border that enters the zone adds all the ground to its right, and one that leaves takes it away
+// again. Only the cells that a border passes through differ from their left neighbors, so the work
+// and the memory go by the length of the borders, and not by the size of the grid.
+
+import math { ExactSum }
+import ./frame { Frame, Position, side }
+import ./outline { Border, Polygon, outline }
+import ./problem { Problem }
+
+// Covered areas are whole billionths of a cell.
+pub const whole_cell = 1_000_000_000
+
+// Rounding can leave a few billionths in a cell that the zone only touches. If those counted, a
+// district that's all water could put every home on its neighbor's shore.
+const min_cover = 10
+
+pub type Cover = Int where min_cover <= it <= whole_cell
+
+// `count` cells of one row, from `column` on, that each have the same cover.
+pub data Run { row: Int, column: Int, count: Int, cover: Cover }
+
+// The runs are in order of row and then column. `off_grid` is the zone's other area, in cells.
+pub data Footprint { runs: List<Run>, off_grid: F64 }
+
+pub fn footprint(frame: Frame, zone: [Polygon]) -> Footprint fails Problem {
+  frame.validate()
+  borders = outline(frame, zone)
+
+  var steps = List<Step>()
+  for border in borders { add_border(edit steps, frame, border) }
+  runs = to_runs(steps, frame.columns)
+  Footprint { off_grid: area_off_grid(frame, borders, runs), runs }
+}
+
+// Returns an area that's in billionths as a number of cells.
+pub fn in_cells(billionths: i128) -> F64 { F64(billionths) / F64(whole_cell) }
+
+// From this cell to the end of its row, the covered area changes by `change`. That's in square
+// billionths, and doubled so that a triangle's is whole. `column` may be just past the last.
+type Step { row: Int, column: Int, change: Int }
+
+const doubled_area_per_cover = 2 * side * side / whole_cell
+
+fn add_border(edit steps: List<Step>, frame: Frame, border: Border) {
+  var y = max(border.from, 0)
+  end = min(border.to, frame.rows * side)
+  while y < end {
+    row = y / side
+    next = min((row + 1) * side, end)
+    (a, b) = (border.line.x_at(y), border.line.x_at(next))
+    piece = Piece { row, left: min(a, b), right: max(a, b), height: next - y }
+    add_piece(edit steps, frame.columns, piece, border.crossing.sign)
+    y = next
+  }
+}
+
+// The part of a border that's in one row.
+type Piece { row: Int, left: Position, right: Position, height: Int }
+
+fn add_piece(edit steps: List<Step>, columns: Int, piece: Piece, sign: Int) {
+  // A piece that's left of the grid acts on column 0, and one that's right of it acts on no cell.
+  first = piece.left.floor_div(side).clamp(0, columns)
+  past = (piece.right.floor_div(side) + 1).clamp(0, columns)
+
+  var before = 0
+  for column in first..=past {
+    area = if column < past { piece.area_to_right(column) } else { 2 * side * piece.height }
+    steps.push(Step { row: piece.row, column, change: sign * (area - before) })
+    before = area
+  }
+}
+
+// Returns the doubled area to the right of the piece, in a cell that it reaches.
+fn Piece.area_to_right(self, column: Int) -> Int {
+  wall = (column + 1) * side
+  if @left == @right { return 2 * (wall - @left) * @height }
+
+  // It's a rectangle beside what's in earlier cells, and a trapezoid beside what's in this one.
+  (from, to) = (max(@left, wall - side), min(@right, wall))
+  earlier = @height_up_to(from)
+  2 * side * earlier + (wall - from + wall - to) * (@height_up_to(to) - earlier)
+}
+
+fn Piece.height_up_to(self, x: Int) -> Int { Int(i128(@height) * (x - @left) / (@right - @left)) }
+
+// Each row's steps add up to 0, so one running total serves for all of them.
+fn to_runs(take steps: List<Step>, columns: Int) -> List<Run> {
+  steps.sort_by_int(step => step.row * (columns + 1) + step.column)
+
+  var runs = List<Run>(), area: i128 = 0
+  for i in 1..steps.size {
+    (step, next) = (steps[i - 1], steps[i])
+    area += step.change
+    if next.row != step.row or next.column == step.column { continue }
+
+    // Borders that were rounded apart can add up to a few billionths more than a whole cell.
+    cover = min(Int((area + doubled_area_per_cover / 2) / doubled_area_per_cover), whole_cell)
+    if cover < min_cover { continue }
+    count = next.column - step.column
+    push_run(edit runs, Run { row: step.row, column: step.column, count, cover })
+  }
+
+  runs
+}
+
+fn push_run(edit runs: List<Run>, run: Run) {
+  if edit runs.last() is some(last)
+      and last.row == run.row
+      and last.column + last.count == run.column
+      and last.cover == run.cover {
+    last.count += run.count
+  } else {
+    runs.push(run)
+  }
+}
+
+fn area_off_grid(frame: Frame, borders: [Border], runs: [Run]) -> F64 {
+  var doubled = ExactSum.new(), is_cut_off = false
+  for border in borders {
+    (a, b) = (border.line.x_at(border.from), border.line.x_at(border.to))
+    doubled.add_product(F64(a + b), F64(border.crossing.sign * (border.from - border.to)))
+    if min(a, b) < 0 or max(a, b) > frame.columns * side { is_cut_off = true }
+    if border.from < 0 or border.to > frame.rows * side { is_cut_off = true }
+  }
+
+  // The two areas are rounded differently, so their difference wouldn't be exactly 0.
+  if not is_cut_off { return 0.0 }
+
+  var on_grid: i128 = 0
+  for run in runs { on_grid += i128(run.count) * run.cover }
+  max(doubled.value() / F64(2 * side * side) - in_cells(on_grid), 0.0)
+}

@@ -1,0 +1,79 @@
+import ./frame { Point, max_cells }
+import ./shapes { box, ring, unit_frame }
+
+// Returns each cell's cover, row by row.
+fn covers(frame: Frame, zone: [Polygon]) -> List<Int> {
+  var cells = List.filled(frame.rows * frame.columns, 0)
+  for run in footprint(frame, zone).runs {
+    for column in run.column..run.column + run.count {
+      expect 0 <= column < frame.columns
+      cells[run.row * frame.columns + column] += run.cover
+    }
+  }
+
+  cells
+}
+
+fn percents(frame: Frame, zone: [Polygon]) -> List<F64> {
+  covers(frame, zone).map(cover => F64(cover) / 1e7)
+}
+
+test "a rectangle covers its corner cells least" {
+  zone = [Polygon { outer: box(0.5, 0.25, 2.1, 2.0), holes: [] }]
+  expect percents(unit_frame(4, 2), zone) == [37.5, 75.0, 7.5, 0.0, 50.0, 100.0, 10.0, 0.0]
+}
+
+test "a slope covers triangles and trapezoids" {
+  zone = [Polygon { outer: ring([(0.0, 0.0), (4.0, 2.0), (0.0, 2.0)]), holes: [] }]
+  expect percents(unit_frame(4, 2), zone) == [75.0, 25.0, 0.0, 0.0, 100.0, 100.0, 75.0, 25.0]
+}
+
+test "a hole isn't covered, but an island in it is" {
+  land = Polygon { outer: box(0.0, 0.0, 4.0, 1.0), holes: [box(0.5, 0.0, 3.0, 1.0)] }
+  island = Polygon { outer: box(2.25, 0.25, 2.75, 0.75), holes: [] }
+  expect percents(unit_frame(4, 1), [land, island]) == [50.0, 0.0, 25.0, 100.0]
+}
+
+test "row 0 is the northernmost if step_y is negative" {
+  origin = Point { x: 1000.0, y: 5200.0 }
+  frame = Frame { origin, step_x: 100.0, step_y: -100.0, columns: 2, rows: 2 }
+  zone = [Polygon { outer: box(1000.0, 5200.0, 1100.0, 5070.0), holes: [] }]
+  expect percents(frame, zone) == [100.0, 0.0, 30.0, 0.0]
+}
+
+test "a cell that's only touched isn't covered" {
+  // The long side passes through the corner at (1, 1), and its ends have to be rounded.
+  outer = ring([(0.0, 0.0), (0.0, 4.0 / 3.0), (2.0, 2.0 / 3.0), (2.0, 0.0)])
+  expect covers(unit_frame(2, 2), [Polygon { outer, holes: [] }])[3] == 0
+
+  sliver = [Polygon { outer: box(0.0, 0.0, 1.0 + 9e-9, 1.0 + 1e-8), holes: [] }]
+  expect covers(unit_frame(2, 2), sliver) == [whole_cell, 0, 10, 0]
+}
+
+test "what's off the grid is measured" {
+  frame = unit_frame(2, 2)
+  around = footprint(frame, [Polygon { outer: box(-1.0, -1.0, 3.0, 3.5), holes: [] }])
+  expect around.off_grid == 14.0
+  expect around.runs == [0, 1].map(row => Run { row, column: 0, count: 2, cover: whole_cell })
+
+  (x, y) = each((-5.0, 0.0), (5.0, 0.0), (0.0, -5.0), (0.0, 5.0))
+  beside = footprint(frame, [Polygon { outer: box(x, y, x + 1.5, y + 2.0), holes: [] }])
+  expect beside.runs.is_empty() and beside.off_grid == 3.0
+
+  inside = ring([(0.0, 0.1), (2.0, 1.0 / 3.0), (0.7, 2.0)])
+  expect footprint(frame, [Polygon { outer: inside, holes: [] }]).off_grid == 0.0
+}
+
+test "the widest frame and the furthest points don't overflow" {
+  far = F64(max_cells)
+  found =
+    footprint(unit_frame(max_cells, 2), [Polygon { outer: box(-far, -far, far, far), holes: [] }])
+  expect found.runs.map(run => (run.count, run.cover)) == List.filled(2, (max_cells, whole_cell))
+
+  corner = box(far - 1.0, far - 1.0, far, far)
+  expect footprint(unit_frame(max_cells, max_cells), [Polygon { outer: corner, holes: [] }]).runs
+    == [Run { row: max_cells - 1, column: max_cells - 1, count: 1, cover: whole_cell }]
+
+  half = [Polygon { outer: ring([(-far, -far), (far, far), (-far, far)]), holes: [] }]
+  expect percents(unit_frame(2, 2), half) == [50.0, 0.0, 100.0, 50.0]
+}
