@@ -3,7 +3,7 @@
 // Which point of a zone. Ring 0 is the polygon's outer ring, and ring 1 is its first hole.
 pub data PointIndex { polygon: Int, ring: Int, point: Int }
 
-pub type Problem = bad_frame | bad_point(PointIndex)
+pub type Problem = bad_frame | bad_point(PointIndex) | bad_layout
 
 Problem is Shown {
   fn text(self) -> Text {
@@ -12,6 +12,7 @@ Problem is Shown {
         "a frame needs a finite origin, finite steps other than 0, and 1 to 10^9 rows and columns"
       :bad_point(at) => "point {at.point} of ring {at.ring} of polygon {at.polygon} "
         + "isn't within 10^9 cells of the grid's origin"
+      :bad_layout => "a grid's stride is 0, or puts a cell outside its array"
     }
   }
 }

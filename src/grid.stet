@@ -1,0 +1,88 @@
+// Reads values from the caller's grids, where they lie.
+
+import ./frame { Frame }
+import ./problem { Problem }
+
+// The array that a grid's values are in. Its size counts items, and not bytes.
+pub type Samples =
+  | float64([F64])
+  | float32([F32])
+  | int32([i32])
+  | int16([i16])
+  | uint16([u16])
+  | uint8([u8])
+
+// The value of the cell at (row, column) is item
+// `first + row * row_stride + column * column_stride` of the samples. A stride may be negative. A
+// value is missing if it's NaN or equals `nodata`.
+pub data Grid {
+  frame: Frame,
+  samples: Samples,
+  first: Int,
+  row_stride: Int,
+  column_stride: Int,
+  nodata: F64?,
+}
+
+pub fn Grid.validate(self) fails Problem {
+  // No cell is outside the caller's array.
+  claim if succeeds {
+    every row in 0..@frame.rows {
+      every column in 0..@frame.columns {
+        0 <= @first + row * @row_stride + column * @column_stride < @samples.count()
+      }
+    }
+  }
+
+  @frame.validate()
+
+  // A stride that C left at 0 would quietly repeat one row or column over the whole map.
+  if @row_stride == 0 and @frame.rows > 1 { fail :bad_layout }
+  if @column_stride == 0 and @frame.columns > 1 { fail :bad_layout }
+
+  down = i128(@frame.rows - 1) * @row_stride
+  across = i128(@frame.columns - 1) * @column_stride
+  if @first + min(down, 0) + min(across, 0) < 0 { fail :bad_layout }
+  if @first + max(down, 0) + max(across, 0) >= @samples.count() { fail :bad_layout }
+}
+
+// Returns a cell's value, or none if it's missing. The grid has to have been validated.
+pub fn Grid.get(self, row: Int, column: Int) -> F64? {
+  // **Missing.** What's stored comes back unchanged, unless it's NaN or the mark for no data.
+  spec stored = @samples.at(@first + row * @row_stride + column * @column_stride)
+  claim (result is none)
+    == (stored.is_nan() or @nodata is some(mark) and stored == @samples.as_stored(mark))
+  claim if result is some(value) { identical(value, stored) }
+
+  value = @samples.at(@first + row * @row_stride + column * @column_stride)
+  if value.is_nan() { return none }
+  if @nodata is some(mark) and value == @samples.as_stored(mark) { return none }
+  value
+}
+
+fn Samples.count(self) -> Size {
+  match self {
+    :float64(items) => items.size
+    :float32(items) => items.size
+    :int32(items) => items.size
+    :int16(items) => items.size
+    :uint16(items) => items.size
+    :uint8(items) => items.size
+  }
+}
+
+fn Samples.at(self, index: Int) -> F64 {
+  match self {
+    :float64(items) => items[index]
+    :float32(items) => F64(items[index])
+    :int32(items) => F64(items[index])
+    :int16(items) => F64(items[index])
+    :uint16(items) => F64(items[index])
+    :uint8(items) => F64(items[index])
+  }
+}
+
+// A mark such as -9999.9 was rounded when it was stored in a float, and would never match as it is.
+fn Samples.as_stored(self, mark: F64) -> F64 {
+  if self is :float32(_) { F64(F32(mark)) } else { mark }
+}

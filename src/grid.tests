@@ -1,0 +1,62 @@
+import ./shapes { grid_of, unit_frame }
+
+const numbers: List<F64> = List.filled_by(12, i => F64(i))
+
+fn laid_out(first: Int, row_stride: Int, column_stride: Int) -> Grid {
+  Grid { ..grid_of(3, numbers), frame: unit_frame(3, 2), first, row_stride, column_stride }
+}
+
+fn cells(grid: Grid) -> List<Int> {
+  grid.validate()
+  List.filled_by(6, i => grid.get(i / 3, i % 3)?.to_int() else panic("a cell is missing"))
+}
+
+test "strides give padded, transposed, flipped and interleaved grids" {
+  expect cells(laid_out(1, 4, 1)) == [1, 2, 3, 5, 6, 7]
+  expect cells(laid_out(0, 1, 2)) == [0, 2, 4, 1, 3, 5]
+  expect cells(laid_out(3, -3, 1)) == [3, 4, 5, 0, 1, 2]
+  expect cells(laid_out(11, -6, -2)) == [11, 9, 7, 5, 3, 1]
+}
+
+test "a layout is accepted exactly if every cell is in the array" {
+  for first in -1..=12 {
+    for down in -12..=12 {
+      for across in -6..=6 {
+        fits = [0, 1, 2, 3, 4, 5].all(i => 0 <= first + i / 3 * down + i % 3 * across < 12)
+        grid = laid_out(first, down, across)
+        if fits and down != 0 and across != 0 {
+          grid.validate()
+        } else {
+          expect grid.validate() fails :bad_layout
+        }
+      }
+    }
+  }
+}
+
+test "a huge stride doesn't wrap around" {
+  huge = each(Int.max_value(), Int.min_value())
+  expect laid_out(0, huge, huge).validate() fails :bad_layout
+  expect laid_out(huge, 3, 1).validate() fails :bad_layout
+}
+
+test "a single row needs no row stride" {
+  Grid { ..grid_of(12, numbers), row_stride: 0 }.validate()
+}
+
+fn pair(samples: Samples, nodata: F64?) -> (F64?, F64?) {
+  grid = Grid { ..grid_of(2, numbers[..2]), samples, nodata }
+  grid.validate()
+  (grid.get(0, 0), grid.get(0, 1))
+}
+
+test "NaN and the nodata mark are missing in each type, and 0 isn't" {
+  expect pair(:float64([0.0, F64.nan()]), none) == (0.0, none)
+  expect pair(:float64([0.0, -F64.infinity()]), -F64.infinity()) == (0.0, none)
+  expect pair(:float32([0.5, -9999.9]), -9999.9) == (0.5, none)
+  expect pair(:int32([-70_000, -9999]), -9999.0) == (-70_000.0, none)
+  expect pair(:int16([-3, -32_768]), -32_768.0) == (-3.0, none)
+  expect pair(:uint16([40_000, 65_535]), 65_535.0) == (40_000.0, none)
+  expect pair(:uint8([0, 255]), 255.0) == (0.0, none)
+  expect pair(:uint8([0, 255]), none) == (0.0, 255.0)
+}
