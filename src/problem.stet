@@ -3,7 +3,16 @@
 // Which point of a zone. Ring 0 is the polygon's outer ring, and ring 1 is its first hole.
 pub data PointIndex { polygon: Int, ring: Int, point: Int }
 
-pub type Problem = bad_frame | bad_point(PointIndex) | bad_layout
+pub data Cell { row: Int, column: Int }
+
+pub type Problem =
+  | bad_frame
+  | bad_point(PointIndex)
+  | bad_layout
+  | different_frames
+  | infinite_value(Cell)
+  | bad_weight(Cell)
+  | overflow
 
 Problem is Shown {
   fn text(self) -> Text {
@@ -13,6 +22,10 @@ Problem is Shown {
       :bad_point(at) => "point {at.point} of ring {at.ring} of polygon {at.polygon} "
         + "isn't within 10^9 cells of the grid's origin"
       :bad_layout => "a grid's stride is 0, or puts a cell outside its array"
+      :different_frames => "the values and the weights have different frames"
+      :infinite_value(at) => "the value at row {at.row}, column {at.column} is infinite"
+      :bad_weight(at) => "the weight at row {at.row}, column {at.column} is negative or infinite"
+      :overflow => "the zone's values or weights are too large to add up"
     }
   }
 }

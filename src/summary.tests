@@ -1,0 +1,68 @@
+import ./shapes { box, grid_of, unit_frame }
+
+// Summarizes a row of cells from x = 0 to `right`. -1 marks a missing value or weight.
+fn summary_of_row(right: F64, values: [F64], weights: [F64]? = none) -> Summary {
+  zone = [Polygon { outer: box(0.0, 0.0, right, 1.0), holes: [] }]
+  weight_grid: Grid? = if weights is some(row) { grid_of(row.size, row) } else { none }
+  summary_of(zone, grid_of(values.size, values), weight_grid)
+}
+
+test "a cell counts by its covered fraction" {
+  summary = summary_of_row(2.5, [50.0, 60.0, 80.0, 99.0])
+  expect summary.areas == Areas { known: 2.5, missing: 0.0, off_grid: 0.0 }
+  expect summary.statistics
+    == Statistics { weight: 2.5, total: 150.0, mean: 60.0, min: 50.0, max: 80.0 }
+}
+
+test "a grid of weights multiplies the fractions, and a weight of 0 leaves a cell out" {
+  summary = summary_of_row(2.5, [10.0, 60.0, 80.0], [0.0, 3.0, 2.0])
+  expect summary.areas.known == 2.5
+  expect summary.statistics
+    == Statistics { weight: 4.0, total: 260.0, mean: 65.0, min: 60.0, max: 80.0 }
+}
+
+test "a missing value or weight doesn't pull the mean down" {
+  gap = each(-1.0, F64.nan())
+  expected = Summary {
+    areas: Areas { known: 2.0, missing: 1.0, off_grid: 0.5 },
+    statistics: Statistics { weight: 2.0, total: 120.0, mean: 60.0, min: 50.0, max: 70.0 },
+  }
+
+  expect summary_of_row(3.5, [50.0, gap, 70.0]) == expected
+  expect summary_of_row(3.5, [50.0, 5.0, 70.0], [1.0, gap, 1.0]) == expected
+}
+
+test "a real zero counts" {
+  expect summary_of_row(2.0, [0.0, 60.0]).statistics?.mean == 30.0
+}
+
+test "a zone with nothing to count has no statistics" {
+  expect summary_of_row(2.0, [-1.0, -1.0, 7.0])
+    == Summary { areas: Areas { known: 0.0, missing: 2.0, off_grid: 0.0 }, statistics: none }
+  expect summary_of_row(1.0, [5.0], [0.0]).statistics is none
+  expect summary_of_row(0.0, [5.0]).statistics is none
+}
+
+test "a small value isn't lost beside large ones" {
+  expect summary_of_row(3.0, [1e30, 2.0, -1e30]).statistics?.total == 2.0
+}
+
+test "numbers that have no total are refused, but only inside the zone" {
+  second = Cell { row: 0, column: 1 }
+  expect summary_of_row(2.0, [1.0, F64.infinity()]) fails :infinite_value(second)
+  expect summary_of_row(2.0, [1.0, 1.0], [1.0, each(-2.0, F64.infinity())]) fails :bad_weight(
+    second
+  )
+  expect summary_of_row(1.0, [F64.max_value()]) fails :overflow
+  expect summary_of_row(1.0, [0.0], [F64.max_value()]) fails :overflow
+  expect summary_of_row(1.0, [1.0, F64.infinity()], [1.0, -2.0]).statistics?.total == 1.0
+}
+
+test "both grids are validated, and have to line up" {
+  numbers = [1.0, 2.0]
+  good = grid_of(2, numbers)
+  bad = Grid { ..good, first: 1 }
+  expect summary_of([], bad, none) fails :bad_layout
+  expect summary_of([], good, bad) fails :bad_layout
+  expect summary_of([], good, Grid { ..good, frame: unit_frame(1, 1) }) fails :different_frames
+}
