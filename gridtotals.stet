@@ -30,8 +30,10 @@ export fn cover(frame: Frame, zone: [Polygon]) -> Coverage fails Problem {
 // Summarizes the values in a zone. Each cell counts by its covered fraction, times its weight if
 // there's a grid of those, on the same frame. A cell whose value or weight is missing doesn't
 // count.
-export fn summarize(zone: [Polygon], values: Grid, weights: Grid?) -> Summary fails Problem {
-  summary_of(zone, values, weights)
+// `percents` are the percentiles to find, each from 0 to 100, in any order.
+export fn summarize(zone: [Polygon], values: Grid, weights: Grid?, percents: [F64]) -> Summary
+    fails Problem {
+  summary_of(zone, values, weights, percents)
 }
 
 // Returns a message for a log or a user.

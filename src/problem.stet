@@ -12,6 +12,7 @@ pub type Problem =
   | different_frames
   | infinite_value(Cell)
   | bad_weight(Cell)
+  | bad_percent(Int)
   | overflow
 
 Problem is Shown {
@@ -25,6 +26,7 @@ Problem is Shown {
       :different_frames => "the values and the weights have different frames"
       :infinite_value(at) => "the value at row {at.row}, column {at.column} is infinite"
       :bad_weight(at) => "the weight at row {at.row}, column {at.column} is negative or infinite"
+      :bad_percent(index) => "percentage {index} isn't from 0 to 100"
       :overflow => "the zone's values or weights are too large to add up"
     }
   }

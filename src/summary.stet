@@ -4,7 +4,9 @@ import math { ExactSum }
 import ./coverage { Run, footprint, in_cells, whole_cell }
 import ./grid { Grid }
 import ./outline { Polygon }
+import ./percentile { Rank, Weighted, percentiles, rank_of }
 import ./problem { Cell, Problem }
+import ./weight { Scale }
 
 // A zone's area in cells, split by whether the grids have values there.
 pub data Areas { known: F64, missing: F64, off_grid: F64 }
@@ -19,23 +21,29 @@ pub data Statistics {
   mean: F64,
   min: F64,
   max: F64,
+  // For each percentage, the smallest value with at least that share of the weight at or below it.
+  percentiles: List<F64>,
 }
 
 // There are no statistics if no cell counts, since a total of 0 would be taken for a measurement.
 pub data Summary { areas: Areas, statistics: Statistics? }
 
-pub fn summary_of(zone: [Polygon], values: Grid, weights: Grid?) -> Summary fails Problem {
+pub fn summary_of(zone: [Polygon], values: Grid, weights: Grid?, percents: [F64]) -> Summary
+    fails Problem {
   values.validate()
   if weights is some(grid) {
     grid.validate()
     if grid.frame != values.frame { fail :different_frames }
   }
 
+  var ranks = List<Rank>()
+  for index, percent in percents { ranks.push(rank_of(percent) else fail :bad_percent(index)) }
+
   found = footprint(values.frame, zone)
   Survey { readings, known, missing } = survey(found.runs, values, weights)
   Summary {
     areas: Areas { known: in_cells(known), missing: in_cells(missing), off_grid: found.off_grid },
-    statistics: if readings.is_empty() { none } else { statistics_of(readings) },
+    statistics: if readings.is_empty() { none } else { statistics_of(readings, ranks) },
   }
 }
 
@@ -74,16 +82,17 @@ fn weight_at(weights: Grid?, cell: Cell) -> F64? {
   if weights is some(grid) { grid.get(cell.row, cell.column) } else { 1.0 }
 }
 
-fn statistics_of(readings: [Reading]) -> Statistics fails Problem {
+fn statistics_of(readings: [Reading], ranks: [Rank]) -> Statistics fails Problem {
   require not readings.is_empty()
 
   var weights = ExactSum.new(), products = ExactSum.new()
-  var low = readings[0].value, high = low
+  var low = readings[0].value, high = low, heaviest = 0.0
   for reading in readings {
     weights.add(reading.weight)
     products.add_product(reading.weight, reading.value)
     if reading.value < low { low = reading.value }
     if reading.value > high { high = reading.value }
+    if reading.weight > heaviest { heaviest = reading.weight }
   }
 
   (weight, total) = (weights.value(), products.value())
@@ -95,5 +104,11 @@ fn statistics_of(readings: [Reading]) -> Statistics fails Problem {
     mean: (total / weight).clamp(low, high),
     min: low,
     max: high,
+    percentiles: percentiles_of(readings, Scale.up_to(heaviest), ranks),
   }
+}
+
+fn percentiles_of(readings: [Reading], scale: Scale, ranks: [Rank]) -> List<F64> {
+  if ranks.is_empty() { return [] }  // This saves the sort.
+  percentiles(readings.map(r => Weighted { value: r.value, weight: scale.whole(r.weight) }), ranks)
 }

@@ -4,28 +4,47 @@ import ./shapes { box, grid_of, unit_frame }
 fn summary_of_row(right: F64, values: [F64], weights: [F64]? = none) -> Summary {
   zone = [Polygon { outer: box(0.0, 0.0, right, 1.0), holes: [] }]
   weight_grid: Grid? = if weights is some(row) { grid_of(row.size, row) } else { none }
-  summary_of(zone, grid_of(values.size, values), weight_grid)
+  summary_of(zone, grid_of(values.size, values), weight_grid, [25.0, 75.0])
 }
 
 test "a cell counts by its covered fraction" {
   summary = summary_of_row(2.5, [50.0, 60.0, 80.0, 99.0])
   expect summary.areas == Areas { known: 2.5, missing: 0.0, off_grid: 0.0 }
-  expect summary.statistics
-    == Statistics { weight: 2.5, total: 150.0, mean: 60.0, min: 50.0, max: 80.0 }
+  expect summary.statistics == Statistics {
+    weight: 2.5,
+    total: 150.0,
+    mean: 60.0,
+    min: 50.0,
+    max: 80.0,
+    percentiles: [50.0, 60.0],
+  }
 }
 
 test "a grid of weights multiplies the fractions, and a weight of 0 leaves a cell out" {
   summary = summary_of_row(2.5, [10.0, 60.0, 80.0], [0.0, 3.0, 2.0])
   expect summary.areas.known == 2.5
-  expect summary.statistics
-    == Statistics { weight: 4.0, total: 260.0, mean: 65.0, min: 60.0, max: 80.0 }
+  expect summary.statistics == Statistics {
+    weight: 4.0,
+    total: 260.0,
+    mean: 65.0,
+    min: 60.0,
+    max: 80.0,
+    percentiles: [60.0, 60.0],
+  }
 }
 
 test "a missing value or weight doesn't pull the mean down" {
   gap = each(-1.0, F64.nan())
   expected = Summary {
     areas: Areas { known: 2.0, missing: 1.0, off_grid: 0.5 },
-    statistics: Statistics { weight: 2.0, total: 120.0, mean: 60.0, min: 50.0, max: 70.0 },
+    statistics: Statistics {
+      weight: 2.0,
+      total: 120.0,
+      mean: 60.0,
+      min: 50.0,
+      max: 70.0,
+      percentiles: [50.0, 70.0],
+    },
   }
 
   expect summary_of_row(3.5, [50.0, gap, 70.0]) == expected
@@ -62,7 +81,12 @@ test "both grids are validated, and have to line up" {
   numbers = [1.0, 2.0]
   good = grid_of(2, numbers)
   bad = Grid { ..good, first: 1 }
-  expect summary_of([], bad, none) fails :bad_layout
-  expect summary_of([], good, bad) fails :bad_layout
-  expect summary_of([], good, Grid { ..good, frame: unit_frame(1, 1) }) fails :different_frames
+  expect summary_of([], bad, none, []) fails :bad_layout
+  expect summary_of([], good, bad, []) fails :bad_layout
+  expect summary_of([], good, Grid { ..good, frame: unit_frame(1, 1) }, []) fails :different_frames
+}
+
+test "a bad percentage is named, even for an empty zone" {
+  numbers = [1.0]
+  expect summary_of([], grid_of(1, numbers), none, [50.0, 101.0]) fails :bad_percent(1)
 }

@@ -1,0 +1,122 @@
+// Weighted percentiles.
+
+import ./weight { Weight }
+
+pub type Number = F64 where not it.is_nan()
+pub data Weighted { value: Number, weight: Weight }
+
+// A percentage in whole millionths, so that 99.9% of 1,000 cells is exactly 999.
+const full_rank = 100_000_000
+
+pub type Rank = Int where 0 <= it <= full_rank
+
+// Returns none unless the percentage is from 0 to 100.
+pub fn rank_of(percent: F64) -> Rank? {
+  if not 0.0 <= percent <= 100.0 { return none }
+  (percent * 1e6).round().to_int(0, full_rank)
+}
+
+pub spec fn weight_of(items: [Weighted]) -> Int { items.sum(item => item.weight) }
+
+pub spec fn weight_below(items: [Weighted], value: F64) -> Int {
+  items.sum(item => if item.value < value { item.weight } else { 0 })
+}
+
+pub spec fn weight_up_to(items: [Weighted], value: F64) -> Int {
+  items.sum(item => if item.value <= value { item.weight } else { 0 })
+}
+
+// The value is one of the items', enough of the weight is at or below it, and that's so of no
+// smaller one.
+pub spec fn is_percentile(items: [Weighted], rank: Int, value: F64) -> Bool {
+  wanted = rank * weight_of(items)
+  below = weight_below(items, value)
+  items.any(item => item.value == value)
+    and weight_up_to(items, value) * full_rank >= wanted
+    and (below == 0 or below * full_rank < wanted)
+}
+
+pub fn percentiles(take items: List<Weighted>, ranks: [Rank]) -> List<F64> {
+  require not items.is_empty()
+
+  claim result.size == ranks.size
+  claim every i in 0..ranks.size { is_percentile(old items, ranks[i], result[i]) }
+
+  items.sort_by(item => item.value)
+  totals = running_totals(items)
+  var found = List<F64>()
+  for done, rank in ranks {
+    invariant found.size == done
+    invariant every i in 0..done { is_percentile(old items, ranks[i], found[i]) }
+
+    value = percentile_of_sorted(items, totals, rank)
+    proof order_is_ignored(items, old items, rank, value)
+    found.push(value)
+  }
+
+  found
+}
+
+fn running_totals(items: [Weighted]) -> List<i128> {
+  claim are_running_totals(result, items)
+
+  var totals = List<i128>(), total: i128 = 0
+  for done, item in items {
+    invariant totals.size == done and total == weight_of(items[..done])
+    invariant every i in 0..done { totals[i] == weight_of(items[..i + 1]) }
+
+    total += item.weight
+    totals.push(total)
+  }
+
+  totals
+}
+
+fn percentile_of_sorted(items: [Weighted], totals: [i128], rank: Rank) -> F64 {
+  proved require items.size > 0, is_in_order(items), are_running_totals(totals, items)
+  claim is_percentile(items, rank, result)
+
+  wanted = totals[totals.size - 1] * rank
+  at = totals.partition_point(total => total * full_rank < wanted)
+  prove wanted == rank * weight_of(items)
+  prove wanted <= full_rank * weight_of(items)
+  prove at < items.size
+  prove weight_of(items[..at + 1]) * full_rank >= wanted
+  prove at == 0 or weight_of(items[..at]) * full_rank < wanted
+  proof split_at(items, at)
+  items[at].value
+}
+
+spec fn is_in_order(items: [Weighted]) -> Bool {
+  every j in 0..items.size {
+    every i in 0..j { items[i].value <= items[j].value }
+  }
+}
+
+spec fn are_running_totals(totals: [i128], items: [Weighted]) -> Bool {
+  totals.size == items.size and every i in 0..items.size { totals[i] == weight_of(items[..i + 1]) }
+}
+
+proof fn split_at(items: [Weighted], at: Int) {
+  require 0 <= at < items.size, is_in_order(items)
+  claim 0 <= weight_below(items, items[at].value) <= weight_of(items[..at])
+  claim weight_up_to(items, items[at].value) >= weight_of(items[..at + 1])
+
+  spec value = items[at].value
+  prove weight_below(items[at..], value) == 0
+  prove weight_below(items[..at], value) <= weight_of(items[..at])
+  prove weight_below(items, value)
+    == weight_below(items[..at], value) + weight_below(items[at..], value)
+  prove weight_up_to(items[..at + 1], value) == weight_of(items[..at + 1])
+  prove weight_up_to(items, value)
+    == weight_up_to(items[..at + 1], value) + weight_up_to(items[at + 1..], value)
+}
+
+proof fn order_is_ignored(a: [Weighted], b: [Weighted], rank: Int, value: F64) {
+  require is_permutation(a, b), is_percentile(a, rank, value)
+  claim is_percentile(b, rank, value)
+
+  prove weight_of(a) == weight_of(b)
+  prove weight_below(a, value) == weight_below(b, value)
+  prove weight_up_to(a, value) == weight_up_to(b, value)
+}

@@ -1,0 +1,16 @@
+// Turns weights into whole numbers, so that shares of their total can be compared exactly.
+
+const weight_bits = 52
+
+pub type Weight = Int where 1 <= it <= 1 << weight_bits
+
+// Multiplies by a power of two, which keeps the ratios of whole numbers exact.
+pub type Scale { exponent: Int }
+
+// Returns the scale for weights up to `largest`, which is finite and above 0.
+pub fn Scale.up_to(largest: F64) -> Scale { Scale { exponent: weight_bits - largest.frexp().1 } }
+
+// A weight that's tiny beside the largest becomes 1, since 0 would leave its cell out.
+pub fn Scale.whole(self, weight: F64) -> Weight {
+  weight.ldexp(@exponent).round().to_int_clamped(1, 1 << weight_bits)
+}
