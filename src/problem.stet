@@ -5,6 +5,9 @@ pub data PointIndex { polygon: Int, ring: Int, point: Int }
 
 pub data Cell { row: Int, column: Int }
 
+// A zone's area in cells, split by whether the grids have values there.
+pub data Areas { known: F64, missing: F64, off_grid: F64 }
+
 pub type Problem =
   | bad_frame
   | bad_point(PointIndex)
@@ -13,7 +16,10 @@ pub type Problem =
   | infinite_value(Cell)
   | bad_weight(Cell)
   | bad_percent(Int)
+  | negative_homes
+  | bad_land_use(Int)
   | overflow
+  | no_suitable_cell(Areas)
 
 Problem is Shown {
   fn text(self) -> Text {
@@ -27,7 +33,13 @@ Problem is Shown {
       :infinite_value(at) => "the value at row {at.row}, column {at.column} is infinite"
       :bad_weight(at) => "the weight at row {at.row}, column {at.column} is negative or infinite"
       :bad_percent(index) => "percentage {index} isn't from 0 to 100"
+      :negative_homes => "the number of homes is negative"
+      :bad_land_use(index) =>
+        "land use {index} repeats a code, or its weight isn't finite and at least 0"
       :overflow => "the zone's values or weights are too large to add up"
+      :no_suitable_cell(areas) =>
+        "the district has no suitable cell: {areas.known} cells are excluded, "
+          + "{areas.missing} have no land use and {areas.off_grid} are off the grid"
     }
   }
 }

@@ -5,11 +5,8 @@ import ./coverage { Run, footprint, in_cells, whole_cell }
 import ./grid { Grid }
 import ./outline { Polygon }
 import ./percentile { Rank, Weighted, percentiles, rank_of }
-import ./problem { Cell, Problem }
+import ./problem { Areas, Cell, Problem }
 import ./weight { Scale }
-
-// A zone's area in cells, split by whether the grids have values there.
-pub data Areas { known: F64, missing: F64, off_grid: F64 }
 
 // A cell's weight is its covered fraction, times its value in the grid of weights if there is one.
 // Only the cells that aren't missing and weigh more than 0 count.
