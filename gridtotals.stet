@@ -1,9 +1,8 @@
-// Grid totals for planning zones. This file has the functions that C calls.
-//
-// They keep nothing between calls, and only read their arguments.
+// Grid totals for planning zones. C calls the functions here, and the exports of the modules that
+// this imports. They keep nothing between calls, and only read their arguments.
 
 import ./src/coverage { footprint, in_cells }
-import ./src/distribution { Distribution, LandUse, distribution_of }
+import ./src/distribution
 import ./src/frame { Frame }
 import ./src/grid { Grid }
 import ./src/outline { Polygon }
@@ -35,18 +34,6 @@ export fn cover(frame: Frame, zone: [Polygon]) -> Coverage fails Problem {
 export fn summarize(zone: [Polygon], values: Grid, weights: Grid?, percents: [F64]) -> Summary
     fails Problem {
   summary_of(zone, values, weights, percents)
-}
-
-// Spreads a district's homes over its suitable cells, by each one's covered fraction times the
-// weight of its land use. A cell whose code isn't in `uses`, or is missing, gets none. Fails with
-// no_suitable_cell if that leaves no cell, even when there are no homes.
-export fn distribute(
-  district: [Polygon],
-  homes: Int,
-  land_use: Grid,
-  uses: [LandUse],
-) -> Distribution fails Problem {
-  distribution_of(district, homes, land_use, uses)
 }
 
 // Returns a message for a log or a user.

@@ -21,6 +21,12 @@ pub type Cover = Int where min_cover <= it <= whole_cell
 // `count` cells of one row, from `column` on, that each have the same cover.
 pub data Run { row: Int, column: Int, count: Int, cover: Cover }
 
+pub spec fn is_covered(runs: [Run], row: Int, column: Int) -> Bool {
+  any run in runs {
+    run.row == row and run.column <= column < run.column + run.count
+  }
+}
+
 // The runs are in order of row and then column. `off_grid` is the zone's other area, in cells.
 pub data Footprint { runs: List<Run>, off_grid: F64 }
 

@@ -1,6 +1,6 @@
 // Spreads a district's homes over the cells where homes can stand.
 
-import ./coverage { Run, footprint, in_cells }
+import ./coverage { Run, footprint, in_cells, is_covered }
 import ./grid { Grid }
 import ./outline { Polygon }
 import ./problem { Areas, Problem }
@@ -17,12 +17,47 @@ pub data Placement { row: Int, column: Int, homes: Int }
 // the part of the known area on which homes can stand.
 pub data Distribution { placements: List<Placement>, areas: Areas, suitable: F64 }
 
-pub fn distribution_of(
+// The cell has a land use, and that's listed with a weight above 0.
+spec fn is_suitable(land_use: Grid, uses: [LandUse], row: Int, column: Int) -> Bool {
+  land_use.value(row, column) is some(code)
+    and any use in uses { F64(use.code) == code and use.weight > 0.0 }
+}
+
+spec fn has_suitable_cell(runs: [Run], land_use: Grid, uses: [LandUse]) -> Bool {
+  any run in runs {
+    any column in run.column..run.column + run.count {
+      is_suitable(land_use, uses, run.row, column)
+    }
+  }
+}
+
+// Spreads a district's homes over its suitable cells, by each one's covered fraction times the
+// weight of its land use. A cell whose code isn't in `uses`, or is missing, gets none. Fails with
+// no_suitable_cell if that leaves no cell, even when there are no homes.
+export fn distribute(
   district: [Polygon],
   homes: Int,
   land_use: Grid,
   uses: [LandUse],
 ) -> Distribution fails Problem {
+  spec runs = footprint(land_use.frame, district).runs
+
+  // **Exact total.**
+  claim if succeeds { result.placements.sum(placement => placement.homes) == homes }
+
+  // **Only where homes can stand.**
+  claim if succeeds {
+    every at in result.placements {
+      at.homes > 0
+        and is_suitable(land_use, uses, at.row, at.column)
+        and is_covered(runs, at.row, at.column)
+    }
+  }
+
+  // **Reported.**
+  claim if succeeds { has_suitable_cell(runs, land_use, uses) }
+  claim if fails :no_suitable_cell(_) { not has_suitable_cell(runs, land_use, uses) }
+
   if homes < 0 { fail :negative_homes }
   validate_uses(uses)
   land_use.validate()
@@ -36,6 +71,8 @@ pub fn distribution_of(
 }
 
 fn validate_uses(uses: [LandUse]) fails Problem {
+  claim if fails { fails :bad_land_use(_) }
+
   for index, use in uses {
     if not (use.weight.is_finite() and use.weight >= 0.0) { fail :bad_land_use(index) }
     if uses[..index].any(earlier => earlier.code == use.code) { fail :bad_land_use(index) }
@@ -49,9 +86,35 @@ type Site { row: Int, column: Int, weight: F64 }
 type Search { sites: List<Site> = [], known: i128 = 0, missing: i128 = 0, suitable: i128 = 0 }
 
 fn find_sites(runs: [Run], land_use: Grid, uses: [LandUse]) -> Search {
+  claim every site in result.sites {
+    is_suitable(land_use, uses, site.row, site.column) and is_covered(runs, site.row, site.column)
+  }
+
+  claim if result.sites.is_empty() { not has_suitable_cell(runs, land_use, uses) }
+
   var search = Search {}
-  for run in runs {
-    for column in run.column..run.column + run.count { search.visit(run, column, land_use, uses) }
+  for done, run in runs {
+    invariant every site in search.sites {
+      is_suitable(land_use, uses, site.row, site.column) and is_covered(runs, site.row, site.column)
+    }
+
+    invariant if search.sites.is_empty() { not has_suitable_cell(runs[..done], land_use, uses) }
+
+    for column in run.column..run.column + run.count {
+      invariant every site in search.sites {
+        is_suitable(land_use, uses, site.row, site.column)
+          and is_covered(runs, site.row, site.column)
+      }
+
+      invariant if search.sites.is_empty() {
+        not has_suitable_cell(runs[..done], land_use, uses)
+          and every earlier in run.column..column {
+            not is_suitable(land_use, uses, run.row, earlier)
+          }
+      }
+
+      search.visit(run, column, land_use, uses)
+    }
   }
 
   search
@@ -72,6 +135,13 @@ fn Search.visit(edit self, run: Run, column: Int, land_use: Grid, uses: [LandUse
 fn place(homes: Int, take sites: List<Site>) -> List<Placement> fails Problem {
   require homes >= 0, not sites.is_empty()
 
+  claim if succeeds { result.sum(placement => placement.homes) == homes }
+  claim if succeeds {
+    every at in result {
+      at.homes > 0 and any site in old sites { site.row == at.row and site.column == at.column }
+    }
+  }
+
   var heaviest = 0.0
   for site in sites {
     if site.weight > heaviest { heaviest = site.weight }
@@ -85,6 +155,11 @@ fn place(homes: Int, take sites: List<Site>) -> List<Placement> fails Problem {
 
   var placements = List<Placement>()
   for i, site in sites {
+    invariant placements.sum(placement => placement.homes) == shares[..i].sum()
+    invariant every at in placements {
+      at.homes > 0 and any other in sites { other.row == at.row and other.column == at.column }
+    }
+
     if shares[i] > 0 {
       placements.push(Placement { row: site.row, column: site.column, homes: shares[i] })
     }

@@ -16,7 +16,7 @@ const uses: List<LandUse> = [
 // Distributes homes over a row of cells, from x = 0 to `right`.
 fn over_row(homes: Int, right: F64, codes: [F64], listed: [LandUse] = uses) -> Distribution {
   district = [Polygon { outer: box(0.0, 0.0, right, 1.0), holes: [] }]
-  distribution_of(district, homes, grid_of(codes.size, codes), listed)
+  distribute(district, homes, grid_of(codes.size, codes), listed)
 }
 
 fn by_column(distribution: Distribution) -> List<(Int, Int)> {
@@ -62,13 +62,13 @@ test "bad counts, weights and grids are refused" {
   expect over_row(1, 1.0, [houses], [LandUse { code: 1, weight: F64.max_value() }]) fails :overflow
 
   codes = [houses]
-  expect distribution_of([], 1, Grid { ..grid_of(1, codes), first: 1 }, uses) fails :bad_layout
+  expect distribute([], 1, Grid { ..grid_of(1, codes), first: 1 }, uses) fails :bad_layout
 }
 
 test "sparse homes are spread over the whole district" {
   codes = List.filled(16 * 16, houses)
   district = [Polygon { outer: box(0.0, 0.0, 16.0, 16.0), holes: [] }]
-  placements = distribution_of(district, 16, grid_of(16, codes), uses).placements
+  placements = distribute(district, 16, grid_of(16, codes), uses).placements
   expect Set.of(placements.map(placement => (placement.row / 4, placement.column / 4))).size == 16
 }
 

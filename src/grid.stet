@@ -46,13 +46,28 @@ pub fn Grid.validate(self) fails Problem {
   if @first + max(down, 0) + max(across, 0) >= @samples.count() { fail :bad_layout }
 }
 
+// **Missing.** A cell's value is what's stored for it, unless that's NaN or the mark for no data.
+pub spec fn Grid.value(self, row: Int, column: Int) -> F64? {
+  opaque
+
+  index = @first + row * @row_stride + column * @column_stride
+  stored = match @samples {
+    :float64(items) => try items.get(index)
+    :float32(items) => F64(try items.get(index))
+    :int32(items) => F64(try items.get(index))
+    :int16(items) => F64(try items.get(index))
+    :uint16(items) => F64(try items.get(index))
+    :uint8(items) => F64(try items.get(index))
+  }
+
+  is_marked = @nodata is some(mark)
+    and stored == if @samples is :float32(_) { F64(F32(mark)) } else { mark }
+  if stored.is_nan() or is_marked { none } else { stored }
+}
+
 // Returns a cell's value, or none if it's missing. The grid has to have been validated.
 pub fn Grid.get(self, row: Int, column: Int) -> F64? {
-  // **Missing.** What's stored comes back unchanged, unless it's NaN or the mark for no data.
-  spec stored = @samples.at(@first + row * @row_stride + column * @column_stride)
-  claim (result is none)
-    == (stored.is_nan() or @nodata is some(mark) and stored == @samples.as_stored(mark))
-  claim if result is some(value) { identical(value, stored) }
+  claim identical(result, @value(row, column))
 
   value = @samples.at(@first + row * @row_stride + column * @column_stride)
   if value.is_nan() { return none }
