@@ -4,10 +4,9 @@
 import ./src/coverage { footprint, in_cells }
 import ./src/distribution
 import ./src/frame { Frame }
-import ./src/grid { Grid }
 import ./src/outline { Polygon }
 import ./src/problem { Problem }
-import ./src/summary { Summary, summary_of }
+import ./src/summary
 
 // `count` cells of one row, from `column` on. The zone covers `fraction` of each, which is above 0
 // and at most 1.
@@ -25,15 +24,6 @@ export fn cover(frame: Frame, zone: [Polygon]) -> Coverage fails Problem {
   })
 
   Coverage { spans, off_grid: found.off_grid }
-}
-
-// Summarizes the values in a zone. Each cell counts by its covered fraction, times its weight if
-// there's a grid of those, on the same frame. A cell whose value or weight is missing doesn't
-// count.
-// `percents` are the percentiles to find, each from 0 to 100, in any order.
-export fn summarize(zone: [Polygon], values: Grid, weights: Grid?, percents: [F64]) -> Summary
-    fails Problem {
-  summary_of(zone, values, weights, percents)
 }
 
 // Returns a message for a log or a user.

@@ -25,7 +25,11 @@ pub data Statistics {
 // There are no statistics if no cell counts, since a total of 0 would be taken for a measurement.
 pub data Summary { areas: Areas, statistics: Statistics? }
 
-pub fn summary_of(zone: [Polygon], values: Grid, weights: Grid?, percents: [F64]) -> Summary
+// Summarizes the values in a zone. Each cell counts by its covered fraction, times its weight if
+// there's a grid of those, on the same frame. A cell whose value or weight is missing doesn't
+// count.
+// `percents` are the percentiles to find, each from 0 to 100, in any order.
+export fn summarize(zone: [Polygon], values: Grid, weights: Grid?, percents: [F64]) -> Summary
     fails Problem {
   values.validate()
   if weights is some(grid) {
@@ -50,28 +54,78 @@ type Reading { value: F64, weight: F64 }
 // The areas are in billionths of a cell.
 type Survey { readings: List<Reading> = [], known: i128 = 0, missing: i128 = 0 }
 
+spec fn given_weight(weights: Grid?, row: Int, column: Int) -> F64? {
+  if weights is some(grid) { grid.value(row, column) } else { 1.0 }
+}
+
+// A cell has a reading if it has a value and a weight above 0, and none otherwise.
+spec fn cell_readings(run: Run, column: Int, values: Grid, weights: Grid?) -> [Reading] {
+  value = values.value(run.row, column) else return []
+  weight = given_weight(weights, run.row, column) else return []
+  if weight > 0.0 { [Reading { value, weight: weight * F64(run.cover) }] } else { [] }
+}
+
+// This and the next are about a run's cells before column `end`.
+spec fn run_readings(run: Run, end: Int, values: Grid, weights: Grid?) -> [Reading] {
+  range_list(run.column, end).flat_map(column => cell_readings(run, column, values, weights))
+}
+
+spec fn run_missing(run: Run, end: Int, values: Grid, weights: Grid?) -> Int {
+  range_list(run.column, end).sum(column => {
+    is_missing =
+      values.value(run.row, column) is none or given_weight(weights, run.row, column) is none
+    if is_missing { run.cover } else { 0 }
+  })
+}
+
+spec fn all_readings(runs: [Run], values: Grid, weights: Grid?) -> [Reading] {
+  runs.flat_map(run => run_readings(run, run.column + run.count, values, weights))
+}
+
+spec fn all_missing(runs: [Run], values: Grid, weights: Grid?) -> Int {
+  runs.sum(run => run_missing(run, run.column + run.count, values, weights))
+}
+
 fn survey(runs: [Run], values: Grid, weights: Grid?) -> Survey fails Problem {
+  // **Missing.** A missing cell adds to the missing area, and never to the readings.
+  claim if succeeds {
+    identical(result.readings, all_readings(runs, values, weights))
+  }
+
+  claim if succeeds { result.missing == all_missing(runs, values, weights) }
+
   var found = Survey {}
-  for run in runs {
+  for done, run in runs {
+    invariant identical(found.readings, all_readings(runs[..done], values, weights))
+    invariant found.missing == all_missing(runs[..done], values, weights)
+
+    spec before = found
     for column in run.column..run.column + run.count {
-      found.add(Cell { row: run.row, column }, run.cover, values, weights)
+      invariant identical(
+        found.readings,
+        before.readings + run_readings(run, column, values, weights),
+      )
+      invariant found.missing == before.missing + run_missing(run, column, values, weights)
+
+      found.visit(run, column, values, weights)
     }
   }
 
   found
 }
 
-fn Survey.add(edit self, cell: Cell, cover: Int, values: Grid, weights: Grid?) fails Problem {
+fn Survey.visit(edit self, run: Run, column: Int, values: Grid, weights: Grid?) fails Problem {
+  cell = Cell { row: run.row, column }
   (some(value), some(weight)) = (values.get(cell.row, cell.column), weight_at(weights, cell)) else {
-    @missing += cover
+    @missing += run.cover
     return
   }
 
   if not value.is_finite() { fail :infinite_value(cell) }
   if not weight.is_finite() or weight < 0.0 { fail :bad_weight(cell) }
-  @known += cover
+  @known += run.cover
   if weight > 0.0 {
-    @readings.push(Reading { value, weight: weight * F64(cover) })
+    @readings.push(Reading { value, weight: weight * F64(run.cover) })
   }
 }
 

@@ -4,7 +4,7 @@ import ./shapes { box, grid_of, unit_frame }
 fn summary_of_row(right: F64, values: [F64], weights: [F64]? = none) -> Summary {
   zone = [Polygon { outer: box(0.0, 0.0, right, 1.0), holes: [] }]
   weight_grid: Grid? = if weights is some(row) { grid_of(row.size, row) } else { none }
-  summary_of(zone, grid_of(values.size, values), weight_grid, [25.0, 75.0])
+  summarize(zone, grid_of(values.size, values), weight_grid, [25.0, 75.0])
 }
 
 test "a cell counts by its covered fraction" {
@@ -81,12 +81,12 @@ test "both grids are validated, and have to line up" {
   numbers = [1.0, 2.0]
   good = grid_of(2, numbers)
   bad = Grid { ..good, first: 1 }
-  expect summary_of([], bad, none, []) fails :bad_layout
-  expect summary_of([], good, bad, []) fails :bad_layout
-  expect summary_of([], good, Grid { ..good, frame: unit_frame(1, 1) }, []) fails :different_frames
+  expect summarize([], bad, none, []) fails :bad_layout
+  expect summarize([], good, bad, []) fails :bad_layout
+  expect summarize([], good, Grid { ..good, frame: unit_frame(1, 1) }, []) fails :different_frames
 }
 
 test "a bad percentage is named, even for an empty zone" {
   numbers = [1.0]
-  expect summary_of([], grid_of(1, numbers), none, [50.0, 101.0]) fails :bad_percent(1)
+  expect summarize([], grid_of(1, numbers), none, [50.0, 101.0]) fails :bad_percent(1)
 }
