@@ -11,3 +11,6 @@ compile() {
 compile demo
 dist/demo > dist/demo.txt
 diff hosts/c/demo.txt dist/demo.txt
+
+compile calls
+dist/calls

@@ -1,0 +1,104 @@
+// Tests what only a C caller can get wrong or see: layouts in memory, zeroed structs and threads.
+#include <math.h>
+#include <pthread.h>
+#include <string.h>
+#include "check.h"
+
+static const gridtotals_Point corners[] = {{0, 0}, {1.5, 0}, {1.5, 2}, {0, 2}};
+static const gridtotals_Polygon district = {.outer = {corners, COUNT(corners)}};
+
+// Two bands side by side, stored from the last row up, with padding after each row.
+static const int16_t bands[] = {
+  1, 70, 0, -9999, 777,
+  1, 50, 1, 60, 777,
+};
+
+static gridtotals_Grid band(int index) {
+  return (gridtotals_Grid){
+    .frame = unit_frame(2, 2),
+    .samples = {.kind = gridtotals_Samples_int16, .int16 = {bands, COUNT(bands)}},
+    .first = 5 + index, .row_stride = -5, .column_stride = 2, .nodata = {true, -9999},
+  };
+}
+
+static const gridtotals_LandUse houses = {.code = 1, .weight = 1};
+
+static void test_cover(void) {
+  gridtotals_Frame frame = unit_frame(2, 1);
+  gridtotals_CoverageOrProblem result = gridtotals_cover(&frame, zone_of(&district));
+  CHECK(result.kind == gridtotals_CoverageOrProblem_ok && result.ok.spans.size == 2);
+  gridtotals_Span whole = result.ok.spans.data[0], half = result.ok.spans.data[1];
+  CHECK(whole.row == 0 && whole.column == 0 && whole.count == 1 && whole.fraction == 1);
+  CHECK(half.row == 0 && half.column == 1 && half.count == 1 && half.fraction == 0.5);
+  CHECK(result.ok.off_grid == 1.5);
+  gridtotals_drop_Coverage(&result.ok);
+}
+
+static void test_summarize(void) {
+  gridtotals_Grid noise = band(1);
+  double percent = 50;
+  gridtotals_SummaryOrProblem result =
+    gridtotals_summarize(zone_of(&district), &noise, no_weights, (gridtotals_F64Slice){&percent, 1});
+  CHECK(result.kind == gridtotals_SummaryOrProblem_ok && result.ok.statistics.is_some);
+  CHECK(result.ok.areas.known == 2.5 && result.ok.areas.missing == 0.5);
+  gridtotals_Statistics found = result.ok.statistics.value;
+  CHECK(found.total == 150 && found.mean == 60 && found.percentiles.data[0] == 60);
+  gridtotals_drop_Summary(&result.ok);
+}
+
+static void test_distribute(void) {
+  gridtotals_Grid land = band(0);
+  gridtotals_DistributionOrProblem result =
+    gridtotals_distribute(zone_of(&district), 50, &land, (gridtotals_LandUseSlice){&houses, 1});
+  CHECK(result.kind == gridtotals_DistributionOrProblem_ok);
+  int64_t homes[2][2] = {{0}};
+  for (size_t i = 0; i < result.ok.placements.size; i++) {
+    gridtotals_Placement at = result.ok.placements.data[i];
+    homes[at.row][at.column] += at.homes;
+  }
+  CHECK(homes[0][0] == 20 && homes[0][1] == 10 && homes[1][0] == 20 && homes[1][1] == 0);
+  gridtotals_drop_Distribution(&result.ok);
+}
+
+static void check_refused(const gridtotals_Polygon *shape, gridtotals_Grid land, int kind, const char *words) {
+  gridtotals_DistributionOrProblem result =
+    gridtotals_distribute(zone_of(shape), 5, &land, (gridtotals_LandUseSlice){&houses, 1});
+  CHECK(result.kind == gridtotals_DistributionOrProblem_failed && result.failed.kind == kind);
+
+  char line[200];
+  gridtotals_Text message = gridtotals_describe(&result.failed);
+  snprintf(line, sizeof line, "%.*s", (int)message.size, message.data);
+  CHECK(strstr(line, words));
+  gridtotals_drop_Text(&message);
+}
+
+static void test_refusals(void) {
+  check_refused(&district, (gridtotals_Grid){0}, gridtotals_Problem_bad_frame, "a frame needs");
+  check_refused(&(gridtotals_Polygon){0}, band(0), gridtotals_Problem_no_suitable_cell, "no suitable cell");
+
+  gridtotals_Grid no_array = band(0), no_stride = band(0);
+  no_array.samples = (gridtotals_Samples){0};
+  no_stride.column_stride = 0;
+  check_refused(&district, no_array, gridtotals_Problem_bad_layout, "outside its array");
+  check_refused(&district, no_stride, gridtotals_Problem_bad_layout, "stride is 0");
+
+  gridtotals_Point broken[] = {{0, 0}, {1, 0}, {NAN, 1}};
+  check_refused(&(gridtotals_Polygon){.outer = {broken, 3}}, band(0), gridtotals_Problem_bad_point,
+    "point 2 of ring 0 of polygon 0");
+}
+
+static void *test_all(void *unused) {
+  for (int i = 0; i < 200; i++) {
+    test_cover();
+    test_summarize();
+    test_distribute();
+    test_refusals();
+  }
+  return unused;
+}
+
+int main(void) {
+  pthread_t threads[4];
+  for (size_t i = 0; i < COUNT(threads); i++) CHECK(pthread_create(&threads[i], NULL, test_all, NULL) == 0);
+  for (size_t i = 0; i < COUNT(threads); i++) CHECK(pthread_join(threads[i], NULL) == 0);
+}
