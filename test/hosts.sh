@@ -14,3 +14,6 @@ diff hosts/c/demo.txt dist/demo.txt
 
 compile calls
 dist/calls
+
+compile large
+dist/large
