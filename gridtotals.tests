@@ -1,0 +1,141 @@
+// Tests the exports together, on generated input.
+
+import random
+import ./src/distribution { LandUse, distribute }
+import ./src/frame { Point }
+import ./src/grid { Grid }
+import ./src/shapes { grid_of, unit_frame }
+import ./src/summary { summarize }
+
+const size = 4
+const missing = -1.0
+
+fn random_ring(edit rng: random.Rng) -> List<Point> {
+  List.filled_by(3 + rng.below(4), _ => Point {
+    x: rng.float() * 6.0 - 1.0,
+    y: rng.float() * 6.0 - 1.0,
+  })
+}
+
+// Each is missing, or a whole number from 0 to 3.
+fn random_values(edit rng: random.Rng) -> List<F64> {
+  List.filled_by(size * size, _ => F64(rng.below(5) - 1))
+}
+
+fn fractions(zone: [Polygon]) -> List<F64> {
+  var cells = List.filled(size * size, 0.0)
+  for span in cover(unit_frame(size, size), zone).spans {
+    for i in 0..span.count { cells[span.row * size + span.column + i] += span.fraction }
+  }
+
+  cells
+}
+
+fn add_up(term: fn(Int) -> F64) -> F64 {
+  var total = 0.0
+  for i in 0..size * size { total += term(i) }
+  total
+}
+
+test "a summary agrees with plain sums over the coverage" (seed: u64) {
+  var rng = random.new(seed)
+  (outer, hole) = (random_ring(edit rng), random_ring(edit rng))
+  zone = [Polygon { outer, holes: [hole] }]
+  (values, given) = (random_values(edit rng), random_values(edit rng))
+  percent = F64(rng.below(101))
+  summary = summarize(zone, grid_of(size, values), grid_of(size, given), [percent])
+
+  covered = fractions(zone)
+  known = List.filled_by(size * size, i => if values[i] == missing or given[i] == missing {
+    0.0
+  } else {
+    covered[i]
+  })
+
+  expect summary.areas.known.is_near(add_up(i => known[i]), 1e-12)
+  expect summary.areas.missing.is_near(add_up(i => covered[i] - known[i]), 1e-12)
+
+  weight = add_up(i => known[i] * given[i])
+  expect (summary.statistics is none) == (weight == 0.0)
+  found = summary.statistics else return
+  expect found.weight.is_near(weight, 1e-12)
+  expect found.total.is_near(add_up(i => known[i] * given[i] * values[i]), 1e-12)
+  expect found.mean.is_near(found.total / weight, 1e-12)
+
+  at = found.percentiles[0]
+  wanted = weight * percent / 100.0
+  expect found.min <= at <= found.max
+  expect add_up(i => if values[i] < at { known[i] * given[i] } else { 0.0 }) <= wanted + 1e-12
+  expect add_up(i => if values[i] <= at { known[i] * given[i] } else { 0.0 }) >= wanted - 1e-12
+}
+
+test "each cell gets its share of the homes, to within one" (seed: u64, homes: u32) {
+  var rng = random.new(seed)
+  outer = random_ring(edit rng)
+  district = [Polygon { outer, holes: [] }]
+  codes = random_values(edit rng)
+  uses = [LandUse { code: 1, weight: 0.3 }, LandUse { code: 2, weight: 2.0 }]
+
+  covered = fractions(district)
+  weights = List.filled_by(size * size, i => {
+    covered[i] * if codes[i] == 1.0 { 0.3 } else if codes[i] == 2.0 { 2.0 } else { 0.0 }
+  })
+
+  whole = add_up(i => weights[i])
+  if whole == 0.0 {
+    expect distribute(district, homes, grid_of(size, codes), uses) fails :no_suitable_cell(_)
+    return
+  }
+
+  var placed = List.filled(size * size, 0)
+  for at in distribute(district, homes, grid_of(size, codes), uses).placements {
+    expect placed[at.row * size + at.column] == 0
+    placed[at.row * size + at.column] = at.homes
+  }
+
+  // The margin is for this test's floats.
+  for i, count in placed {
+    expect (F64(count) - F64(homes) * weights[i] / whole).abs() < 1.001
+  }
+}
+
+type Far = Int where -1_000_000_000 <= it <= 1_000_000_000
+
+test "far points, however tangled, give fractions from 0 to 1" (corners: List<(Far, Far)>) {
+  outer = corners.map(((x, y)) => Point { x: F64(x), y: F64(y) })
+  expect fractions([Polygon { outer, holes: [] }]).all(fraction => 0.0 <= fraction <= 1.0)
+}
+
+test "any numbers give an answer or a refusal" (
+  corner: Point,
+  numbers: [F64; 4],
+  weights: [F64; 4],
+  layout: [i8; 3],
+  percent: F64,
+  homes: Int,
+  weight: F64,
+) {
+  outer = [corner, Point { x: 2.0, y: 0.0 }, Point { x: 2.0, y: 2.0 }, Point { x: 0.0, y: 2.0 }]
+  zone = [Polygon { outer, holes: [] }]
+  plain = grid_of(2, numbers)
+  values =
+    each(plain, Grid { ..plain, first: layout[0], row_stride: layout[1], column_stride: layout[2] })
+
+  {
+    if summarize(zone, values, grid_of(2, weights), [percent]).statistics is some(found) {
+      expect found.total.is_finite() and found.min <= found.mean <= found.max
+    }
+  } catch problem {
+    expect not describe(problem).is_empty()
+  }
+
+  {
+    found = distribute(zone, homes, values, [
+      LandUse { code: 0, weight },
+      LandUse { code: 1, weight: 1.0 },
+    ])
+    expect found.placements.sum(at => at.homes) == homes
+  } catch problem {
+    expect not describe(problem).is_empty()
+  }
+}
