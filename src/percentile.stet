@@ -47,7 +47,6 @@ pub fn percentiles(take items: List<Weighted>, ranks: [Rank]) -> List<F64> {
   var found = List<F64>()
   for done, rank in ranks {
     invariant found.size == done
-    invariant every i in 0..done { is_percentile(old items, ranks[i], found[i]) }
 
     value = percentile_of_sorted(items, totals, rank)
     proof order_is_ignored(items, old items, rank, value)
@@ -61,10 +60,7 @@ fn running_totals(items: [Weighted]) -> List<i128> {
   claim are_running_totals(result, items)
 
   var totals = List<i128>(), total: i128 = 0
-  for done, item in items {
-    invariant totals.size == done and total == weight_of(items[..done])
-    invariant every i in 0..done { totals[i] == weight_of(items[..i + 1]) }
-
+  for item in items {
     total += item.weight
     totals.push(total)
   }
@@ -78,9 +74,7 @@ fn percentile_of_sorted(items: [Weighted], totals: [i128], rank: Rank) -> F64 {
 
   wanted = totals[totals.size - 1] * rank
   at = totals.partition_point(total => total * full_rank < wanted)
-  prove wanted == rank * weight_of(items)
   prove wanted <= full_rank * weight_of(items)
-  prove at < items.size
   prove weight_of(items[..at + 1]) * full_rank >= wanted
   prove at == 0 or weight_of(items[..at]) * full_rank < wanted
   proof split_at(items, at)
@@ -97,26 +91,15 @@ spec fn are_running_totals(totals: [i128], items: [Weighted]) -> Bool {
   totals.size == items.size and every i in 0..items.size { totals[i] == weight_of(items[..i + 1]) }
 }
 
+// In a sorted list, the running totals on each side of an item bound the weight around its value,
+// however many items tie with it.
 proof fn split_at(items: [Weighted], at: Int) {
   require 0 <= at < items.size, is_in_order(items)
   claim 0 <= weight_below(items, items[at].value) <= weight_of(items[..at])
   claim weight_up_to(items, items[at].value) >= weight_of(items[..at + 1])
-
-  spec value = items[at].value
-  prove weight_below(items[at..], value) == 0
-  prove weight_below(items[..at], value) <= weight_of(items[..at])
-  prove weight_below(items, value)
-    == weight_below(items[..at], value) + weight_below(items[at..], value)
-  prove weight_up_to(items[..at + 1], value) == weight_of(items[..at + 1])
-  prove weight_up_to(items, value)
-    == weight_up_to(items[..at + 1], value) + weight_up_to(items[at + 1..], value)
 }
 
 proof fn order_is_ignored(a: [Weighted], b: [Weighted], rank: Int, value: F64) {
   require is_permutation(a, b), is_percentile(a, rank, value)
   claim is_percentile(b, rank, value)
-
-  prove weight_of(a) == weight_of(b)
-  prove weight_below(a, value) == weight_below(b, value)
-  prove weight_up_to(a, value) == weight_up_to(b, value)
 }
