@@ -60,3 +60,12 @@ test "NaN and the nodata mark are missing in each type, and 0 isn't" {
   expect pair(:uint8([0, 255]), 255.0) == (0.0, none)
   expect pair(:uint8([0, 255]), none) == (0.0, 255.0)
 }
+
+test "an array of any type has to be long enough" {
+  expect pair(:float64([1.0]), none) fails :bad_layout
+  expect pair(:float32([1.0]), none) fails :bad_layout
+  expect pair(:int32([1]), none) fails :bad_layout
+  expect pair(:int16([1]), none) fails :bad_layout
+  expect pair(:uint16([1]), none) fails :bad_layout
+  expect pair(:uint8([1]), none) fails :bad_layout
+}
