@@ -8,9 +8,24 @@
 
 ## Rules that must always hold
 1. A district's homes are whole numbers that add up exactly to its total.
-2. No home lands on water, on another excluded cell, or outside its district.
+2. No home lands on water, on another excluded cell, or on a cell that its district doesn't reach.
 3. A district with no suitable cell is reported, and one that has a suitable cell never is.
 4. A missing value is never counted as zero, or as any other number.
 5. A cell counts for as much of it as the zone covers, and holes don't count.
 6. A percentile is a value from the zone, with the asked share of the weight at or below it.
-7. Bad input gets an error. It never crashes the job, or reads outside the job's arrays.
+7. Bad shapes, grids and numbers get an error. They never crash the job, or cause a read outside its arrays.
+
+## Other rules
+- Points are rounded to a billionth of a cell, and so are fractions. A cover below 10⁻⁸ of a cell (1 cm² of a hectare) counts as none, so a cell that a zone only touches isn't in it.
+- A frame has 1 to 10⁹ rows and columns, and a point has to be within 10⁹ cells of its origin.
+- A ring that crosses itself encloses the ground that it goes round an odd number of times. One with fewer than three points encloses nothing.
+- A stride of 0 is refused, unless the grid has just one row or column in that direction.
+- For a `float` grid, `nodata` is rounded to a float before it's compared.
+- A grid of weights has exactly the same frame as the values. A weight is taken to be spread evenly over its cell, so a border cell's homes count towards each zone by its fraction.
+- An infinite value, or a negative or infinite weight, is refused if it's in a cell of the zone that isn't missing. So are values and weights whose products overflow, from about 10²⁹⁹.
+- A zone with no cell that counts has no statistics, and not a total of 0.
+- Percentages are rounded to six decimal places. 0 gives the minimum, and 100 the maximum.
+- A cell's share of the homes goes by its covered fraction times its land use's weight.
+- Roundings are spread over the map, and don't go to the largest remainders. So a cell can get one home more than a slightly heavier one. The same input always gives the same homes.
+- A district with no suitable cell is reported even if it has no homes.
+- A land-use code may be listed only once.
