@@ -5,7 +5,7 @@
 // and the memory go by the length of the borders, and not by the size of the grid.
 
 import math { ExactSum }
-import ./frame { Frame, Position, side }
+import ./frame { Extent, Frame, Index, Position, max_cells, side }
 import ./outline { Border, Polygon, outline }
 import ./problem { Problem }
 
@@ -19,7 +19,22 @@ const min_cover = 10
 pub type Cover = Int where min_cover <= it <= whole_cell
 
 // `count` cells of one row, from `column` on, that each have the same cover.
-pub data Run { row: Int, column: Int, count: Int, cover: Cover }
+pub data Run { row: Index, column: Index, count: Extent, cover: Cover }
+
+pub spec fn are_inside(runs: [Run], rows: Int, columns: Int) -> Bool {
+  every run in runs { run.row < rows and run.column + run.count <= columns }
+}
+
+// Each run ends before any later one begins, so no cell is in two of them.
+pub spec fn are_in_order(runs: [Run]) -> Bool {
+  every j in 0..runs.size {
+    every i in 0..j { ends_before(runs[i], runs[j].row, runs[j].column) }
+  }
+}
+
+pub spec fn ends_before(run: Run, row: Int, column: Int) -> Bool {
+  run.row < row or (run.row == row and run.column + run.count <= column)
+}
 
 pub spec fn is_covered(runs: [Run], row: Int, column: Int) -> Bool {
   any run in runs {
@@ -31,12 +46,20 @@ pub spec fn is_covered(runs: [Run], row: Int, column: Int) -> Bool {
 pub data Footprint { runs: List<Run>, off_grid: F64 }
 
 pub fn footprint(frame: Frame, zone: [Polygon]) -> Footprint fails Problem {
+  claim if succeeds { are_inside(result.runs, frame.rows, frame.columns) }
+  claim if succeeds { are_in_order(result.runs) }
+
   frame.validate()
   borders = outline(frame, zone)
 
   var steps = List<Step>()
-  for border in borders { add_border(edit steps, frame, border) }
-  runs = to_runs(steps, frame.columns)
+  for border in borders {
+    invariant are_on_grid(steps, frame.rows, frame.columns)
+
+    add_border(edit steps, frame.rows, frame.columns, border)
+  }
+
+  runs = to_runs(steps, frame.rows, frame.columns)
   Footprint { off_grid: area_off_grid(frame, borders, runs), runs }
 }
 
@@ -45,27 +68,33 @@ pub fn in_cells(billionths: i128) -> F64 { F64(billionths) / F64(whole_cell) }
 
 // From this cell to the end of its row, the covered area changes by `change`. That's in square
 // billionths, and doubled so that a triangle's is whole. `column` may be just past the last.
-type Step { row: Int, column: Int, change: Int }
+type Step { row: Index, column: Int, change: Int } where 0 <= column <= max_cells
+
+spec fn are_on_grid(steps: [Step], rows: Int, columns: Int) -> Bool {
+  every step in steps { step.row < rows and step.column <= columns }
+}
 
 const doubled_area_per_cover = 2 * side * side / whole_cell
 
-fn add_border(edit steps: List<Step>, frame: Frame, border: Border) {
+fn add_border(edit steps: List<Step>, rows: Extent, columns: Extent, border: Border) {
+  claim if are_on_grid(old steps, rows, columns) { are_on_grid(steps, rows, columns) }
+
   var y = max(border.from, 0)
-  end = min(border.to, frame.rows * side)
+  end = min(border.to, rows * side)
   while y < end {
     row = y / side
     next = min((row + 1) * side, end)
     (a, b) = (border.line.x_at(y), border.line.x_at(next))
     piece = Piece { row, left: min(a, b), right: max(a, b), height: next - y }
-    add_piece(edit steps, frame.columns, piece, border.crossing.sign)
+    add_piece(edit steps, columns, piece, border.crossing.sign)
     y = next
   }
 }
 
 // The part of a border that's in one row.
-type Piece { row: Int, left: Position, right: Position, height: Int }
+type Piece { row: Index, left: Position, right: Position, height: Int }
 
-fn add_piece(edit steps: List<Step>, columns: Int, piece: Piece, sign: Int) {
+fn add_piece(edit steps: List<Step>, columns: Extent, piece: Piece, sign: Int) {
   // A piece that's left of the grid acts on column 0, and one that's right of it acts on no cell.
   first = piece.left.floor_div(side).clamp(0, columns)
   past = (piece.right.floor_div(side) + 1).clamp(0, columns)
@@ -92,12 +121,19 @@ fn Piece.area_to_right(self, column: Int) -> Int {
 fn Piece.height_up_to(self, x: Int) -> Int { Int(i128(@height) * (x - @left) / (@right - @left)) }
 
 // Each row's steps add up to 0, so one running total serves for all of them.
-fn to_runs(take steps: List<Step>, columns: Int) -> List<Run> {
+fn to_runs(take steps: List<Step>, rows: Extent, columns: Extent) -> List<Run> {
+  proved require are_on_grid(steps, rows, columns)
+  claim are_inside(result, rows, columns) and are_in_order(result)
+
   steps.sort_by_int(step => step.row * (columns + 1) + step.column)
 
   var runs = List<Run>(), area: i128 = 0
   for i in 1..steps.size {
+    invariant are_inside(runs, rows, columns) and are_in_order(runs)
+    invariant every run in runs { ends_before(run, steps[i - 1].row, steps[i - 1].column) }
+
     (step, next) = (steps[i - 1], steps[i])
+    prove step.row < next.row or (step.row == next.row and step.column <= next.column)
     area += step.change
     if next.row != step.row or next.column == step.column { continue }
 

@@ -1,4 +1,4 @@
-import ./frame { max_cells }
+import ./frame { Index }
 import ./shapes { box, grid_of }
 
 const water = 0.0
@@ -71,8 +71,6 @@ test "sparse homes are spread over the whole district" {
   placements = distribute(district, 16, grid_of(16, codes), uses).placements
   expect Set.of(placements.map(placement => (placement.row / 4, placement.column / 4))).size == 16
 }
-
-type Index = Int where 0 <= it < max_cells
 
 test "the z order interleaves the bits" (row: Index, column: Index) {
   var expected = 0

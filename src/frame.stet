@@ -11,6 +11,10 @@ pub const max_cells = 1_000_000_000
 
 const max_position = max_cells * side
 
+// A frame's number of rows or columns, and the index of one.
+pub type Extent = Int where 1 <= it <= max_cells
+pub type Index = Int where 0 <= it < max_cells
+
 pub type Position = Int where -max_position <= it <= max_position
 
 // A place on the map, in the same coordinates as the frame.
