@@ -9,7 +9,7 @@ pub const side = 1_000_000_000
 // This is as many cells as keeps the difference of two positions within an Int.
 pub const max_cells = 1_000_000_000
 
-const max_position = max_cells * side
+pub const max_position = max_cells * side
 
 // A frame's number of rows or columns, and the index of one.
 pub type Extent = Int where 1 <= it <= max_cells

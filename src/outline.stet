@@ -5,7 +5,9 @@
 // twice or less than never. So a sweep goes down the rows, and keeps the stretches of each edge
 // that have the zone on just one side.
 
-import ./frame { Frame, GridPoint, Point, Position }
+must not panic
+
+import ./frame { Frame, GridPoint, Point, Position, max_position }
 import ./problem { PointIndex, Problem }
 
 // The ground that's inside `outer`, and inside none of the holes. A ring may run either way round,
@@ -18,9 +20,13 @@ pub data Line { top: GridPoint, bottom: GridPoint } where top.y < bottom.y
 pub fn Line.x_at(self, y: Position) -> Position {
   require @top.y <= y <= @bottom.y
 
+  claim min(@top.x, @bottom.x) <= result <= max(@top.x, @bottom.x)
+
   run = i128(@bottom.x - @top.x) * (y - @top.y)
   @top.x + Int(run.floor_div(@bottom.y - @top.y))
 }
+
+fn Line.spans(self, from: Position, to: Position) -> Bool { @top.y <= from < to <= @bottom.y }
 
 fn Line.is_wholly_left_of(self, other: Line) -> Bool {
   max(@top.x, @bottom.x) < min(other.top.x, other.bottom.x)
@@ -34,19 +40,26 @@ pub table Crossing | sign: Int {
 
 // The stretch of a line from y = `from` to y = `to`.
 pub data Border { line: Line, from: Position, to: Position, crossing: Crossing }
+  where line.top.y <= from <= to <= line.bottom.y
 
 // Returns the zone's borders, apart from horizontal ones, which enclose no area.
 pub fn outline(frame: Frame, zone: [Polygon]) -> List<Border> fails Problem {
-  var edges = List<Edge>(), rings = List<Ring>()
+  claim terminates
+
+  var edges = List<Edge>(), walker = Walker {}
   for polygon, shape in zone {
-    for ring in 0..=shape.holes.size {
-      points = if ring == 0 { shape.outer } else { shape.holes[ring - 1] }
-      add_edges(edit edges, locate_ring(frame, points, polygon, ring), rings.size)
-      rings.push(Ring { polygon, is_hole: ring > 0 })
+    invariant are_new(edges, walker.rings.size)
+
+    outer = walker.add_polygon(shape.holes.size)
+    add_edges(edit edges, locate_ring(frame, shape.outer, polygon, 0), outer)
+    for hole, points in shape.holes {
+      invariant are_new(edges, outer + 1 + hole)
+
+      add_edges(edit edges, locate_ring(frame, points, polygon, 1 + hole), outer + 1 + hole)
     }
   }
 
-  sweep(edges, Walker { rings, exclusions: List.filled(zone.size, 1) })
+  sweep(edges, walker)
 }
 
 fn locate_ring(frame: Frame, points: [Point], polygon: Int, ring: Int) -> List<GridPoint>
@@ -62,8 +75,16 @@ fn locate_ring(frame: Frame, points: [Point], polygon: Int, ring: Int) -> List<G
 
 // `crossing` is what the edge has been since y = `since`, and is none while it isn't a border.
 type Edge { line: Line, ring: Size, since: Position, crossing: Crossing? = none }
+  where line.top.y <= since <= line.bottom.y
+
+// No edge has been swept yet, and each belongs to one of the rings.
+spec fn are_new(edges: [Edge], ring_count: Int) -> Bool {
+  every edge in edges { edge.ring < ring_count and edge.since == edge.line.top.y }
+}
 
 fn add_edges(edit edges: List<Edge>, points: [GridPoint], ring: Size) {
+  claim if are_new(old edges, ring) { are_new(edges, ring + 1) }
+
   var previous = points.last() else return
   for point in points {
     if previous.y != point.y {
@@ -77,6 +98,8 @@ fn add_edges(edit edges: List<Edge>, points: [GridPoint], ring: Size) {
 
 // Ends the edge's present stretch at y, and begins another.
 fn Edge.change(edit self, y: Position, next: Crossing?, edit borders: List<Border>) {
+  require @since <= y <= @line.bottom.y
+
   if @crossing is some(crossing) {
     borders.push(Border { line: @line, from: @since, to: y, crossing })
   }
@@ -90,14 +113,38 @@ type Ring { polygon: Size, is_hole: Bool, is_inside: Bool = false }
 // Someone who walks from left to right, and knows whether they're in the zone. A whole walk crosses
 // each ring an even number of times, so it leaves them ready for the next.
 type Walker {
-  rings: List<Ring>,
+  rings: List<Ring> = [],
   // For each polygon, the holes that they're in, plus 1 if they're outside its outer ring.
-  exclusions: List<Int>,
+  exclusions: List<Int> = [],
   polygons_entered: Int = 0,
+}
+  claim every ring in @rings { ring.polygon < @exclusions.size }
+  claim every polygon, count in @exclusions {
+    count == @rings.count(ring => excludes(ring, polygon))
+  }
+  claim @polygons_entered == @exclusions.count(count => count == 0)
+
+spec fn excludes(ring: Ring, polygon: Int) -> Bool {
+  ring.polygon == polygon and ring.is_inside == ring.is_hole
+}
+
+// Returns the index of the polygon's outer ring, which its holes follow.
+fn Walker.add_polygon(edit self, hole_count: Size) -> Size {
+  claim result == old @rings.size and @rings.size == result + 1 + hole_count
+
+  (outer, polygon) = (@rings.size, @exclusions.size)
+  @rings.push(Ring { polygon, is_hole: false })
+  @rings.grow_by(hole_count, Ring { polygon, is_hole: true })
+  @exclusions.push(1)
+  outer
 }
 
 // Returns none if the walker is as much in or out of the zone as before.
 fn Walker.cross(edit self, ring_index: Size) -> Crossing? {
+  require ring_index < @rings.size
+
+  claim @rings.size == old @rings.size
+
   edit ring = @rings[ring_index]
   ring.is_inside = not ring.is_inside
 
@@ -117,23 +164,34 @@ fn Walker.cross(edit self, ring_index: Size) -> Crossing? {
 
 // Goes down in bands in which no edge begins, ends or crosses another, and walks across each.
 fn sweep(take waiting: List<Edge>, take walker: Walker) -> List<Border> {
+  proved require are_new(waiting, walker.rings.size)
+
   waiting.sort_by_int(edge => -edge.line.top.y)
 
   var borders = List<Border>(), active = List<Edge>()
   var y = waiting.last()?.line.top.y else return borders
   while not (waiting.is_empty() and active.is_empty()) {
+    invariant are_waiting(waiting, y) and are_new(waiting, walker.rings.size)
+    invariant are_active(active, y, walker.rings.size)
+    decreases max_position - y
+
     while waiting.last() is some(edge) and edge.line.top.y == y {
+      invariant are_waiting(waiting, y) and are_new(waiting, walker.rings.size)
+      invariant are_active(active, y, walker.rings.size)
+      invariant not (waiting.is_empty() and active.is_empty())
+
       active.push(edge)
       _ = waiting.pop()
     }
 
-    end = order_band(edit active, y, next_vertex(waiting, active))
-    for edit edge in active {
-      crossing = walker.cross(edge.ring)
-      if crossing != edge.crossing { edge.change(y, crossing, edit borders) }
-      if edge.line.bottom.y == end { edge.change(end, none, edit borders) }
-    }
-
+    prove are_waiting(waiting, y + 1)
+    bottom = next_vertex(waiting, active)
+    prove y < bottom
+    prove are_waiting(waiting, bottom)
+    end = order_band(edit active, y, bottom)
+    prove are_waiting(waiting, end)
+    prove are_active(active, y, walker.rings.size)
+    walk_band(edit active, y, end, edit walker, edit borders)
     active.retain(edge => edge.line.bottom.y > end)
     y = end
   }
@@ -141,8 +199,46 @@ fn sweep(take waiting: List<Edge>, take walker: Walker) -> List<Border> {
   borders
 }
 
+// Crosses the edges from left to right, in the band from `top` to `bottom`.
+fn walk_band(
+  edit edges: [Edge],
+  top: Position,
+  bottom: Position,
+  edit walker: Walker,
+  edit borders: List<Border>,
+) {
+  proved require top < bottom and are_active(edges, top, walker.rings.size)
+  claim walker.rings.size == old walker.rings.size
+  claim every edge in edges { edge.ring < walker.rings.size and edge.since <= bottom }
+
+  for edit edge in edges {
+    crossing = walker.cross(edge.ring)
+    if crossing != edge.crossing { edge.change(top, crossing, edit borders) }
+    if edge.line.bottom.y == bottom { edge.change(bottom, none, edit borders) }
+  }
+}
+
+// The edges begin at or below y, and the first to begin is last in the list.
+spec fn are_waiting(edges: [Edge], y: Int) -> Bool {
+  every j, edge in edges {
+    y <= edge.line.top.y and every i in 0..j { edge.line.top.y <= edges[i].line.top.y }
+  }
+}
+
+spec fn are_active(edges: [Edge], y: Int, ring_count: Int) -> Bool {
+  every edge in edges {
+    edge.ring < ring_count and edge.since <= y < edge.line.bottom.y
+  }
+}
+
 // Returns the next y at which an edge begins or ends.
 fn next_vertex(waiting: [Edge], active: [Edge]) -> Position {
+  require not (waiting.is_empty() and active.is_empty())
+
+  claim every edge in active { result <= edge.line.bottom.y }
+  claim if waiting.last() is some(next) { result <= next.line.top.y }
+  claim waiting.last()?.line.top.y == result or any edge in active { result == edge.line.bottom.y }
+
   var y = waiting.last()?.line.top.y else active[0].line.bottom.y
   for edge in active { y = min(y, edge.line.bottom.y) }
   y
@@ -151,7 +247,13 @@ fn next_vertex(waiting: [Edge], active: [Edge]) -> Position {
 // Sorts the edges from left to right just below `top`, and returns how far down towards `bottom`
 // that order holds. The first two edges to cross are always neighbors.
 fn order_band(edit edges: [Edge], top: Position, bottom: Position) -> Position {
+  proved require top < bottom and every edge in edges { edge.line.spans(top, bottom) }
+  claim top < result <= bottom and is_permutation(edges, old edges)
+
+  prove is_strict_weak_order(edges, (a, b) => is_left_of(a.line, b.line, top, bottom))
   edges.sort_with((a, b) => is_left_of(a.line, b.line, top, bottom))
+  prove every edge in edges { edge.line.spans(top, bottom) }
+  prove every i in 1..edges.size { edges[i - 1].line.x_at(top) <= edges[i].line.x_at(top) }
 
   var end = bottom
   for i in 1..edges.size {
@@ -162,6 +264,12 @@ fn order_band(edit edges: [Edge], top: Position, bottom: Position) -> Position {
 }
 
 fn is_left_of(a: Line, b: Line, top: Position, bottom: Position) -> Bool {
+  require a.spans(top, bottom), b.spans(top, bottom)
+  claim never panics
+  claim result
+    == (a.x_at(top) < b.x_at(top)
+      or (a.x_at(top) == b.x_at(top) and a.x_at(bottom) < b.x_at(bottom)))
+
   if b.is_wholly_left_of(a) { return false }
   if a.is_wholly_left_of(b) { return true }
 
@@ -172,6 +280,10 @@ fn is_left_of(a: Line, b: Line, top: Position, bottom: Position) -> Bool {
 // Returns the y at which `left` crosses `right`, or `bottom` if it doesn't. That's always below
 // `top`, so that the sweep moves on.
 fn meeting(left: Line, right: Line, top: Position, bottom: Position) -> Position {
+  require left.spans(top, bottom), right.spans(top, bottom)
+  proved require left.x_at(top) <= right.x_at(top)
+  claim top < result <= bottom
+
   if left.is_wholly_left_of(right) { return bottom }
 
   overshoot = left.x_at(bottom) - right.x_at(bottom)
