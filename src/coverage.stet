@@ -4,9 +4,11 @@
 // again. Only the cells that a border passes through differ from their left neighbors, so the work
 // and the memory go by the length of the borders, and not by the size of the grid.
 
+must not panic
+
 import math { ExactSum }
 import ./frame { Extent, Frame, Index, Position, max_cells, side }
-import ./outline { Border, Polygon, outline }
+import ./outline { Border, Crossing, Polygon, outline }
 import ./problem { Problem }
 
 // Covered areas are whole billionths of a cell.
@@ -49,6 +51,8 @@ pub fn footprint(frame: Frame, zone: [Polygon]) -> Footprint fails Problem {
   claim if succeeds { are_inside(result.runs, frame.rows, frame.columns) }
   claim if succeeds { are_in_order(result.runs) }
 
+  claim terminates
+
   frame.validate()
   borders = outline(frame, zone)
 
@@ -60,7 +64,7 @@ pub fn footprint(frame: Frame, zone: [Polygon]) -> Footprint fails Problem {
   }
 
   runs = to_runs(steps, frame.rows, frame.columns)
-  Footprint { off_grid: area_off_grid(frame, borders, runs), runs }
+  Footprint { off_grid: area_off_grid(frame.rows, frame.columns, borders, runs), runs }
 }
 
 // Returns an area that's in billionths as a number of cells.
@@ -86,15 +90,16 @@ fn add_border(edit steps: List<Step>, rows: Extent, columns: Extent, border: Bor
     next = min((row + 1) * side, end)
     (a, b) = (border.line.x_at(y), border.line.x_at(next))
     piece = Piece { row, left: min(a, b), right: max(a, b), height: next - y }
-    add_piece(edit steps, columns, piece, border.crossing.sign)
+    add_piece(edit steps, columns, piece, border.crossing)
     y = next
   }
 }
 
 // The part of a border that's in one row.
 type Piece { row: Index, left: Position, right: Position, height: Int }
+  where left <= right and 0 < height <= side
 
-fn add_piece(edit steps: List<Step>, columns: Extent, piece: Piece, sign: Int) {
+fn add_piece(edit steps: List<Step>, columns: Extent, piece: Piece, crossing: Crossing) {
   // A piece that's left of the grid acts on column 0, and one that's right of it acts on no cell.
   first = piece.left.floor_div(side).clamp(0, columns)
   past = (piece.right.floor_div(side) + 1).clamp(0, columns)
@@ -102,13 +107,17 @@ fn add_piece(edit steps: List<Step>, columns: Extent, piece: Piece, sign: Int) {
   var before = 0
   for column in first..=past {
     area = if column < past { piece.area_to_right(column) } else { 2 * side * piece.height }
-    steps.push(Step { row: piece.row, column, change: sign * (area - before) })
+    steps.push(Step { row: piece.row, column, change: crossing.sign * (area - before) })
     before = area
   }
 }
 
 // Returns the doubled area to the right of the piece, in a cell that it reaches.
-fn Piece.area_to_right(self, column: Int) -> Int {
+fn Piece.area_to_right(self, column: Index) -> Int {
+  require @left < (column + 1) * side and column * side <= @right
+
+  claim 0 <= result <= 2 * side * @height
+
   wall = (column + 1) * side
   if @left == @right { return 2 * (wall - @left) * @height }
 
@@ -118,7 +127,13 @@ fn Piece.area_to_right(self, column: Int) -> Int {
   2 * side * earlier + (wall - from + wall - to) * (@height_up_to(to) - earlier)
 }
 
-fn Piece.height_up_to(self, x: Int) -> Int { Int(i128(@height) * (x - @left) / (@right - @left)) }
+fn Piece.height_up_to(self, x: Position) -> Int {
+  require @left <= x <= @right and @left < @right
+
+  claim 0 <= result <= @height
+
+  Int(i128(@height) * (x - @left) / (@right - @left))
+}
 
 // Each row's steps add up to 0, so one running total serves for all of them.
 fn to_runs(take steps: List<Step>, rows: Extent, columns: Extent) -> List<Run> {
@@ -129,6 +144,7 @@ fn to_runs(take steps: List<Step>, rows: Extent, columns: Extent) -> List<Run> {
 
   var runs = List<Run>(), area: i128 = 0
   for i in 1..steps.size {
+    invariant -i * (1 << 63) <= area <= i * (1 << 63)
     invariant are_inside(runs, rows, columns) and are_in_order(runs)
     invariant every run in runs { ends_before(run, steps[i - 1].row, steps[i - 1].column) }
 
@@ -138,16 +154,18 @@ fn to_runs(take steps: List<Step>, rows: Extent, columns: Extent) -> List<Run> {
     if next.row != step.row or next.column == step.column { continue }
 
     // Borders that were rounded apart can add up to a few billionths more than a whole cell.
-    cover = min(Int((area + doubled_area_per_cover / 2) / doubled_area_per_cover), whole_cell)
+    cover = min((area + doubled_area_per_cover / 2) / doubled_area_per_cover, whole_cell)
     if cover < min_cover { continue }
     count = next.column - step.column
-    push_run(edit runs, Run { row: step.row, column: step.column, count, cover })
+    push_run(edit runs, Run { row: step.row, column: step.column, count, cover: Int(cover) })
   }
 
   runs
 }
 
 fn push_run(edit runs: List<Run>, run: Run) {
+  require run.column + run.count <= max_cells
+
   if edit runs.last() is some(last)
       and last.row == run.row
       and last.column + last.count == run.column
@@ -158,13 +176,13 @@ fn push_run(edit runs: List<Run>, run: Run) {
   }
 }
 
-fn area_off_grid(frame: Frame, borders: [Border], runs: [Run]) -> F64 {
+fn area_off_grid(rows: Extent, columns: Extent, borders: [Border], runs: [Run]) -> F64 {
   var doubled = ExactSum.new(), is_cut_off = false
   for border in borders {
     (a, b) = (border.line.x_at(border.from), border.line.x_at(border.to))
     doubled.add_product(F64(a + b), F64(border.crossing.sign * (border.from - border.to)))
-    if min(a, b) < 0 or max(a, b) > frame.columns * side { is_cut_off = true }
-    if border.from < 0 or border.to > frame.rows * side { is_cut_off = true }
+    if min(a, b) < 0 or max(a, b) > columns * side { is_cut_off = true }
+    if border.from < 0 or border.to > rows * side { is_cut_off = true }
   }
 
   // The two areas are rounded differently, so their difference wouldn't be exactly 0.

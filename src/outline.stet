@@ -5,8 +5,6 @@
 // twice or less than never. So a sweep goes down the rows, and keeps the stretches of each edge
 // that have the zone on just one side.
 
-must not panic
-
 import ./frame { Frame, GridPoint, Point, Position, max_position }
 import ./problem { PointIndex, Problem }
 
