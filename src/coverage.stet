@@ -44,6 +44,18 @@ pub spec fn is_covered(runs: [Run], row: Int, column: Int) -> Bool {
   }
 }
 
+pub spec data CoveredCell { row: Int, column: Int, cover: Cover }
+
+// The zone's cells one by one, which is how the claims about a zone speak of them.
+pub spec fn cells_of(runs: [Run]) -> [CoveredCell] {
+  runs.flat_map(run => cells_before(run, run.column + run.count))
+}
+
+// The run's cells before column `end`.
+pub spec fn cells_before(run: Run, end: Int) -> [CoveredCell] {
+  range_list(run.column, end).map(column => CoveredCell { row: run.row, column, cover: run.cover })
+}
+
 // The runs are in order of row and then column. `off_grid` is the zone's other area, in cells.
 pub data Footprint { runs: List<Run>, off_grid: F64 }
 

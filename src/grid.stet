@@ -50,6 +50,8 @@ pub fn Grid.validate(self) fails Problem {
 pub spec fn Grid.value(self, row: Int, column: Int) -> F64? {
   opaque
 
+  claim if result is some(number) { not number.is_nan() }
+
   index = @first + row * @row_stride + column * @column_stride
   stored = match @samples {
     :float64(items) => try items.get(index)

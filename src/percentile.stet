@@ -12,6 +12,9 @@ pub type Rank = Int where 0 <= it <= full_rank
 
 // Returns none unless the percentage is from 0 to 100.
 pub fn rank_of(percent: F64) -> Rank? {
+  claim (result is not none) == (0.0 <= percent <= 100.0)
+  claim if result is some(rank) { (F64(rank) / 1e6 - percent).abs() <= 5.001e-7 }
+
   if not 0.0 <= percent <= 100.0 { return none }
   (percent * 1e6).round().to_int(0, full_rank)
 }

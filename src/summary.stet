@@ -1,12 +1,12 @@
 // Summarizes the values of a grid that lie in a zone.
 
 import math { ExactSum }
-import ./coverage { Run, footprint, in_cells, whole_cell }
+import ./coverage { CoveredCell, Run, cells_before, cells_of, footprint, in_cells, whole_cell }
 import ./grid { Grid }
 import ./outline { Polygon }
-import ./percentile { Rank, Weighted, percentiles, rank_of }
+import ./percentile { Number, Rank, Weighted, is_percentile, percentiles, rank_of }
 import ./problem { Areas, Cell, Problem }
-import ./weight { Scale }
+import ./weight { Scale, largest_of }
 
 // A cell's weight is its covered fraction, times its value in the grid of weights if there is one.
 // Only the cells that aren't missing and weigh more than 0 count.
@@ -31,6 +31,29 @@ pub data Summary { areas: Areas, statistics: Statistics? }
 // `percents` are the percentiles to find, each from 0 to 100, in any order.
 export fn summarize(zone: [Polygon], values: Grid, weights: Grid?, percents: [F64]) -> Summary
     fails Problem {
+  spec covered = footprint(values.frame, zone)
+  spec cells = cells_of(covered.runs)
+  spec counted = readings_of(cells, values, weights)
+
+  // **Missing.** A missing cell adds to the missing area, and the statistics are of the others.
+  claim if succeeds {
+    identical(result.areas.known, in_cells(known_area(cells, values, weights)))
+      and identical(result.areas.missing, in_cells(missing_area(cells, values, weights)))
+      and identical(result.areas.off_grid, covered.off_grid)
+  }
+
+  claim if succeeds { (result.statistics is none) == counted.is_empty() }
+  claim if succeeds and result.statistics is some(stats) {
+    has_totals(stats, exact_sums(counted)) and has_range_of(stats, counted)
+  }
+
+  // **Percentiles,** in the order that they were asked for.
+  claim if succeeds and result.statistics is some(stats) {
+    stats.percentiles.size == percents.size and every i, percent in percents {
+      rank_of(percent) is some(rank) and is_percentile(scaled(counted), rank, stats.percentiles[i])
+    }
+  }
+
   values.validate()
   if weights is some(grid) {
     grid.validate()
@@ -38,74 +61,75 @@ export fn summarize(zone: [Polygon], values: Grid, weights: Grid?, percents: [F6
   }
 
   var ranks = List<Rank>()
-  for index, percent in percents { ranks.push(rank_of(percent) else fail :bad_percent(index)) }
+  for index, percent in percents {
+    invariant ranks.size == index and every i in 0..index { rank_of(percents[i]) == ranks[i] }
+
+    ranks.push(rank_of(percent) else fail :bad_percent(index))
+  }
 
   found = footprint(values.frame, zone)
   Survey { readings, known, missing } = survey(found.runs, values, weights)
+  prove identical(found, covered)
+  prove identical(readings, counted)
+  prove known == known_area(cells, values, weights)
+    and missing == missing_area(cells, values, weights)
+  statistics = if readings.is_empty() { none } else { statistics_of(readings, ranks) }
+  prove if statistics is some(stats) { has_totals(stats, exact_sums(readings)) }
+  prove if statistics is some(stats) { has_totals(stats, exact_sums(counted)) }
   Summary {
     areas: Areas { known: in_cells(known), missing: in_cells(missing), off_grid: found.off_grid },
-    statistics: if readings.is_empty() { none } else { statistics_of(readings, ranks) },
+    statistics,
   }
 }
 
 // A cell that counts. Its weight is in billionths, as covers are.
-type Reading { value: F64, weight: F64 }
+type Reading { value: Number, weight: F64 }
 
 // The areas are in billionths of a cell.
 type Survey { readings: List<Reading> = [], known: i128 = 0, missing: i128 = 0 }
 
-spec fn given_weight(weights: Grid?, row: Int, column: Int) -> F64? {
-  if weights is some(grid) { grid.value(row, column) } else { 1.0 }
+spec fn given_weight(cell: CoveredCell, weights: Grid?) -> F64? {
+  if weights is some(grid) { grid.value(cell.row, cell.column) } else { 1.0 }
+}
+
+spec fn is_missing(cell: CoveredCell, values: Grid, weights: Grid?) -> Bool {
+  values.value(cell.row, cell.column) is none or given_weight(cell, weights) is none
+}
+
+spec fn known_area(cells: [CoveredCell], values: Grid, weights: Grid?) -> Int {
+  cells.sum(cell => if is_missing(cell, values, weights) { 0 } else { cell.cover })
+}
+
+spec fn missing_area(cells: [CoveredCell], values: Grid, weights: Grid?) -> Int {
+  cells.sum(cell => if is_missing(cell, values, weights) { cell.cover } else { 0 })
 }
 
 // A cell has a reading if it has a value and a weight above 0, and none otherwise.
-spec fn cell_readings(run: Run, column: Int, values: Grid, weights: Grid?) -> [Reading] {
-  value = values.value(run.row, column) else return []
-  weight = given_weight(weights, run.row, column) else return []
-  if weight > 0.0 { [Reading { value, weight: weight * F64(run.cover) }] } else { [] }
+spec fn cell_readings(cell: CoveredCell, values: Grid, weights: Grid?) -> [Reading] {
+  value = values.value(cell.row, cell.column) else return []
+  weight = given_weight(cell, weights) else return []
+  if weight > 0.0 { [Reading { value, weight: weight * F64(cell.cover) }] } else { [] }
 }
 
-// This and the next are about a run's cells before column `end`.
-spec fn run_readings(run: Run, end: Int, values: Grid, weights: Grid?) -> [Reading] {
-  range_list(run.column, end).flat_map(column => cell_readings(run, column, values, weights))
+spec fn readings_of(cells: [CoveredCell], values: Grid, weights: Grid?) -> [Reading] {
+  cells.flat_map(cell => cell_readings(cell, values, weights))
 }
 
-spec fn run_missing(run: Run, end: Int, values: Grid, weights: Grid?) -> Int {
-  range_list(run.column, end).sum(column => {
-    is_missing =
-      values.value(run.row, column) is none or given_weight(weights, run.row, column) is none
-    if is_missing { run.cover } else { 0 }
-  })
-}
-
-spec fn all_readings(runs: [Run], values: Grid, weights: Grid?) -> [Reading] {
-  runs.flat_map(run => run_readings(run, run.column + run.count, values, weights))
-}
-
-spec fn all_missing(runs: [Run], values: Grid, weights: Grid?) -> Int {
-  runs.sum(run => run_missing(run, run.column + run.count, values, weights))
+spec fn Survey.is_of(self, cells: [CoveredCell], values: Grid, weights: Grid?) -> Bool {
+  identical(@readings, readings_of(cells, values, weights))
+    and @known == known_area(cells, values, weights)
+    and @missing == missing_area(cells, values, weights)
 }
 
 fn survey(runs: [Run], values: Grid, weights: Grid?) -> Survey fails Problem {
-  // **Missing.** A missing cell adds to the missing area, and never to the readings.
-  claim if succeeds {
-    identical(result.readings, all_readings(runs, values, weights))
-  }
-
-  claim if succeeds { result.missing == all_missing(runs, values, weights) }
+  claim if succeeds { result.is_of(cells_of(runs), values, weights) }
 
   var found = Survey {}
   for done, run in runs {
-    invariant identical(found.readings, all_readings(runs[..done], values, weights))
-    invariant found.missing == all_missing(runs[..done], values, weights)
+    invariant found.is_of(cells_of(runs[..done]), values, weights)
 
-    spec before = found
     for column in run.column..run.column + run.count {
-      invariant identical(
-        found.readings,
-        before.readings + run_readings(run, column, values, weights),
-      )
-      invariant found.missing == before.missing + run_missing(run, column, values, weights)
+      invariant found.is_of(cells_of(runs[..done]) + cells_before(run, column), values, weights)
 
       found.visit(run, column, values, weights)
     }
@@ -133,21 +157,53 @@ fn weight_at(weights: Grid?, cell: Cell) -> F64? {
   if weights is some(grid) { grid.get(cell.row, cell.column) } else { 1.0 }
 }
 
+spec fn has_totals(stats: Statistics, sums: (F64, F64)) -> Bool {
+  (weight, total) = sums
+  weight.is_finite()
+    and total.is_finite()
+    and identical(stats.weight, weight / F64(whole_cell))
+    and identical(stats.total, total / F64(whole_cell))
+    and identical(stats.mean, (total / weight).clamp(stats.min, stats.max))
+}
+
+spec fn has_range_of(stats: Statistics, readings: [Reading]) -> Bool {
+  readings.all(reading => stats.min <= reading.value <= stats.max)
+    and readings.any(reading => reading.value == stats.min)
+    and readings.any(reading => reading.value == stats.max)
+}
+
+// The readings, with their weights as whole numbers.
+spec fn scaled(readings: [Reading]) -> [Weighted] {
+  scale = Scale.up_to(largest_of(readings.map(reading => reading.weight)))
+  readings.map(reading => Weighted { value: reading.value, weight: scale.whole(reading.weight) })
+}
+
 fn statistics_of(readings: [Reading], ranks: [Rank]) -> Statistics fails Problem {
   require not readings.is_empty()
 
-  var weights = ExactSum.new(), products = ExactSum.new()
+  claim if succeeds {
+    has_totals(result, exact_sums(readings)) and has_range_of(result, readings)
+  }
+
+  claim if succeeds {
+    result.percentiles.size == ranks.size
+      and every i, rank in ranks { is_percentile(scaled(readings), rank, result.percentiles[i]) }
+  }
+
+  (weight, total) = exact_sums(readings)
+  if not (weight.is_finite() and total.is_finite()) { fail :overflow }
+
   var low = readings[0].value, high = low, heaviest = 0.0
-  for reading in readings {
-    weights.add(reading.weight)
-    products.add_product(reading.weight, reading.value)
+  for done, reading in readings {
+    invariant every earlier in readings[..done] { low <= earlier.value <= high }
+    invariant readings.any(r => r.value == low) and readings.any(r => r.value == high)
+    invariant identical(heaviest, largest_of(readings[..done].map(r => r.weight)))
+
     if reading.value < low { low = reading.value }
     if reading.value > high { high = reading.value }
     if reading.weight > heaviest { heaviest = reading.weight }
   }
 
-  (weight, total) = (weights.value(), products.value())
-  if not (weight.is_finite() and total.is_finite()) { fail :overflow }
   Statistics {
     weight: weight / F64(whole_cell),
     total: total / F64(whole_cell),
@@ -157,6 +213,17 @@ fn statistics_of(readings: [Reading], ranks: [Rank]) -> Statistics fails Problem
     max: high,
     percentiles: percentiles_of(readings, Scale.up_to(heaviest), ranks),
   }
+}
+
+// Returns the sum of the weights, and of each value times its weight. Each is rounded only once.
+fn exact_sums(readings: [Reading]) -> (F64, F64) {
+  var weights = ExactSum.new(), products = ExactSum.new()
+  for reading in readings {
+    weights.add(reading.weight)
+    products.add_product(reading.weight, reading.value)
+  }
+
+  (weights.value(), products.value())
 }
 
 fn percentiles_of(readings: [Reading], scale: Scale, ranks: [Rank]) -> List<F64> {

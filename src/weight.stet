@@ -7,6 +7,12 @@ pub type Weight = Int where 1 <= it <= 1 << weight_bits
 // Multiplies by a power of two, which keeps the ratios of whole numbers exact.
 pub type Scale { exponent: Int }
 
+pub spec fn largest_of(weights: [F64]) -> F64 {
+  last = weights.last() else return 0.0
+  earlier = largest_of(weights[..weights.size - 1])
+  if last > earlier { last } else { earlier }
+}
+
 // Returns the scale for weights up to `largest`, which is finite and above 0.
 pub fn Scale.up_to(largest: F64) -> Scale { Scale { exponent: weight_bits - largest.frexp().1 } }
 
