@@ -22,6 +22,7 @@ pub type Cover = Int where min_cover <= it <= whole_cell
 
 // `count` cells of one row, from `column` on, that each have the same cover.
 pub data Run { row: Index, column: Index, count: Extent, cover: Cover }
+  where column + count <= max_cells
 
 pub spec fn are_inside(runs: [Run], rows: Int, columns: Int) -> Bool {
   every run in runs { run.row < rows and run.column + run.count <= columns }
@@ -38,13 +39,7 @@ pub spec fn ends_before(run: Run, row: Int, column: Int) -> Bool {
   run.row < row or (run.row == row and run.column + run.count <= column)
 }
 
-pub spec fn is_covered(runs: [Run], row: Int, column: Int) -> Bool {
-  any run in runs {
-    run.row == row and run.column <= column < run.column + run.count
-  }
-}
-
-pub spec data CoveredCell { row: Int, column: Int, cover: Cover }
+pub spec data CoveredCell { row: Index, column: Index, cover: Cover }
 
 // The zone's cells one by one, which is how the claims about a zone speak of them.
 pub spec fn cells_of(runs: [Run]) -> [CoveredCell] {
@@ -53,7 +48,14 @@ pub spec fn cells_of(runs: [Run]) -> [CoveredCell] {
 
 // The run's cells before column `end`.
 pub spec fn cells_before(run: Run, end: Int) -> [CoveredCell] {
+  require end <= run.column + run.count
+
   range_list(run.column, end).map(column => CoveredCell { row: run.row, column, cover: run.cover })
+}
+
+pub proof fn no_cell_twice(runs: [Run]) {
+  require are_in_order(runs)
+  claim cells_of(runs).all_distinct(cell => (cell.row, cell.column))
 }
 
 // The runs are in order of row and then column. `off_grid` is the zone's other area, in cells.
@@ -63,6 +65,7 @@ pub fn footprint(frame: Frame, zone: [Polygon]) -> Footprint fails Problem {
   claim if succeeds { are_inside(result.runs, frame.rows, frame.columns) }
   claim if succeeds { are_in_order(result.runs) }
 
+  claim if fails { fails :bad_frame or fails :bad_point(_) }
   claim terminates
 
   frame.validate()
@@ -176,8 +179,6 @@ fn to_runs(take steps: List<Step>, rows: Extent, columns: Extent) -> List<Run> {
 }
 
 fn push_run(edit runs: List<Run>, run: Run) {
-  require run.column + run.count <= max_cells
-
   if edit runs.last() is some(last)
       and last.row == run.row
       and last.column + last.count == run.column

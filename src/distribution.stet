@@ -1,11 +1,12 @@
 // Spreads a district's homes over the cells where homes can stand.
 
-import ./coverage { Run, footprint, in_cells, is_covered }
+import ./coverage { CoveredCell, Run, cells_before, cells_of, footprint, in_cells, no_cell_twice }
+import ./frame { Index }
 import ./grid { Grid }
 import ./outline { Polygon }
 import ./problem { Areas, Problem }
 import ./split { split }
-import ./weight { Scale }
+import ./weight { Scale, largest_of }
 
 // A land-use code, and how densely homes stand on it compared with the others. A weight of 0
 // excludes it, as does leaving it out of the list.
@@ -23,11 +24,48 @@ spec fn is_suitable(land_use: Grid, uses: [LandUse], row: Int, column: Int) -> B
     and any use in uses { F64(use.code) == code and use.weight > 0.0 }
 }
 
-spec fn has_suitable_cell(runs: [Run], land_use: Grid, uses: [LandUse]) -> Bool {
-  any run in runs {
-    any column in run.column..run.column + run.count {
-      is_suitable(land_use, uses, run.row, column)
-    }
+spec fn has_suitable_cell(cells: [CoveredCell], land_use: Grid, uses: [LandUse]) -> Bool {
+  any cell in cells { is_suitable(land_use, uses, cell.row, cell.column) }
+}
+
+spec fn is_covered(cells: [CoveredCell], row: Int, column: Int) -> Bool {
+  any cell in cells { cell.row == row and cell.column == column }
+}
+
+spec fn known_area(cells: [CoveredCell], land_use: Grid) -> Int {
+  cells.sum(cell => if land_use.value(cell.row, cell.column) is none { 0 } else { cell.cover })
+}
+
+spec fn missing_area(cells: [CoveredCell], land_use: Grid) -> Int {
+  cells.sum(cell => if land_use.value(cell.row, cell.column) is none { cell.cover } else { 0 })
+}
+
+spec fn suitable_area(cells: [CoveredCell], land_use: Grid, uses: [LandUse]) -> Int {
+  cells.sum(cell => if is_suitable(land_use, uses, cell.row, cell.column) { cell.cover } else { 0 })
+}
+
+// A suitable cell is a site, and any other isn't.
+spec fn cell_sites(cell: CoveredCell, land_use: Grid, uses: [LandUse]) -> [Site] {
+  code = land_use.value(cell.row, cell.column) else return []
+  use = uses.first_where(use => F64(use.code) == code and use.weight > 0.0) else return []
+  [Site { row: cell.row, column: cell.column, weight: use.weight * F64(cell.cover) }]
+}
+
+spec fn sites_of(cells: [CoveredCell], land_use: Grid, uses: [LandUse]) -> [Site] {
+  cells.flat_map(cell => cell_sites(cell, land_use, uses))
+}
+
+spec fn homes_at(placements: [Placement], site: Site) -> Int {
+  placements.sum(at => if at.row == site.row and at.column == site.column { at.homes } else { 0 })
+}
+
+// Each site's homes are less than 1 from `homes * weight / whole`, with the weights as whole
+// numbers.
+spec fn are_fair(placements: [Placement], homes: Int, sites: [Site]) -> Bool {
+  scale = Scale.up_to(largest_of(sites.map(site => site.weight)))
+  whole = sites.sum(site => scale.whole(site.weight))
+  every site in sites {
+    -whole < homes_at(placements, site) * whole - homes * scale.whole(site.weight) < whole
   }
 }
 
@@ -40,7 +78,13 @@ export fn distribute(
   land_use: Grid,
   uses: [LandUse],
 ) -> Distribution fails Problem {
-  spec runs = footprint(land_use.frame, district).runs
+  spec covered = footprint(land_use.frame, district)
+  spec cells = cells_of(covered.runs)
+  spec true_areas = Areas {
+    known: in_cells(known_area(cells, land_use)),
+    missing: in_cells(missing_area(cells, land_use)),
+    off_grid: covered.off_grid,
+  }
 
   // **Exact total.**
   claim if succeeds { result.placements.sum(placement => placement.homes) == homes }
@@ -50,13 +94,27 @@ export fn distribute(
     every at in result.placements {
       at.homes > 0
         and is_suitable(land_use, uses, at.row, at.column)
-        and is_covered(runs, at.row, at.column)
+        and is_covered(cells, at.row, at.column)
     }
   }
 
+  // **Each cell once, with its own share.**
+  claim if succeeds { result.placements.all_distinct(at => (at.row, at.column)) }
+  claim if succeeds {
+    are_fair(result.placements, homes, sites_of(cells, land_use, uses))
+  }
+
   // **Reported.**
-  claim if succeeds { has_suitable_cell(runs, land_use, uses) }
-  claim if fails :no_suitable_cell(_) { not has_suitable_cell(runs, land_use, uses) }
+  claim if succeeds { has_suitable_cell(cells, land_use, uses) }
+  claim if fails :no_suitable_cell(_) { not has_suitable_cell(cells, land_use, uses) }
+
+  // **Missing.** A cell with no land use adds to the missing area, and to no other.
+  claim if succeeds { identical(result.areas, true_areas) }
+  claim if succeeds {
+    identical(result.suitable, in_cells(suitable_area(cells, land_use, uses)))
+  }
+
+  claim if fails :no_suitable_cell(reported) { identical(reported, true_areas) }
 
   if homes < 0 { fail :negative_homes }
   validate_uses(uses)
@@ -65,9 +123,26 @@ export fn distribute(
   found = footprint(land_use.frame, district)
   Search { sites, known, missing, suitable } = find_sites(found.runs, land_use, uses)
   areas = Areas { known: in_cells(known), missing: in_cells(missing), off_grid: found.off_grid }
+  proof sites_are_the_suitable_cells(cells_of(found.runs), land_use, uses)
   if sites.is_empty() { fail :no_suitable_cell(areas) }
 
+  proof no_cell_twice(found.runs)
+  proof no_site_twice(cells_of(found.runs), land_use, uses)
+
   Distribution { placements: place(homes, sites), areas, suitable: in_cells(suitable) }
+}
+
+proof fn sites_are_the_suitable_cells(cells: [CoveredCell], land_use: Grid, uses: [LandUse]) {
+  spec sites = sites_of(cells, land_use, uses)
+  claim sites.is_empty() == not has_suitable_cell(cells, land_use, uses)
+  claim every site in sites {
+    is_suitable(land_use, uses, site.row, site.column) and is_covered(cells, site.row, site.column)
+  }
+}
+
+proof fn no_site_twice(cells: [CoveredCell], land_use: Grid, uses: [LandUse]) {
+  require cells.all_distinct(cell => (cell.row, cell.column))
+  claim sites_of(cells, land_use, uses).all_distinct(site => (site.row, site.column))
 }
 
 fn validate_uses(uses: [LandUse]) fails Problem {
@@ -80,38 +155,27 @@ fn validate_uses(uses: [LandUse]) fails Problem {
 }
 
 // A suitable cell. Its weight is its land use's times its cover.
-type Site { row: Int, column: Int, weight: F64 }
+type Site { row: Index, column: Index, weight: F64 }
 
 // The areas are in billionths of a cell.
 type Search { sites: List<Site> = [], known: i128 = 0, missing: i128 = 0, suitable: i128 = 0 }
 
-fn find_sites(runs: [Run], land_use: Grid, uses: [LandUse]) -> Search {
-  claim every site in result.sites {
-    is_suitable(land_use, uses, site.row, site.column) and is_covered(runs, site.row, site.column)
-  }
+spec fn Search.is_of(self, cells: [CoveredCell], land_use: Grid, uses: [LandUse]) -> Bool {
+  identical(@sites, sites_of(cells, land_use, uses))
+    and @known == known_area(cells, land_use)
+    and @missing == missing_area(cells, land_use)
+    and @suitable == suitable_area(cells, land_use, uses)
+}
 
-  claim if result.sites.is_empty() { not has_suitable_cell(runs, land_use, uses) }
+fn find_sites(runs: [Run], land_use: Grid, uses: [LandUse]) -> Search {
+  claim result.is_of(cells_of(runs), land_use, uses)
 
   var search = Search {}
   for done, run in runs {
-    invariant every site in search.sites {
-      is_suitable(land_use, uses, site.row, site.column) and is_covered(runs, site.row, site.column)
-    }
-
-    invariant if search.sites.is_empty() { not has_suitable_cell(runs[..done], land_use, uses) }
+    invariant search.is_of(cells_of(runs[..done]), land_use, uses)
 
     for column in run.column..run.column + run.count {
-      invariant every site in search.sites {
-        is_suitable(land_use, uses, site.row, site.column)
-          and is_covered(runs, site.row, site.column)
-      }
-
-      invariant if search.sites.is_empty() {
-        not has_suitable_cell(runs[..done], land_use, uses)
-          and every earlier in run.column..column {
-            not is_suitable(land_use, uses, run.row, earlier)
-          }
-      }
+      invariant search.is_of(cells_of(runs[..done]) + cells_before(run, column), land_use, uses)
 
       search.visit(run, column, land_use, uses)
     }
@@ -120,7 +184,7 @@ fn find_sites(runs: [Run], land_use: Grid, uses: [LandUse]) -> Search {
   search
 }
 
-fn Search.visit(edit self, run: Run, column: Int, land_use: Grid, uses: [LandUse]) {
+fn Search.visit(edit self, run: Run, column: Index, land_use: Grid, uses: [LandUse]) {
   code = land_use.get(run.row, column) else {
     @missing += run.cover
     return
@@ -134,6 +198,7 @@ fn Search.visit(edit self, run: Run, column: Int, land_use: Grid, uses: [LandUse
 
 fn place(homes: Int, take sites: List<Site>) -> List<Placement> fails Problem {
   require homes >= 0, not sites.is_empty()
+  proved require sites.all_distinct(site => (site.row, site.column))
 
   claim if succeeds { result.sum(placement => placement.homes) == homes }
   claim if succeeds {
@@ -142,8 +207,13 @@ fn place(homes: Int, take sites: List<Site>) -> List<Placement> fails Problem {
     }
   }
 
+  claim if succeeds { result.all_distinct(at => (at.row, at.column)) }
+  claim if succeeds { are_fair(result, homes, old sites) }
+
   var heaviest = 0.0
-  for site in sites {
+  for done, site in sites {
+    invariant identical(heaviest, largest_of(sites[..done].map(earlier => earlier.weight)))
+
     if site.weight > heaviest { heaviest = site.weight }
   }
 
@@ -152,12 +222,40 @@ fn place(homes: Int, take sites: List<Site>) -> List<Placement> fails Problem {
 
   sites.sort_by_int(site => z_order(site.row, site.column))
   shares = split(homes, sites.map(site => scale.whole(site.weight)))
+  placements = to_placements(sites, shares)
+  spec whole = (old sites).sum(site => scale.whole(site.weight))
+  prove sites.map(site => scale.whole(site.weight)).sum() == whole
+  prove every site in sites {
+    -whole < homes_at(placements, site) * whole - homes * scale.whole(site.weight) < whole
+  }
+
+  placements
+}
+
+// Gives each site the share at the same index, and leaves out those that get none.
+fn to_placements(sites: [Site], shares: [Int]) -> List<Placement> {
+  require shares.size == sites.size
+  proved require every share in shares { share >= 0 }
+  proved require sites.all_distinct(site => (site.row, site.column))
+
+  claim result.sum(placement => placement.homes) == shares.sum()
+  claim every at in result {
+    at.homes > 0 and any site in sites { site.row == at.row and site.column == at.column }
+  }
+
+  claim result.all_distinct(at => (at.row, at.column))
+  claim every i, site in sites { homes_at(result, site) == shares[i] }
 
   var placements = List<Placement>()
   for i, site in sites {
+    invariant placements.all_distinct(at => (at.row, at.column))
+    invariant every j, other in sites {
+      homes_at(placements, other) == if j < i { shares[j] } else { 0 }
+    }
+
     invariant placements.sum(placement => placement.homes) == shares[..i].sum()
     invariant every at in placements {
-      at.homes > 0 and any other in sites { other.row == at.row and other.column == at.column }
+      at.homes > 0 and any other in sites[..i] { other.row == at.row and other.column == at.column }
     }
 
     if shares[i] > 0 {
@@ -170,10 +268,10 @@ fn place(homes: Int, take sites: List<Site>) -> List<Placement> fails Problem {
 
 // In this order, each aligned block of 2 by 2 cells, 4 by 4 and so on comes all together, so it
 // gets its exact share to within a home. Row by row, sparse homes would line up in stripes.
-fn z_order(row: Int, column: Int) -> Int { (spread_bits(row) << 1) | spread_bits(column) }
+fn z_order(row: Index, column: Index) -> Int { (spread_bits(row) << 1) | spread_bits(column) }
 
 // Moves bit n of a row or a column to bit 2n.
-fn spread_bits(index: Int) -> Int {
+fn spread_bits(index: Index) -> Int {
   var bits = (index | (index << 16)) & 0x0000_ffff_0000_ffff
   bits = (bits | (bits << 8)) & 0x00ff_00ff_00ff_00ff
   bits = (bits | (bits << 4)) & 0x0f0f_0f0f_0f0f_0f0f

@@ -42,6 +42,7 @@ pub data Border { line: Line, from: Position, to: Position, crossing: Crossing }
 
 // Returns the zone's borders, apart from horizontal ones, which enclose no area.
 pub fn outline(frame: Frame, zone: [Polygon]) -> List<Border> fails Problem {
+  claim if fails { fails :bad_point(_) }
   claim terminates
 
   var edges = List<Edge>(), walker = Walker {}
