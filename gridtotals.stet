@@ -1,10 +1,10 @@
 // Grid totals for planning zones. C calls the functions here, and the exports of the modules that
 // this imports. They keep nothing between calls, and only read their arguments.
 
-import ./src/coverage { Footprint, footprint, in_cells }
+import ./src/coverage { Footprint, footprint, in_cells, is_fault_of_zone }
 import ./src/distribution
 import ./src/frame { Frame }
-import ./src/outline { Polygon }
+import ./src/outline { Polygon, is_in_reach }
 import ./src/problem { Problem }
 import ./src/summary
 
@@ -48,6 +48,10 @@ export fn cover(frame: Frame, zone: [Polygon]) -> Coverage fails Problem {
 
   // **The same cells** as the other calls' claims speak of.
   claim if succeeds { is_made_from(result, footprint(frame, zone)) }
+
+  // **Refused just if it's bad,** and for a true reason.
+  claim succeeds == (frame.is_valid() and is_in_reach(frame, zone))
+  claim if fails problem { is_fault_of_zone(problem, frame, zone) }
 
   found = footprint(frame, zone)
   spans = found.runs.map(run => {

@@ -8,7 +8,7 @@ must not panic
 
 import math { ExactSum }
 import ./frame { Extent, Frame, Index, Position, max_cells, side }
-import ./outline { Border, Crossing, Polygon, outline }
+import ./outline { Border, Crossing, Polygon, is_bad_point, is_in_reach, outline }
 import ./problem { Problem }
 
 // Covered areas are whole billionths of a cell.
@@ -61,11 +61,20 @@ pub proof fn no_cell_twice(runs: [Run]) {
 // The runs are in order of row and then column. `off_grid` is the zone's other area, in cells.
 pub data Footprint { runs: List<Run>, off_grid: F64 }
 
+pub spec fn is_fault_of_zone(problem: Problem, frame: Frame, zone: [Polygon]) -> Bool {
+  match problem {
+    :bad_frame => not frame.is_valid()
+    :bad_point(at) => frame.is_valid() and is_bad_point(frame, zone, at)
+    else => false
+  }
+}
+
 pub fn footprint(frame: Frame, zone: [Polygon]) -> Footprint fails Problem {
   claim if succeeds { are_inside(result.runs, frame.rows, frame.columns) }
   claim if succeeds { are_in_order(result.runs) }
 
-  claim if fails { fails :bad_frame or fails :bad_point(_) }
+  claim succeeds == (frame.is_valid() and is_in_reach(frame, zone))
+  claim if fails problem { is_fault_of_zone(problem, frame, zone) }
   claim terminates
 
   frame.validate()

@@ -28,7 +28,19 @@ pub data GridPoint { x: Position, y: Position }
 // So step_y is negative if row 0 is the northernmost, as in a GeoTIFF.
 pub data Frame { origin: Point, step_x: F64, step_y: F64, columns: Int, rows: Int }
 
+pub spec fn Frame.is_valid(self) -> Bool {
+  @origin.x.is_finite()
+    and @origin.y.is_finite()
+    and @step_x.is_finite()
+    and @step_x != 0.0
+    and @step_y.is_finite()
+    and @step_y != 0.0
+    and 1 <= @columns <= 1_000_000_000
+    and 1 <= @rows <= 1_000_000_000
+}
+
 pub fn Frame.validate(self) fails Problem {
+  claim if @is_valid() { succeeds } else { fails :bad_frame }
   claim if succeeds { 1 <= @columns <= max_cells and 1 <= @rows <= max_cells }
 
   if not (@origin.x.is_finite() and @origin.y.is_finite()) { fail :bad_frame }
@@ -38,8 +50,15 @@ pub fn Frame.validate(self) fails Problem {
 
 fn is_step(step: F64) -> Bool { step.is_finite() and step != 0.0 }
 
+// The point is within 10⁹ cells of the origin, which it isn't if it's NaN or infinite.
+pub spec fn Frame.reaches(self, point: Point) -> Bool {
+  ((point.x - @origin.x) / @step_x).abs() <= 1e9 and ((point.y - @origin.y) / @step_y).abs() <= 1e9
+}
+
 // Returns none if the point isn't finite, or is more than max_cells from the origin.
 pub fn Frame.locate(self, point: Point) -> GridPoint? {
+  claim (result is not none) == @reaches(point)
+
   GridPoint {
     x: try to_position((point.x - @origin.x) / @step_x),
     y: try to_position((point.y - @origin.y) / @step_y),
@@ -47,5 +66,7 @@ pub fn Frame.locate(self, point: Point) -> GridPoint? {
 }
 
 fn to_position(cells: F64) -> Position? {
+  claim (result is not none) == (cells.abs() <= 1e9)
+
   (cells * F64(side)).round().to_int(-max_position, max_position)
 }

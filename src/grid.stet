@@ -24,21 +24,46 @@ pub data Grid {
   nodata: F64?,
 }
 
-pub fn Grid.validate(self) fails Problem {
-  // No cell is outside the caller's array.
-  claim if succeeds {
-    every row in 0..@frame.rows {
-      every column in 0..@frame.columns {
-        0 <= @first + row * @row_stride + column * @column_stride < @samples.count()
-      }
+// No cell is outside the caller's array, and a stride is only 0 if it's never used.
+pub spec fn Grid.has_good_layout(self) -> Bool {
+  (@row_stride != 0 or @frame.rows == 1)
+    and (@column_stride != 0 or @frame.columns == 1)
+    and every row in 0..@frame.rows {
+      every column in 0..@frame.columns { @is_in_array(row, column) }
     }
+}
+
+pub spec fn Grid.is_in_array(self, row: Int, column: Int) -> Bool {
+  0 <= @first + row * @row_stride + column * @column_stride < @samples.count()
+}
+
+pub spec fn Grid.is_valid(self) -> Bool { @frame.is_valid() and @has_good_layout() }
+
+pub spec fn is_fault_of_grid(problem: Problem, grid: Grid) -> Bool {
+  match problem {
+    :bad_frame => not grid.frame.is_valid()
+    :bad_layout => grid.frame.is_valid() and not grid.has_good_layout()
+    else => false
   }
+}
+
+pub fn Grid.validate(self) fails Problem {
+  claim succeeds == @is_valid()
+  claim if fails problem { is_fault_of_grid(problem, self) }
 
   @frame.validate()
 
   // A stride that C left at 0 would quietly repeat one row or column over the whole map.
   if @row_stride == 0 and @frame.rows > 1 { fail :bad_layout }
   if @column_stride == 0 and @frame.columns > 1 { fail :bad_layout }
+
+  // The first and the last item are at corners.
+  prove if @has_good_layout() {
+    @is_in_array(0, 0)
+      and @is_in_array(0, @frame.columns - 1)
+      and @is_in_array(@frame.rows - 1, 0)
+      and @is_in_array(@frame.rows - 1, @frame.columns - 1)
+  }
 
   down = i128(@frame.rows - 1) * @row_stride
   across = i128(@frame.columns - 1) * @column_stride

@@ -40,19 +40,41 @@ pub table Crossing | sign: Int {
 pub data Border { line: Line, from: Position, to: Position, crossing: Crossing }
   where line.top.y <= from <= to <= line.bottom.y
 
+pub spec fn is_in_reach(frame: Frame, zone: [Polygon]) -> Bool {
+  every shape in zone {
+    is_ring_in_reach(frame, shape.outer)
+      and every hole in shape.holes { is_ring_in_reach(frame, hole) }
+  }
+}
+
+spec fn is_ring_in_reach(frame: Frame, points: [Point]) -> Bool {
+  every point in points { frame.reaches(point) }
+}
+
+// The zone has such a point, and it's out of reach.
+pub spec fn is_bad_point(frame: Frame, zone: [Polygon], at: PointIndex) -> Bool {
+  shape = zone.get(at.polygon) else return false
+  if not 0 <= at.ring <= shape.holes.size { return false }
+  points = if at.ring == 0 { shape.outer } else { shape.holes[at.ring - 1] }
+  points.get(at.point) is some(point) and not frame.reaches(point)
+}
+
 // Returns the zone's borders, apart from horizontal ones, which enclose no area.
 pub fn outline(frame: Frame, zone: [Polygon]) -> List<Border> fails Problem {
-  claim if fails { fails :bad_point(_) }
+  claim succeeds == is_in_reach(frame, zone)
+  claim if fails problem { problem is :bad_point(at) and is_bad_point(frame, zone, at) }
   claim terminates
 
   var edges = List<Edge>(), walker = Walker {}
   for polygon, shape in zone {
     invariant are_new(edges, walker.rings.size)
+    invariant is_in_reach(frame, zone[..polygon])
 
     outer = walker.add_polygon(shape.holes.size)
     add_edges(edit edges, locate_ring(frame, shape.outer, polygon, 0), outer)
     for hole, points in shape.holes {
       invariant are_new(edges, outer + 1 + hole)
+      invariant every earlier in shape.holes[..hole] { is_ring_in_reach(frame, earlier) }
 
       add_edges(edit edges, locate_ring(frame, points, polygon, 1 + hole), outer + 1 + hole)
     }
@@ -63,6 +85,15 @@ pub fn outline(frame: Frame, zone: [Polygon]) -> List<Border> fails Problem {
 
 fn locate_ring(frame: Frame, points: [Point], polygon: Int, ring: Int) -> List<GridPoint>
     fails Problem {
+  claim succeeds == is_ring_in_reach(frame, points)
+  claim if fails problem {
+    problem is :bad_point(at)
+      and at.polygon == polygon
+      and at.ring == ring
+      and points.get(at.point) is some(point)
+      and not frame.reaches(point)
+  }
+
   var located = List<GridPoint>()
   for index, point in points {
     place = frame.locate(point) else fail :bad_point(PointIndex { polygon, ring, point: index })
