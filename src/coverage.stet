@@ -53,6 +53,22 @@ pub spec fn cells_before(run: Run, end: Int) -> [CoveredCell] {
   range_list(run.column, end).map(column => CoveredCell { row: run.row, column, cover: run.cover })
 }
 
+pub proof fn is_among_cells(runs: [Run], index: Int, column: Int) {
+  require 0 <= index < runs.size
+  require runs[index].column <= column < runs[index].column + runs[index].count
+
+  spec run = runs[index]
+  claim cells_of(runs).has(CoveredCell { row: run.row, column, cover: run.cover })
+
+  prove runs == runs[..index] + [run] + runs[index + 1..]
+  prove cells_of(runs)
+    == cells_of(runs[..index])
+      + cells_before(run, run.column + run.count)
+      + cells_of(runs[index + 1..])
+  prove cells_before(run, run.column + run.count)[column - run.column]
+    == CoveredCell { row: run.row, column, cover: run.cover }
+}
+
 pub proof fn no_cell_twice(runs: [Run]) {
   require are_in_order(runs)
   claim cells_of(runs).all_distinct(cell => (cell.row, cell.column))

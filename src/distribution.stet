@@ -1,9 +1,11 @@
 // Spreads a district's homes over the cells where homes can stand.
 
-import ./coverage { CoveredCell, Run, cells_before, cells_of, footprint, in_cells, no_cell_twice }
+import ./coverage {
+  CoveredCell, Run, cells_before, cells_of, footprint, in_cells, is_fault_of_zone, no_cell_twice,
+}
 import ./frame { Index }
-import ./grid { Grid }
-import ./outline { Polygon }
+import ./grid { Grid, is_fault_of_grid }
+import ./outline { Polygon, is_in_reach }
 import ./problem { Areas, Problem }
 import ./split { split }
 import ./weight { Scale, largest_of }
@@ -116,6 +118,28 @@ export fn distribute(
 
   claim if fails :no_suitable_cell(reported) { identical(reported, true_areas) }
 
+  // **Never on water.** A code that's listed with a weight of 0 gets no homes, whatever else is
+  // listed.
+  claim if succeeds {
+    every at in result.placements {
+      every use in uses {
+        if use.weight == 0.0 { land_use.value(at.row, at.column) != F64(use.code) }
+      }
+    }
+  }
+
+  // **Refused just if it's bad,** and for a true reason.
+  spec is_well_formed = are_good_arguments(district, homes, land_use, uses)
+  claim if not is_well_formed {
+    fails problem and is_fault_of_arguments(problem, district, homes, land_use, uses)
+  } else if not has_suitable_cell(cells, land_use, uses) {
+    fails :no_suitable_cell(_)
+  } else if any site in sites_of(cells, land_use, uses) { site.weight == F64.infinity() } {
+    fails :overflow
+  } else {
+    succeeds
+  }
+
   if homes < 0 { fail :negative_homes }
   validate_uses(uses)
   land_use.validate()
@@ -145,10 +169,49 @@ proof fn no_site_twice(cells: [CoveredCell], land_use: Grid, uses: [LandUse]) {
   claim sites_of(cells, land_use, uses).all_distinct(site => (site.row, site.column))
 }
 
+spec fn are_good_arguments(
+  district: [Polygon],
+  homes: Int,
+  land_use: Grid,
+  uses: [LandUse],
+) -> Bool {
+  homes >= 0
+    and are_good_uses(uses)
+    and land_use.is_valid()
+    and is_in_reach(land_use.frame, district)
+}
+
+spec fn is_fault_of_arguments(
+  problem: Problem,
+  district: [Polygon],
+  homes: Int,
+  land_use: Grid,
+  uses: [LandUse],
+) -> Bool {
+  match problem {
+    :negative_homes => homes < 0
+    :bad_land_use(index) => is_bad_use(uses, index)
+    else =>
+      is_fault_of_grid(problem, land_use) or is_fault_of_zone(problem, land_use.frame, district)
+  }
+}
+
+spec fn are_good_uses(uses: [LandUse]) -> Bool {
+  uses.all(use => 0.0 <= use.weight < F64.infinity()) and uses.all_distinct(use => use.code)
+}
+
+spec fn is_bad_use(uses: [LandUse], index: Int) -> Bool {
+  use = uses.get(index) else return false
+  not 0.0 <= use.weight < F64.infinity() or any i in 0..index { uses[i].code == use.code }
+}
+
 fn validate_uses(uses: [LandUse]) fails Problem {
-  claim if fails { fails :bad_land_use(_) }
+  claim succeeds == are_good_uses(uses)
+  claim if fails problem { problem is :bad_land_use(index) and is_bad_use(uses, index) }
 
   for index, use in uses {
+    invariant are_good_uses(uses[..index])
+
     if not (use.weight.is_finite() and use.weight >= 0.0) { fail :bad_land_use(index) }
     if uses[..index].any(earlier => earlier.code == use.code) { fail :bad_land_use(index) }
   }
@@ -200,6 +263,12 @@ fn place(homes: Int, take sites: List<Site>) -> List<Placement> fails Problem {
   require homes >= 0, not sites.is_empty()
   proved require sites.all_distinct(site => (site.row, site.column))
 
+  claim if any site in old sites { site.weight == F64.infinity() } {
+    fails :overflow
+  } else {
+    succeeds
+  }
+
   claim if succeeds { result.sum(placement => placement.homes) == homes }
   claim if succeeds {
     every at in result {
@@ -212,6 +281,9 @@ fn place(homes: Int, take sites: List<Site>) -> List<Placement> fails Problem {
 
   var heaviest = 0.0
   for done, site in sites {
+    invariant heaviest >= 0.0
+    invariant (heaviest == F64.infinity())
+      == any earlier in sites[..done] { earlier.weight == F64.infinity() }
     invariant identical(heaviest, largest_of(sites[..done].map(earlier => earlier.weight)))
 
     if site.weight > heaviest { heaviest = site.weight }

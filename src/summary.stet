@@ -1,9 +1,12 @@
 // Summarizes the values of a grid that lie in a zone.
 
 import math { ExactSum }
-import ./coverage { CoveredCell, Run, cells_before, cells_of, footprint, in_cells, whole_cell }
-import ./grid { Grid }
-import ./outline { Polygon }
+import ./coverage {
+  CoveredCell, Run, cells_before, cells_of, footprint, in_cells, is_among_cells, is_fault_of_zone,
+  whole_cell,
+}
+import ./grid { Grid, is_fault_of_grid }
+import ./outline { Polygon, is_in_reach }
 import ./percentile { Number, Rank, Weighted, is_percentile, percentiles, rank_of }
 import ./problem { Areas, Cell, Problem }
 import ./weight { Scale, largest_of }
@@ -54,6 +57,20 @@ export fn summarize(zone: [Polygon], values: Grid, weights: Grid?, percents: [F6
     }
   }
 
+  // **Refused just if it's bad,** and for a true reason.
+  spec is_well_formed = are_good_arguments(zone, values, weights, percents)
+  spec is_readable = is_well_formed and are_good_cells(cells, values, weights)
+  claim succeeds == (is_readable and (counted.is_empty() or are_finite(exact_sums(counted))))
+  claim if fails problem {
+    if is_readable {
+      problem is :overflow
+    } else if is_well_formed {
+      any cell in cells { is_fault_of_cell(problem, cell, values, weights) }
+    } else {
+      is_fault_of_arguments(problem, zone, values, weights, percents)
+    }
+  }
+
   values.validate()
   if weights is some(grid) {
     grid.validate()
@@ -62,6 +79,7 @@ export fn summarize(zone: [Polygon], values: Grid, weights: Grid?, percents: [F6
 
   var ranks = List<Rank>()
   for index, percent in percents {
+    invariant every earlier in percents[..index] { 0.0 <= earlier <= 100.0 }
     invariant ranks.size == index and every i in 0..index { rank_of(percents[i]) == ranks[i] }
 
     ranks.push(rank_of(percent) else fail :bad_percent(index))
@@ -79,6 +97,56 @@ export fn summarize(zone: [Polygon], values: Grid, weights: Grid?, percents: [F6
   Summary {
     areas: Areas { known: in_cells(known), missing: in_cells(missing), off_grid: found.off_grid },
     statistics,
+  }
+}
+
+spec fn are_good_arguments(zone: [Polygon], values: Grid, weights: Grid?, percents: [F64]) -> Bool {
+  values.is_valid()
+    and (if weights is some(grid) { grid.is_valid() and grid.frame == values.frame } else { true })
+    and percents.all(percent => 0.0 <= percent <= 100.0)
+    and is_in_reach(values.frame, zone)
+}
+
+spec fn is_fault_of_arguments(
+  problem: Problem,
+  zone: [Polygon],
+  values: Grid,
+  weights: Grid?,
+  percents: [F64],
+) -> Bool {
+  match problem {
+    :bad_frame | :bad_layout => is_fault_of_grid(problem, values)
+      or (weights is some(grid) and is_fault_of_grid(problem, grid))
+    :different_frames => weights is some(grid) and grid.frame != values.frame
+    :bad_percent(index) => percents.get(index) is some(percent) and not 0.0 <= percent <= 100.0
+    else => is_fault_of_zone(problem, values.frame, zone)
+  }
+}
+
+// Each cell is missing, or has a finite value and a finite weight that isn't negative.
+spec fn are_good_cells(cells: [CoveredCell], values: Grid, weights: Grid?) -> Bool {
+  every cell in cells {
+    if values.value(cell.row, cell.column) is some(value)
+        and given_weight(cell, weights) is some(weight) {
+      value.is_finite() and weight.is_finite() and weight >= 0.0
+    }
+  }
+}
+
+spec fn is_fault_of_cell(
+  problem: Problem,
+  cell: CoveredCell,
+  values: Grid,
+  weights: Grid?,
+) -> Bool {
+  value = values.value(cell.row, cell.column) else return false
+  weight = given_weight(cell, weights) else return false
+  match problem {
+    :infinite_value(at) =>
+      (at.row, at.column) == (cell.row, cell.column) and value.abs() == F64.infinity()
+    :bad_weight(at) =>
+      (at.row, at.column) == (cell.row, cell.column) and (weight < 0.0 or weight == F64.infinity())
+    else => false
   }
 }
 
@@ -123,14 +191,21 @@ spec fn Survey.is_of(self, cells: [CoveredCell], values: Grid, weights: Grid?) -
 
 fn survey(runs: [Run], values: Grid, weights: Grid?) -> Survey fails Problem {
   claim if succeeds { result.is_of(cells_of(runs), values, weights) }
+  claim succeeds == are_good_cells(cells_of(runs), values, weights)
+  claim if fails problem {
+    any cell in cells_of(runs) { is_fault_of_cell(problem, cell, values, weights) }
+  }
 
   var found = Survey {}
   for done, run in runs {
     invariant found.is_of(cells_of(runs[..done]), values, weights)
+    invariant are_good_cells(cells_of(runs[..done]), values, weights)
 
     for column in run.column..run.column + run.count {
       invariant found.is_of(cells_of(runs[..done]) + cells_before(run, column), values, weights)
+      invariant are_good_cells(cells_of(runs[..done]) + cells_before(run, column), values, weights)
 
+      proof is_among_cells(runs, done, column)
       found.visit(run, column, values, weights)
     }
   }
@@ -157,6 +232,8 @@ fn weight_at(weights: Grid?, cell: Cell) -> F64? {
   if weights is some(grid) { grid.get(cell.row, cell.column) } else { 1.0 }
 }
 
+spec fn are_finite(sums: (F64, F64)) -> Bool { sums.0.is_finite() and sums.1.is_finite() }
+
 spec fn has_totals(stats: Statistics, sums: (F64, F64)) -> Bool {
   (weight, total) = sums
   weight.is_finite()
@@ -181,6 +258,7 @@ spec fn scaled(readings: [Reading]) -> [Weighted] {
 fn statistics_of(readings: [Reading], ranks: [Rank]) -> Statistics fails Problem {
   require not readings.is_empty()
 
+  claim if are_finite(exact_sums(readings)) { succeeds } else { fails :overflow }
   claim if succeeds {
     has_totals(result, exact_sums(readings)) and has_range_of(result, readings)
   }
