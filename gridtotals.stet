@@ -1,6 +1,9 @@
 // Grid totals for planning zones. C calls the functions here, and the exports of the modules that
 // this imports. They keep nothing between calls, and only read their arguments.
 
+// A panic would abort the caller's job. This covers every module, and the library code they call.
+must not panic
+
 import ./src/coverage { Footprint, footprint, in_cells, is_fault_of_zone }
 import ./src/distribution
 import ./src/frame { Frame }
@@ -52,6 +55,8 @@ export fn cover(frame: Frame, zone: [Polygon]) -> Coverage fails Problem {
   // **Refused just if it's bad,** and for a true reason.
   claim succeeds == (frame.is_valid() and is_in_reach(frame, zone))
   claim if fails problem { is_fault_of_zone(problem, frame, zone) }
+
+  claim terminates
 
   found = footprint(frame, zone)
   spans = found.runs.map(run => {

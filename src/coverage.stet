@@ -4,8 +4,6 @@
 // again. Only the cells that a border passes through differ from their left neighbors, so the work
 // and the memory go by the length of the borders, and not by the size of the grid.
 
-must not panic
-
 import math { ExactSum }
 import ./frame { Extent, Frame, Index, Position, max_cells, side }
 import ./outline { Border, Crossing, Polygon, is_bad_point, is_in_reach, outline }

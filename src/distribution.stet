@@ -1,9 +1,10 @@
 // Spreads a district's homes over the cells where homes can stand.
 
 import ./coverage {
-  CoveredCell, Run, cells_before, cells_of, footprint, in_cells, is_fault_of_zone, no_cell_twice,
+  CoveredCell, Run, are_inside, cells_before, cells_of, footprint, in_cells, is_fault_of_zone,
+  no_cell_twice, whole_cell,
 }
-import ./frame { Index }
+import ./frame { Index, max_cells }
 import ./grid { Grid, is_fault_of_grid }
 import ./outline { Polygon, is_in_reach }
 import ./problem { Areas, Problem }
@@ -140,6 +141,8 @@ export fn distribute(
     succeeds
   }
 
+  claim terminates
+
   if homes < 0 { fail :negative_homes }
   validate_uses(uses)
   land_use.validate()
@@ -230,15 +233,24 @@ spec fn Search.is_of(self, cells: [CoveredCell], land_use: Grid, uses: [LandUse]
     and @suitable == suitable_area(cells, land_use, uses)
 }
 
+// This is why the areas can't overflow.
+spec fn Search.fits_in(self, cell_count: Int) -> Bool {
+  0 <= @suitable <= @known and 0 <= @missing and @known + @missing <= cell_count * whole_cell
+}
+
 fn find_sites(runs: [Run], land_use: Grid, uses: [LandUse]) -> Search {
+  proved require land_use.is_valid()
+    and are_inside(runs, land_use.frame.rows, land_use.frame.columns)
   claim result.is_of(cells_of(runs), land_use, uses)
 
   var search = Search {}
   for done, run in runs {
     invariant search.is_of(cells_of(runs[..done]), land_use, uses)
+    invariant search.fits_in(done * max_cells)
 
     for column in run.column..run.column + run.count {
       invariant search.is_of(cells_of(runs[..done]) + cells_before(run, column), land_use, uses)
+      invariant search.fits_in(done * max_cells + column)
 
       search.visit(run, column, land_use, uses)
     }
@@ -247,7 +259,9 @@ fn find_sites(runs: [Run], land_use: Grid, uses: [LandUse]) -> Search {
   search
 }
 
-fn Search.visit(edit self, run: Run, column: Index, land_use: Grid, uses: [LandUse]) {
+inline fn Search.visit(edit self, run: Run, column: Index, land_use: Grid, uses: [LandUse]) {
+  proved require land_use.is_valid() and land_use.frame.has_cell(run.row, column)
+
   code = land_use.get(run.row, column) else {
     @missing += run.cover
     return

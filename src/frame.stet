@@ -39,6 +39,10 @@ pub spec fn Frame.is_valid(self) -> Bool {
     and 1 <= @rows <= 1_000_000_000
 }
 
+pub spec fn Frame.has_cell(self, row: Int, column: Int) -> Bool {
+  0 <= row < @rows and 0 <= column < @columns
+}
+
 pub fn Frame.validate(self) fails Problem {
   claim if @is_valid() { succeeds } else { fails :bad_frame }
   claim if succeeds { 1 <= @columns <= max_cells and 1 <= @rows <= max_cells }

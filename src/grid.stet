@@ -92,10 +92,12 @@ pub spec fn Grid.value(self, row: Int, column: Int) -> F64? {
   if stored.is_nan() or is_marked { none } else { stored }
 }
 
-// Returns a cell's value, or none if it's missing. The grid has to have been validated.
+// Returns a cell's value, or none if it's missing.
 pub fn Grid.get(self, row: Int, column: Int) -> F64? {
+  proved require @is_valid() and @frame.has_cell(row, column)
   claim identical(result, @value(row, column))
 
+  prove @is_in_array(row, column) and @is_in_array(row, 0) and @is_in_array(0, 0)
   value = @samples.at(@first + row * @row_stride + column * @column_stride)
   if value.is_nan() { return none }
   if @nodata is some(mark) and value == @samples.as_stored(mark) { return none }
@@ -114,6 +116,8 @@ fn Samples.count(self) -> Size {
 }
 
 fn Samples.at(self, index: Int) -> F64 {
+  proved require 0 <= index < @count()
+
   match self {
     :float64(items) => items[index]
     :float32(items) => F64(items[index])

@@ -75,6 +75,9 @@ fn percentile_of_sorted(items: [Weighted], totals: [i128], rank: Rank) -> F64 {
   proved require items.size > 0, is_in_order(items), are_running_totals(totals, items)
   claim is_percentile(items, rank, result)
 
+  // No list is long enough for a total times a rank to overflow.
+  prove every i in 0..items.size { 0 <= totals[i] <= (i + 1) * (1 << 52) }
+
   wanted = totals[totals.size - 1] * rank
   at = totals.partition_point(total => total * full_rank < wanted)
   prove wanted <= full_rank * weight_of(items)

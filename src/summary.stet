@@ -2,9 +2,10 @@
 
 import math { ExactSum }
 import ./coverage {
-  CoveredCell, Run, cells_before, cells_of, footprint, in_cells, is_among_cells, is_fault_of_zone,
-  whole_cell,
+  CoveredCell, Run, are_inside, cells_before, cells_of, footprint, in_cells, is_among_cells,
+  is_fault_of_zone, whole_cell,
 }
+import ./frame { Index, max_cells }
 import ./grid { Grid, is_fault_of_grid }
 import ./outline { Polygon, is_in_reach }
 import ./percentile { Number, Rank, Weighted, is_percentile, percentiles, rank_of }
@@ -71,6 +72,8 @@ export fn summarize(zone: [Polygon], values: Grid, weights: Grid?, percents: [F6
     }
   }
 
+  claim terminates
+
   values.validate()
   if weights is some(grid) {
     grid.validate()
@@ -100,9 +103,13 @@ export fn summarize(zone: [Polygon], values: Grid, weights: Grid?, percents: [F6
   }
 }
 
-spec fn are_good_arguments(zone: [Polygon], values: Grid, weights: Grid?, percents: [F64]) -> Bool {
+spec fn are_good_grids(values: Grid, weights: Grid?) -> Bool {
   values.is_valid()
-    and (if weights is some(grid) { grid.is_valid() and grid.frame == values.frame } else { true })
+    and if weights is some(grid) { grid.is_valid() and grid.frame == values.frame } else { true }
+}
+
+spec fn are_good_arguments(zone: [Polygon], values: Grid, weights: Grid?, percents: [F64]) -> Bool {
+  are_good_grids(values, weights)
     and percents.all(percent => 0.0 <= percent <= 100.0)
     and is_in_reach(values.frame, zone)
 }
@@ -189,7 +196,15 @@ spec fn Survey.is_of(self, cells: [CoveredCell], values: Grid, weights: Grid?) -
     and @missing == missing_area(cells, values, weights)
 }
 
+// This is why the areas can't overflow.
+spec fn Survey.fits_in(self, cell_count: Int) -> Bool {
+  0 <= @known and 0 <= @missing and @known + @missing <= cell_count * whole_cell
+}
+
 fn survey(runs: [Run], values: Grid, weights: Grid?) -> Survey fails Problem {
+  proved require are_good_grids(values, weights)
+  proved require are_inside(runs, values.frame.rows, values.frame.columns)
+
   claim if succeeds { result.is_of(cells_of(runs), values, weights) }
   claim succeeds == are_good_cells(cells_of(runs), values, weights)
   claim if fails problem {
@@ -200,10 +215,12 @@ fn survey(runs: [Run], values: Grid, weights: Grid?) -> Survey fails Problem {
   for done, run in runs {
     invariant found.is_of(cells_of(runs[..done]), values, weights)
     invariant are_good_cells(cells_of(runs[..done]), values, weights)
+    invariant found.fits_in(done * max_cells)
 
     for column in run.column..run.column + run.count {
       invariant found.is_of(cells_of(runs[..done]) + cells_before(run, column), values, weights)
       invariant are_good_cells(cells_of(runs[..done]) + cells_before(run, column), values, weights)
+      invariant found.fits_in(done * max_cells + column)
 
       proof is_among_cells(runs, done, column)
       found.visit(run, column, values, weights)
@@ -213,7 +230,10 @@ fn survey(runs: [Run], values: Grid, weights: Grid?) -> Survey fails Problem {
   found
 }
 
-fn Survey.visit(edit self, run: Run, column: Int, values: Grid, weights: Grid?) fails Problem {
+inline fn Survey.visit(edit self, run: Run, column: Index, values: Grid, weights: Grid?)
+    fails Problem {
+  proved require are_good_grids(values, weights) and values.frame.has_cell(run.row, column)
+
   cell = Cell { row: run.row, column }
   (some(value), some(weight)) = (values.get(cell.row, cell.column), weight_at(weights, cell)) else {
     @missing += run.cover
@@ -229,6 +249,10 @@ fn Survey.visit(edit self, run: Run, column: Int, values: Grid, weights: Grid?) 
 }
 
 fn weight_at(weights: Grid?, cell: Cell) -> F64? {
+  proved require if weights is some(grid) {
+    grid.is_valid() and grid.frame.has_cell(cell.row, cell.column)
+  }
+
   if weights is some(grid) { grid.get(cell.row, cell.column) } else { 1.0 }
 }
 
@@ -305,6 +329,8 @@ fn exact_sums(readings: [Reading]) -> (F64, F64) {
 }
 
 fn percentiles_of(readings: [Reading], scale: Scale, ranks: [Rank]) -> List<F64> {
+  require not readings.is_empty()
+
   if ranks.is_empty() { return [] }  // This saves the sort.
   percentiles(readings.map(r => Weighted { value: r.value, weight: scale.whole(r.weight) }), ranks)
 }
