@@ -4,6 +4,7 @@ import random
 import ./src/distribution { LandUse, distribute }
 import ./src/frame { Point }
 import ./src/grid { Grid }
+import ./src/problem { Areas, Cell, PointIndex }
 import ./src/shapes { grid_of, unit_frame }
 import ./src/summary { summarize }
 
@@ -138,4 +139,25 @@ test "any numbers give an answer or a refusal" (
   } catch problem {
     expect not describe(problem).is_empty()
   }
+}
+
+test "a message names the cause, and where it is" {
+  cell = Cell { row: 3, column: 7 }
+  point = PointIndex { polygon: 1, ring: 2, point: 5 }
+  areas = Areas { known: 1.5, missing: 2.0, off_grid: 4.0 }
+  cases: List<(Problem, Text)> = [
+    (:bad_frame, "a frame needs"),
+    (:bad_point(point), "point 5 of ring 2 of polygon 1 "),
+    (:bad_layout, "stride"),
+    (:different_frames, "different frames"),
+    (:infinite_value(cell), "value at row 3, column 7 "),
+    (:bad_weight(cell), "weight at row 3, column 7 "),
+    (:bad_percent(6), "percentage 6 "),
+    (:negative_homes, "homes is negative"),
+    (:bad_land_use(8), "land use 8 "),
+    (:overflow, "too large"),
+    (:no_suitable_cell(areas), "1.5 cells are excluded, 2 have no land use and 4 are off the grid"),
+  ]
+
+  for (problem, words) in cases { expect describe(problem).contains(words) }
 }

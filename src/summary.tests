@@ -1,3 +1,4 @@
+import random
 import ./shapes { box, grid_of, unit_frame }
 
 // Summarizes a row of cells from x = 0 to `right`. -1 marks a missing value or weight.
@@ -89,4 +90,24 @@ test "both grids are validated, and have to line up" {
 test "a bad percentage is named, even for an empty zone" {
   numbers = [1.0]
   expect summarize([], grid_of(1, numbers), none, [50.0, 101.0]) fails :bad_percent(1)
+}
+
+// The claims say that `overflow` means a sum that isn't finite, and not which sums those are.
+test "large and small numbers are accepted while their products are in range" (seed: u64) {
+  var rng = random.new(seed)
+  value_digits = rng.below(581) - 290
+  weight_digits = (rng.below(581) - 290 - value_digits).clamp(-290, 290)
+  (value, weight) = (F64(10.0).powi(value_digits), F64(10.0).powi(weight_digits))
+  found = summary_of_row(1.5, [value, 4.0 * value], [weight, weight]).statistics
+    else panic("both cells count")
+
+  expect (found.weight / weight).is_near(1.5, 1e-14)
+  expect (found.total / (value * weight)).is_near(3.0, 1e-14)
+  expect (found.mean / value).is_near(2.0, 1e-14)
+  expect found.percentiles == [value, 4.0 * value]
+}
+
+test "products overflow from about 10^299" {
+  expect summary_of_row(1.0, [1e149], [1e150]).statistics?.mean == 1e149
+  expect summary_of_row(1.0, [1e150], [1e150]) fails :overflow
 }
