@@ -48,7 +48,7 @@ export fn summarize(zone: [Polygon], values: Grid, weights: Grid?, percents: [F6
 
   claim if succeeds { (result.statistics is none) == counted.is_empty() }
   claim if succeeds and result.statistics is some(stats) {
-    has_totals(stats, exact_sums(counted)) and has_range_of(stats, counted)
+    has_totals(stats, totals_of(counted)) and has_range_of(stats, counted)
   }
 
   // **Percentiles,** in the order that they were asked for.
@@ -61,7 +61,7 @@ export fn summarize(zone: [Polygon], values: Grid, weights: Grid?, percents: [F6
   // **Refused just if it's bad,** and for a true reason.
   spec is_well_formed = are_good_arguments(zone, values, weights, percents)
   spec is_readable = is_well_formed and are_good_cells(cells, values, weights)
-  claim succeeds == (is_readable and (counted.is_empty() or are_finite(exact_sums(counted))))
+  claim succeeds == (is_readable and (counted.is_empty() or are_finite(totals_of(counted))))
   claim if fails problem {
     if is_readable {
       problem is :overflow
@@ -95,8 +95,8 @@ export fn summarize(zone: [Polygon], values: Grid, weights: Grid?, percents: [F6
   prove known == known_area(cells, values, weights)
     and missing == missing_area(cells, values, weights)
   statistics = if readings.is_empty() { none } else { statistics_of(readings, ranks) }
-  prove if statistics is some(stats) { has_totals(stats, exact_sums(readings)) }
-  prove if statistics is some(stats) { has_totals(stats, exact_sums(counted)) }
+  prove if statistics is some(stats) { has_totals(stats, totals_of(readings)) }
+  prove if statistics is some(stats) { has_totals(stats, totals_of(counted)) }
   Summary {
     areas: Areas { known: in_cells(known), missing: in_cells(missing), off_grid: found.off_grid },
     statistics,
@@ -256,15 +256,18 @@ fn weight_at(weights: Grid?, cell: Cell) -> F64? {
   if weights is some(grid) { grid.get(cell.row, cell.column) } else { 1.0 }
 }
 
-spec fn are_finite(sums: (F64, F64)) -> Bool { sums.0.is_finite() and sums.1.is_finite() }
+// The weight and the total are in billionths.
+type Totals { weight: F64, total: F64, mean: F64 }
 
-spec fn has_totals(stats: Statistics, sums: (F64, F64)) -> Bool {
-  (weight, total) = sums
-  weight.is_finite()
-    and total.is_finite()
-    and identical(stats.weight, weight / F64(whole_cell))
-    and identical(stats.total, total / F64(whole_cell))
-    and identical(stats.mean, (total / weight).clamp(stats.min, stats.max))
+spec fn are_finite(totals: Totals) -> Bool {
+  totals.weight.is_finite() and totals.total.is_finite()
+}
+
+spec fn has_totals(stats: Statistics, totals: Totals) -> Bool {
+  are_finite(totals)
+    and identical(stats.weight, totals.weight / F64(whole_cell))
+    and identical(stats.total, totals.total / F64(whole_cell))
+    and identical(stats.mean, totals.mean.clamp(stats.min, stats.max))
 }
 
 spec fn has_range_of(stats: Statistics, readings: [Reading]) -> Bool {
@@ -282,9 +285,9 @@ spec fn scaled(readings: [Reading]) -> [Weighted] {
 fn statistics_of(readings: [Reading], ranks: [Rank]) -> Statistics fails Problem {
   require not readings.is_empty()
 
-  claim if are_finite(exact_sums(readings)) { succeeds } else { fails :overflow }
+  claim if are_finite(totals_of(readings)) { succeeds } else { fails :overflow }
   claim if succeeds {
-    has_totals(result, exact_sums(readings)) and has_range_of(result, readings)
+    has_totals(result, totals_of(readings)) and has_range_of(result, readings)
   }
 
   claim if succeeds {
@@ -292,7 +295,7 @@ fn statistics_of(readings: [Reading], ranks: [Rank]) -> Statistics fails Problem
       and every i, rank in ranks { is_percentile(scaled(readings), rank, result.percentiles[i]) }
   }
 
-  (weight, total) = exact_sums(readings)
+  Totals { weight, total, mean } = totals_of(readings)
   if not (weight.is_finite() and total.is_finite()) { fail :overflow }
 
   var low = readings[0].value, high = low, heaviest = 0.0
@@ -310,11 +313,23 @@ fn statistics_of(readings: [Reading], ranks: [Rank]) -> Statistics fails Problem
     weight: weight / F64(whole_cell),
     total: total / F64(whole_cell),
     // Rounding could otherwise put the mean of equal values just beside them.
-    mean: (total / weight).clamp(low, high),
+    mean: mean.clamp(low, high),
     min: low,
     max: high,
     percentiles: percentiles_of(readings, Scale.up_to(heaviest), ranks),
   }
+}
+
+fn totals_of(readings: [Reading]) -> Totals {
+  (weight, total) = exact_sums(readings)
+  if weight >= 1.0 { return Totals { weight, total, mean: total / weight } }
+
+  // Tiny values times tiny weights can round to a total of 0, though they have a mean. So that's
+  // taken with the weights scaled up by a power of two.
+  exponent = -weight.frexp().1
+  heavier = readings.map(reading => Reading { ..reading, weight: reading.weight.ldexp(exponent) })
+  (heavier_weight, heavier_total) = exact_sums(heavier)
+  Totals { weight, total, mean: heavier_total / heavier_weight }
 }
 
 // Returns the sum of the weights, and of each value times its weight. Each is rounded only once.

@@ -111,3 +111,10 @@ test "products overflow from about 10^299" {
   expect summary_of_row(1.0, [1e149], [1e150]).statistics?.mean == 1e149
   expect summary_of_row(1.0, [1e150], [1e150]) fails :overflow
 }
+
+test "the mean is right even if the total is too small for a float" {
+  weight = each(1e-200, 5e-324)
+  found = summary_of_row(2.0, [1e-200, 3e-200], [weight, weight]).statistics
+    else panic("both cells count")
+  expect found.total == 0.0 and found.mean.is_near(2e-200, 1e-214)
+}
