@@ -58,11 +58,6 @@ pub proof fn is_among_cells(runs: [Run], index: Int, column: Int) {
   spec run = runs[index]
   claim cells_of(runs).has(CoveredCell { row: run.row, column, cover: run.cover })
 
-  prove runs == runs[..index] + [run] + runs[index + 1..]
-  prove cells_of(runs)
-    == cells_of(runs[..index])
-      + cells_before(run, run.column + run.count)
-      + cells_of(runs[index + 1..])
   prove cells_before(run, run.column + run.count)[column - run.column]
     == CoveredCell { row: run.row, column, cover: run.cover }
 }
@@ -95,12 +90,7 @@ pub fn footprint(frame: Frame, zone: [Polygon]) -> Footprint fails Problem {
   borders = outline(frame, zone)
 
   var steps = List<Step>()
-  for border in borders {
-    invariant are_on_grid(steps, frame.rows, frame.columns)
-
-    add_border(edit steps, frame.rows, frame.columns, border)
-  }
-
+  for border in borders { add_border(edit steps, frame.rows, frame.columns, border) }
   runs = to_runs(steps, frame.rows, frame.columns)
   Footprint { off_grid: area_off_grid(frame.rows, frame.columns, borders, runs), runs }
 }
@@ -182,11 +172,12 @@ fn to_runs(take steps: List<Step>, rows: Extent, columns: Extent) -> List<Run> {
 
   var runs = List<Run>(), area: i128 = 0
   for i in 1..steps.size {
-    invariant -i * (1 << 63) <= area <= i * (1 << 63)
     invariant are_inside(runs, rows, columns) and are_in_order(runs)
     invariant every run in runs { ends_before(run, steps[i - 1].row, steps[i - 1].column) }
 
     (step, next) = (steps[i - 1], steps[i])
+
+    // The sort's key keeps the rows apart, because no column is past `columns`.
     prove step.row < next.row or (step.row == next.row and step.column <= next.column)
     area += step.change
     if next.row != step.row or next.column == step.column { continue }

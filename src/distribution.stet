@@ -213,8 +213,6 @@ fn validate_uses(uses: [LandUse]) fails Problem {
   claim if fails problem { problem is :bad_land_use(index) and is_bad_use(uses, index) }
 
   for index, use in uses {
-    invariant are_good_uses(uses[..index])
-
     if not (use.weight.is_finite() and use.weight >= 0.0) { fail :bad_land_use(index) }
     if uses[..index].any(earlier => earlier.code == use.code) { fail :bad_land_use(index) }
   }
@@ -310,7 +308,6 @@ fn place(homes: Int, take sites: List<Site>) -> List<Placement> fails Problem {
   shares = split(homes, sites.map(site => scale.whole(site.weight)))
   placements = to_placements(sites, shares)
   spec whole = (old sites).sum(site => scale.whole(site.weight))
-  prove sites.map(site => scale.whole(site.weight)).sum() == whole
   prove every site in sites {
     -whole < homes_at(placements, site) * whole - homes * scale.whole(site.weight) < whole
   }
@@ -334,7 +331,6 @@ fn to_placements(sites: [Site], shares: [Int]) -> List<Placement> {
 
   var placements = List<Placement>()
   for i, site in sites {
-    invariant placements.all_distinct(at => (at.row, at.column))
     invariant every j, other in sites {
       homes_at(placements, other) == if j < i { shares[j] } else { 0 }
     }

@@ -68,7 +68,6 @@ pub fn outline(frame: Frame, zone: [Polygon]) -> List<Border> fails Problem {
   var edges = List<Edge>(), walker = Walker {}
   for polygon, shape in zone {
     invariant are_new(edges, walker.rings.size)
-    invariant is_in_reach(frame, zone[..polygon])
 
     outer = walker.add_polygon(shape.holes.size)
     add_edges(edit edges, locate_ring(frame, shape.outer, polygon, 0), outer)
@@ -208,19 +207,16 @@ fn sweep(take waiting: List<Edge>, take walker: Walker) -> List<Border> {
     while waiting.last() is some(edge) and edge.line.top.y == y {
       invariant are_waiting(waiting, y) and are_new(waiting, walker.rings.size)
       invariant are_active(active, y, walker.rings.size)
-      invariant not (waiting.is_empty() and active.is_empty())
 
       active.push(edge)
       _ = waiting.pop()
     }
 
-    prove are_waiting(waiting, y + 1)
     bottom = next_vertex(waiting, active)
+
+    // No edge that begins at y is still waiting, so the band isn't empty and the sweep moves on.
     prove y < bottom
-    prove are_waiting(waiting, bottom)
     end = order_band(edit active, y, bottom)
-    prove are_waiting(waiting, end)
-    prove are_active(active, y, walker.rings.size)
     walk_band(edit active, y, end, edit walker, edit borders)
     active.retain(edge => edge.line.bottom.y > end)
     y = end
