@@ -16,13 +16,14 @@
 7. Bad shapes, grids and numbers get an error. They never crash the job, or cause a read outside its arrays.
 
 ## Other rules
-- Points are rounded to a billionth of a cell, and so are fractions. A cover below 10⁻⁸ of a cell (1 cm² of a hectare) counts as none, so a cell that a zone only touches isn't in it.
+- Points are rounded to a billionth of a cell, and so are fractions. A cover below 10⁻⁸ of a cell (1 cm² of a hectare) counts as none, so a cell that a zone only touches isn't in it. That needs map coordinates of less than about 10⁷ times a cell's side, since a `double` can't place a point closely enough beyond that.
 - A frame has 1 to 10⁹ rows and columns, and a point has to be within 10⁹ cells of its origin.
 - A ring that crosses itself encloses the ground that it goes round an odd number of times. One with fewer than three points encloses nothing.
 - A stride of 0 is refused, unless the grid has just one row or column in that direction.
 - For a `float` grid, `nodata` is rounded to a float before it's compared.
 - A grid of weights has exactly the same frame as the values. A weight is taken to be spread evenly over its cell, so a border cell's homes count towards each zone by its fraction.
 - An infinite value, or a negative or infinite weight, is refused if it's in a cell of the zone that isn't missing. So are values and weights whose products overflow, from about 10²⁹⁹.
+- A total that's too small for a `double` is 0, and the zone still gets its mean.
 - A zone with no cell that counts has no statistics, and not a total of 0.
 - Percentages are rounded to six decimal places. 0 gives the minimum, and 100 the maximum.
 - A cell's share of the homes goes by its covered fraction times its land use's weight.

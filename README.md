@@ -52,17 +52,37 @@ int main(void) {
 - **Bad input gives a problem.** But running out of memory, or a `kind` that isn't one of the header's, aborts the process unless the call is inside `gridtotals_TRY`.
 
 ## What's proved
-These hold for every call that returns. Where they speak of a zone's cells, they mean the ones that the coverage found. Finding those is only tested.
+These hold for every input, and are about what the calls return. Where they speak of a zone's cells and fractions, they mean the ones that `cover` gives. That those match the polygons is only tested.
+
+**Coverage**
+- Spans are inside the frame and in order, and never give a cell twice. Each fraction is above 0 and at most 1.
+
+**Summaries**
+- A cell whose value or weight is missing adds to the missing area, and every other cell to the known area.
+- The statistics are made from exactly the cells that have a value and a weight above 0, and are absent just if there are none. Adding those up into the weight, the total and the mean is only tested.
+- The minimum and the maximum are the least and the greatest of those values.
+- Each percentile is the smallest of them with the asked share of the weight at or below it, and they come in the order asked. That's with the weights scaled to whole numbers, and the scaling is only tested.
+
+**Homes**
 - A district's homes are whole numbers that add up exactly to its total.
-- Every home is in one of the district's cells, whose land use isn't missing and is listed with a weight above 0.
-- A district with no such cell never gets a distribution, and `no_suitable_cell` is never reported for one that has such a cell.
-- The values that are gathered for a summary are exactly those of the zone's cells that have a value and a weight above 0. A cell with a missing value or weight adds to the missing area instead.
-- Once the weights have been scaled to whole numbers, each percentile is the smallest value with the asked share of the weight at or below it, and each cell's homes are less than 1 from its exact share.
+- Every home is in one of the district's cells, whose land use isn't missing and is listed with a weight above 0. None is on a code that's listed with a weight of 0.
+- No cell is listed twice, and each suitable cell's homes are less than 1 from its exact share. That too is with the weights scaled to whole numbers.
+- If the input is good, `no_suitable_cell` is reported exactly when the district has no such cell.
+- The known, missing and suitable areas are those of the district's cells. So are the areas in a `no_suitable_cell`.
+
+**Refusals and crashes**
+- Bad input is refused, and the problem is one that the input really has, at the point, cell or index that it names.
+- Good input is accepted, unless it gets `no_suitable_cell` or `overflow`. `distribute` gives `overflow` just if a cell's weight is too large for a `double`, and `summarize` just if one of its two sums isn't finite. Which numbers make those sums overflow is only tested.
+- No call panics. So no index is outside its array, no integer overflows and nothing is divided by an integer 0. `cover`, `summarize` and `distribute` always end.
+
+The proofs take Stet's own library as given. They say nothing of how long a call takes, of running out of memory, or of a pointer, a size or a `kind` that C gets wrong.
 
 ## What's only tested
-- Covered fractions, against a separate slow version, on rings that cross, touch and overlap. They agree to 2·10⁻⁸ of a cell.
-- Totals, means, minimums and maximums, the scaling of weights, and that the gathered values, the weights and the percentiles are handed on unchanged.
-- That good input is accepted, that bad input is refused without a crash, and the calls from C. Indexes and integer overflow are checked at run time, where a bug would abort the call rather than give a wrong answer.
+- Covered fractions and the area off the grid, against a separate slow version. Fractions agree to 2·10⁻⁸ of a cell. That's tried on rings that cross, touch and overlap, and on frames in the Dutch grid, UTM and degrees, with rows and columns that run either way and edges that are hundreds of cells long. So it's only tested that holes don't count, and that a cell that's just touched isn't in the zone.
+- The arithmetic of weights, totals and means, for numbers from 10⁻²⁹⁰ to 10²⁹⁰, and turning billionths into cells.
+- That scaling keeps each weight's ratio to the largest, to within 10⁻¹⁵.
+- That the roundings of homes are spread over the map.
+- The messages, and the calls from C, also from several threads at once.
 
 ## Speed
 [hosts/c/large.c](hosts/c/large.c) has 16 million cells, in 400 ragged districts of 4,000 points each. On one core, each of the three calls takes 2 to 6 seconds for all of them together. A summary with percentiles needs about 50 bytes for each cell of its zone.
