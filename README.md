@@ -79,7 +79,7 @@ The proofs take Stet's own library as given. They say nothing of how long a call
 
 ## What's only tested
 - Covered fractions and the area off the grid, against a separate slow version. Fractions agree to 2·10⁻⁸ of a cell. That's tried on rings that cross, touch and overlap, and on frames in the Dutch grid, UTM and degrees, with rows and columns that run either way and edges that are hundreds of cells long. So it's only tested that holes don't count, and that a cell that's just touched isn't in the zone.
-- The arithmetic of weights, totals and means, for numbers from 10⁻²⁹⁰ to 10²⁹⁰, and turning billionths into cells.
+- The arithmetic of weights, totals and means, for numbers and products from 10⁻²⁹⁰ to 10²⁹⁰, and turning billionths into cells.
 - That scaling keeps each weight's ratio to the largest, to within 10⁻¹⁵.
 - That the roundings of homes are spread over the map.
 - The messages, and the calls from C, also from several threads at once.
