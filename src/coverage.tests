@@ -64,6 +64,13 @@ test "what's off the grid is measured" {
   expect footprint(frame, [Polygon { outer: inside, holes: [] }]).off_grid == 0.0
 }
 
+test "a zone that fills a frame has nothing off the grid, in UTM with cells of 10 cm" {
+  origin = Point { x: 628_400.0, y: 5_804_100.0 }
+  frame = Frame { origin, step_x: 0.1, step_y: -0.1, columns: 2, rows: 2 }
+  zone = [Polygon { outer: box(628_400.0, 5_804_100.0, 628_400.2, 5_804_099.8), holes: [] }]
+  expect footprint(frame, zone).off_grid == 0.0
+}
+
 test "the widest frame and the furthest points don't overflow" {
   far = F64(max_cells)
   found =

@@ -1,4 +1,4 @@
-import ./frame { Index }
+import ./frame { Frame, Index, Point }
 import ./shapes { box, grid_of }
 
 const water = 0.0
@@ -45,6 +45,14 @@ test "a district with no suitable cell is reported, even if it borders one" {
   }
 
   panic("it wasn't reported")
+}
+
+test "a lake's homes don't land on the shore beside it, in UTM with cells of 5 cm" {
+  codes = [water, houses]
+  origin = Point { x: 628_457.25, y: 5_804_186.4 }
+  frame = Frame { origin, step_x: 0.05, step_y: -0.05, columns: 1, rows: 2 }
+  lake = [Polygon { outer: box(628_457.25, 5_804_186.4, 628_457.3, 5_804_186.35), holes: [] }]
+  expect distribute(lake, 500, Grid { ..grid_of(1, codes), frame }, uses) fails :no_suitable_cell(_)
 }
 
 test "no homes make no placements" { expect over_row(0, 1.0, [houses]).placements.is_empty() }
