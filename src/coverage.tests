@@ -1,3 +1,4 @@
+import random
 import ./frame { Point, max_cells }
 import ./shapes { box, ring, unit_frame }
 
@@ -83,4 +84,42 @@ test "the widest frame and the furthest points don't overflow" {
 
   half = [Polygon { outer: ring([(-far, -far), (far, far), (-far, far)]), holes: [] }]
   expect percents(unit_frame(2, 2), half) == [50.0, 0.0, 100.0, 50.0]
+}
+
+// Returns a number of millionths as a file would give it, which is the nearest float.
+fn decimal(millionths: Int) -> F64 { F64(millionths) / 1e6 }
+
+// The frame is up to 10¹² cells from the map's origin. A job may read a wall's place from a file,
+// or work it out from the frame, and those round differently.
+test "a zone along the walls has just its own cells, whole, however fine the frame" (seed: u64) {
+  var rng = random.new(seed)
+  reach = 10.pow(1 + rng.below(12))
+  (x, y) = (rng.below(2 * reach) - reach, rng.below(2 * reach) - reach)
+  (dx, dy) =
+    ((1 + rng.below(999)) * [1, -1][rng.below(2)], (1 + rng.below(999)) * [1, -1][rng.below(2)])
+  origin = Point { x: decimal(x), y: decimal(y) }
+  frame = Frame { origin, step_x: decimal(dx), step_y: decimal(dy), columns: 9, rows: 9 }
+
+  is_read = rng.below(2) == 0
+  xs = List.filled_by(10, i => if is_read {
+    decimal(x + i * dx)
+  } else {
+    origin.x + F64(i) * frame.step_x
+  })
+
+  ys = List.filled_by(10, i => if is_read {
+    decimal(y + i * dy)
+  } else {
+    origin.y + F64(i) * frame.step_y
+  })
+
+  (row, column) = (rng.below(9), rng.below(9))
+  cell = box(xs[column], ys[row], xs[column + 1], ys[row + 1])
+  alone = [Polygon { outer: cell, holes: [] }]
+  around = [Polygon { outer: box(xs[0], ys[0], xs[9], ys[9]), holes: [cell] }]
+
+  expected = List.filled_by(81, i => if i == row * 9 + column { whole_cell } else { 0 })
+  expect covers(frame, alone) == expected
+  expect covers(frame, around) == expected.map(cover => whole_cell - cover)
+  expect footprint(frame, alone).off_grid == 0.0 and footprint(frame, around).off_grid == 0.0
 }
