@@ -16,7 +16,8 @@
 7. Bad shapes, grids and numbers get an error. They never crash the job, or cause a read outside its arrays.
 
 ## Other rules
-- Points are rounded to a billionth of a cell, and so are fractions. A cover below 10⁻⁸ of a cell (1 cm² of a hectare) counts as none, so a cell that a zone only touches isn't in it. That needs map coordinates of less than about 10⁷ times a cell's side, since a `double` can't place a point closely enough beyond that.
+- Points are rounded to a billionth of a cell, and so are fractions. A cover below 10⁻⁸ of a cell (1 cm² of a hectare) counts as none, so a cell that a zone only touches isn't in it.
+- A point that's on a cell's wall to within the rounding of a `double` (3 nanometers in UTM) is put exactly on it.
 - A frame has 1 to 10⁹ rows and columns, and a point has to be within 10⁹ cells of its origin.
 - A ring that crosses itself encloses the ground that it goes round an odd number of times. One with fewer than three points encloses nothing.
 - A stride of 0 is refused, unless the grid has just one row or column in that direction.

@@ -64,10 +64,27 @@ pub fn Frame.locate(self, point: Point) -> GridPoint? {
   claim (result is not none) == @reaches(point)
 
   GridPoint {
-    x: try to_position((point.x - @origin.x) / @step_x),
-    y: try to_position((point.y - @origin.y) / @step_y),
+    x: try place_on_axis(point.x, @origin.x, @step_x),
+    y: try place_on_axis(point.y, @origin.y, @step_y),
   }
 }
+
+// A coordinate that's on a cell's wall, as nearly as floats can say, is put exactly on it. On a
+// fine frame it could otherwise be many billionths into the next cell.
+fn place_on_axis(coordinate: F64, origin: F64, step: F64) -> Position? {
+  claim (result is not none) == (((coordinate - origin) / step).abs() <= 1e9)
+
+  cells = (coordinate - origin) / step
+  position = try to_position(cells)
+
+  // In cells, how far the three numbers' own rounding and the arithmetic may have moved it.
+  epsilon = F64.epsilon()
+  doubt =
+    (epsilon * coordinate.abs() + epsilon * origin.abs()) / step.abs() + 2.0 * epsilon * cells.abs()
+  if (cells - cells.round()).abs() <= doubt { nearest_wall(position) } else { position }
+}
+
+fn nearest_wall(position: Position) -> Position { (position + side / 2).floor_div(side) * side }
 
 fn to_position(cells: F64) -> Position? {
   claim (result is not none) == (cells.abs() <= 1e9)

@@ -17,6 +17,13 @@ test "a point on a cell's border stays there, though floats can't hold a tenth" 
   expect tenths.locate(Point { x: 0.3, y: 0.7 }) == GridPoint { x: 3 * side, y: 7 * side }
 }
 
+test "a point that floats can tell from a wall stays beside it, even on a fine frame" {
+  origin = Point { x: 628_400.0, y: 5_804_100.0 }
+  fine = Frame { ..hectares, origin, step_x: 0.05, step_y: -0.05 }
+  at = fine.locate(Point { x: 628_400.049_999_99, y: 5_804_099.949_999_99 }) else panic("it's near")
+  expect (at.x - (side - 200)).abs() <= 20 and (at.y - (side + 200)).abs() <= 20
+}
+
 test "a point that isn't finite, or is too far away, has no place" {
   bad = each(F64.nan(), F64.infinity(), -F64.max_value(), 1.01e11)
   expect hectares.locate(Point { x: bad, y: 463_000.0 }) is none
