@@ -118,3 +118,10 @@ test "the mean is right even if the total is too small for a float" {
     else panic("both cells count")
   expect found.total == 0.0 and found.mean.is_near(2e-200, 1e-214)
 }
+
+test "the median is the lower value when exactly half of the weight is at or below it" {
+  zone = [Polygon { outer: box(0.0, 0.0, 3.0, 1.0), holes: [] }]
+  (values, weights) = ([50.0, 55.0, 70.0], [1.0 / 3.0, 1.0 / 3.0, 2.0 / 3.0])
+  summary = summarize(zone, grid_of(3, values), grid_of(3, weights), [50.0])
+  expect summary.statistics?.percentiles == [55.0]
+}
