@@ -125,3 +125,23 @@ test "the median is the lower value when exactly half of the weight is at or bel
   summary = summarize(zone, grid_of(3, values), grid_of(3, weights), [50.0])
   expect summary.statistics?.percentiles == [55.0]
 }
+
+// A few homes in each cell make many shares that are reached exactly. The claims can't see those,
+// since they take the weights as already rounded to whole numbers.
+test "percentiles are those of a list of the homes, in any unit of weight" (seed: u64) {
+  var rng = random.new(seed)
+  count = 1 + rng.below(12)
+  values = List.filled_by(count, _ => F64(rng.below(30)))
+  homes = List.filled_by(count, _ => 1 + rng.below(5))
+  unit = (0.1 + rng.float()) * F64(10.0).powi(rng.below(41) - 20)
+  weights = homes.map(n => F64(n) * unit)
+
+  zone = [Polygon { outer: box(0.0, 0.0, F64(count), 1.0), holes: [] }]
+  percents = List.filled_by(101, p => F64(p))
+  summary = summarize(zone, grid_of(count, values), grid_of(count, weights), percents)
+
+  listed =
+    List.filled_by(count, i => List.filled(homes[i], values[i])).flat_map(part => part).sorted()
+  expect summary.statistics?.percentiles
+    == List.filled_by(101, p => listed[max((p * listed.size).ceil_div(100), 1) - 1])
+}
