@@ -26,7 +26,7 @@
 - An infinite value, or a negative or infinite weight, is refused if it's in a cell of the zone that isn't missing. So are values and weights whose products overflow, from about 10²⁹⁹.
 - A total that's too small for a `double` is 0, and the zone still gets its mean.
 - A zone with no cell that counts has no statistics, and not a total of 0.
-- Percentages are rounded to six decimal places. 0 gives the minimum, and 100 the maximum.
+- Percentages are rounded to six decimal places. 0 gives the minimum, and 100 the maximum. A share that's short by no more than 10⁻¹² counts as reached, so that rounding doesn't decide a tie.
 - A cell's share of the homes goes by its covered fraction times its land use's weight.
 - Roundings are spread over the map, and don't go to the largest remainders. So a cell can get one home more than a slightly heavier one. The same input always gives the same homes.
 - A district with no suitable cell is reported even if it has no homes.

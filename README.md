@@ -61,7 +61,7 @@ These hold for every input, and are about what the calls return. Where they spea
 - A cell whose value or weight is missing adds to the missing area, and every other cell to the known area.
 - The statistics are made from exactly the cells that have a value and a weight above 0, and are absent just if there are none. Adding those up into the weight, the total and the mean is only tested.
 - The minimum and the maximum are the least and the greatest of those values.
-- Each percentile is the smallest of them with the asked share of the weight at or below it, and they come in the order asked. That's with the weights scaled to whole numbers, and the scaling is only tested.
+- Each percentile is the smallest of them with the asked share of the weight at or below it, to within 10⁻¹², and they come in the order asked. That's with the weights scaled to whole numbers, and the scaling is only tested.
 
 **Homes**
 - A district's homes are whole numbers that add up exactly to its total.

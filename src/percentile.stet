@@ -29,14 +29,22 @@ pub spec fn weight_up_to(items: [Weighted], value: F64) -> Int {
   items.sum(item => if item.value <= value { item.weight } else { 0 })
 }
 
+// `part` is the rank's share of `whole`, or is short of it by at most 10⁻¹² of `whole`. Without
+// that margin, the rounding of the weights would decide a share that's reached exactly. 100% has no
+// margin, so that it's always the maximum.
+pub spec fn has_share(part: Int, whole: Int, rank: Int) -> Bool {
+  if rank == full_rank { return part >= whole }
+  part * 1_000_000_000_000 >= rank * whole * 10_000 - whole
+}
+
 // The value is one of the items', enough of the weight is at or below it, and that's so of no
 // smaller one.
 pub spec fn is_percentile(items: [Weighted], rank: Int, value: F64) -> Bool {
-  wanted = rank * weight_of(items)
+  whole = weight_of(items)
   below = weight_below(items, value)
   items.any(item => item.value == value)
-    and weight_up_to(items, value) * full_rank >= wanted
-    and (below == 0 or below * full_rank < wanted)
+    and has_share(weight_up_to(items, value), whole, rank)
+    and (below == 0 or not has_share(below, whole, rank))
 }
 
 pub fn percentiles(take items: List<Weighted>, ranks: [Rank]) -> List<F64> {
@@ -78,7 +86,9 @@ fn percentile_of_sorted(items: [Weighted], totals: [i128], rank: Rank) -> F64 {
   // No list is long enough for a total times a rank to overflow.
   prove every i in 0..items.size { 0 <= totals[i] <= (i + 1) * (1 << 52) }
 
-  wanted = totals[totals.size - 1] * rank
+  whole = totals[totals.size - 1]
+  margin = if rank == full_rank { 0 } else { whole / 10_000 }
+  wanted = whole * rank - margin
   at = totals.partition_point(total => total * full_rank < wanted)
   prove wanted <= full_rank * weight_of(items)
   prove weight_of(items[..at + 1]) * full_rank >= wanted

@@ -17,6 +17,12 @@ test "the lightest item is still the first or the last" {
   expect at([0.0, 100.0], [(1.0, 1), (2.0, 1 << 52), (3.0, 1)]) == [1.0, 3.0]
 }
 
+test "a share is reached if it's short by 10^-12, and not if it's short by more" {
+  half = 500_000_000_000
+  expect at([50.0], [(1.0, half - 1), (2.0, half + 1)]) == [1.0]
+  expect at([50.0], [(1.0, half - 2), (2.0, half + 2)]) == [2.0]
+}
+
 expect rank_of(each(-1e-9, 100.000_000_1, F64.nan())) is none
 
 type Small = Int where 1 <= it <= 5
