@@ -17,3 +17,6 @@ dist/calls
 
 compile large
 dist/large
+
+compile crowded
+dist/crowded

@@ -15,13 +15,6 @@ static double seconds_covering, seconds_summarizing, seconds_distributing;
 
 static double now(void) { return (double)clock() / CLOCKS_PER_SEC; }
 
-// Returns a number from 0 to 1 that depends only on the arguments.
-static double hash(uint64_t a, uint64_t b) {
-  uint64_t bits = (a * 0x9e3779b97f4a7c15 + b) * 0xbf58476d1ce4e5b9;
-  bits = (bits ^ bits >> 31) * 0x94d049bb133111eb;
-  return (double)(bits >> 11) / 0x1p53;
-}
-
 static void make_grids(void) {
   for (int i = 0; i < CELLS; i++) {
     land_use[i] = (uint8_t)(4 * hash(1, i));
