@@ -86,6 +86,40 @@ test "the widest frame and the furthest points don't overflow" {
   expect percents(unit_frame(2, 2), half) == [50.0, 0.0, 100.0, 50.0]
 }
 
+// A box's corners are on a lattice of half cells, in a frame of 12 by 12.
+fn random_box(edit rng: random.Rng, largest: Int) -> List<Point> {
+  (width, height) = (1 + rng.below(largest), 1 + rng.below(largest))
+  (x, y) = (rng.below(25 - width), rng.below(25 - height))
+  box(F64(x) / 2.0, F64(y) / 2.0, F64(x + width) / 2.0, F64(y + height) / 2.0)
+}
+
+fn is_in_box(corners: [Point], x: F64, y: F64) -> Bool {
+  corners[0].x < x < corners[2].x and corners[0].y < y < corners[2].y
+}
+
+test "any number of boxes and holes cover the quarter cells that are in them" (seed: u64) {
+  var rng = random.new(seed)
+  small = List.filled_by(rng.below(150), _ => random_box(edit rng, 4))
+  large = List.filled_by(2, _ => random_box(edit rng, 24))
+  cut_out = List.filled_by(rng.below(150), _ => random_box(edit rng, 4))
+  holes: List<[Point]> = cut_out.map(hole => hole[..])
+  var zone = small.map(outer => Polygon { outer, holes: [] })
+  zone.push(Polygon { outer: large[0], holes: holes[..holes.size / 4] })
+  zone.push(Polygon { outer: large[1], holes: holes[holes.size / 4..] })
+
+  var expected = List.filled(12 * 12, 0)
+  for i in 0..24 * 24 {
+    (x, y) = (F64(i % 24) / 2.0 + 0.25, F64(i / 24) / 2.0 + 0.25)
+    if zone.any(
+      part => is_in_box(part.outer, x, y) and not part.holes.any(h => is_in_box(h, x, y))
+    ) {
+      expected[i / 48 * 12 + i % 24 / 2] += whole_cell / 4
+    }
+  }
+
+  expect covers(unit_frame(12, 12), zone) == expected
+}
+
 // Returns a number of millionths as a file would give it, which is the nearest float.
 fn decimal(millionths: Int) -> F64 { F64(millionths) / 1e6 }
 

@@ -107,6 +107,18 @@ test "any rings cover what the plain version says" (seed: u64) {
   expect_plain_coverage(zone[..1 + rng.below(2)])
 }
 
+test "a dozen parts, or a dozen holes, cover what the plain version says" (seed: u64) {
+  var rng = random.new(seed)
+  fineness = [1, 2, 3, 997][rng.below(4)]
+  rings = List.filled_by(9 + rng.below(4), _ => copy random_ring(edit rng, fineness).first_items(3))
+  if rng.below(2) == 0 {
+    expect_plain_coverage(rings.map(ring => Polygon { outer: ring, holes: [] }))
+  } else {
+    holes: List<[Point]> = rings.map(ring => ring[..])
+    expect_plain_coverage([Polygon { outer: box(-0.5, -0.5, 3.5, 3.5), holes }])
+  }
+}
+
 // These are in the Dutch national grid, UTM and degrees. Their rows run either way, as do their
 // columns, and floats can't hold all of their steps.
 const real_frames: List<Frame> = [

@@ -1,5 +1,5 @@
 // Tests that crowded input doesn't take far longer than its size calls for. Each case should take
-// about a second at most, so the limit leaves room for a slow machine.
+// a second or two at most, so the limit leaves room for a slow machine.
 #include <math.h>
 #include <signal.h>
 #include <sys/time.h>
@@ -34,25 +34,51 @@ static double area_of(gridtotals_PolygonSlice zone) {
   return area;
 }
 
-// With cells of 10 m, it's all the ground within 300 m of 4,000 addresses in a town that's 3 km wide.
-static void test_buffers(void) {
+// Ellipses whose centers are scattered over a square in the middle of the frame. Sizes are in cells.
+typedef struct {
+  const char *name;
+  double spread, long_radius, short_radius;
+} Crowd;
+
+static const Crowd crowds[] = {
+  {"buffers of 300 m around addresses, in a town that's 3 km wide", 300, 30, 30},
+  {"long buffers around streets", 300, 45, 6},
+  {"buffers around one spot", 1, 100, 100},
+  {"copies of one buffer", 0, 100, 100},
+  {"small buffers, of which a few meet", 300, 2, 2},
+};
+
+// The rings are first a zone's parts, and then its holes. Those two have to fill the frame.
+static void test_crowd(Crowd crowd) {
   static gridtotals_Point points[RINGS][CORNERS];
+  static gridtotals_PointSlice rings[RINGS];
   static gridtotals_Polygon parts[RINGS];
   for (int i = 0; i < RINGS; i++) {
+    double x = SIDE / 2 + crowd.spread * (hash(1, i) - 0.5), y = SIDE / 2 + crowd.spread * (hash(2, i) - 0.5);
+    double turn = crowd.long_radius == crowd.short_radius ? 0 : M_PI * hash(3, i);
     for (int corner = 0; corner < CORNERS; corner++) {
       double angle = corner * 2 * M_PI / CORNERS;
+      double along = crowd.long_radius * cos(angle), across = crowd.short_radius * sin(angle);
       points[i][corner] = (gridtotals_Point){
-        50 + 300 * hash(1, i) + 30 * cos(angle), 50 + 300 * hash(2, i) + 30 * sin(angle),
+        x + along * cos(turn) - across * sin(turn), y + along * sin(turn) + across * cos(turn),
       };
     }
-    parts[i] = (gridtotals_Polygon){.outer = {points[i], CORNERS}};
+    rings[i] = (gridtotals_PointSlice){points[i], CORNERS};
+    parts[i] = (gridtotals_Polygon){.outer = rings[i]};
   }
 
-  begin("4,000 buffers around addresses");
-  double area = area_of((gridtotals_PolygonSlice){parts, RINGS});
-  CHECK(340 * 340 < area && area < 360 * 360);
+  begin(crowd.name);
+  const gridtotals_Point all[] = {{0, 0}, {SIDE, 0}, {SIDE, SIDE}, {0, SIDE}};
+  double inside = area_of((gridtotals_PolygonSlice){parts, RINGS});
+  double outside = area_of(zone_of(&(gridtotals_Polygon){.outer = {all, 4}, .holes = {rings, RINGS}}));
+  CHECK(fabs(inside + outside - SIDE * SIDE) < 1e-4);
+
+  // A crowd that's dense enough leaves no gap, and reaches well past its square.
+  double widest = crowd.spread + 2 * crowd.long_radius;
+  CHECK(inside < widest * widest);
+  if (crowd.long_radius >= 30) CHECK(inside > pow(crowd.spread + 4.0 / 3 * crowd.short_radius, 2));
 }
 
 int main(void) {
-  test_buffers();
+  for (size_t i = 0; i < COUNT(crowds); i++) test_crowd(crowds[i]);
 }
