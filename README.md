@@ -87,4 +87,4 @@ The proofs take Stet's own library as given. They say nothing of how long a call
 ## Speed
 [hosts/c/large.c](hosts/c/large.c) has 16 million cells, in 400 ragged districts of 4,000 points each. On one core, each of the three calls takes 2 to 6 seconds for all of them together. A summary with percentiles needs about 50 bytes for each cell of its zone.
 
-Coverage takes time in proportion to a zone's points times the edges that one horizontal line meets. So one zone with 40,000 holes takes some 3 seconds by itself.
+Coverage takes time in proportion to a zone's points times the edges that one horizontal line meets. So one zone with 40,000 holes, or 100,000 buildings, takes some 3 seconds by itself, and an east-west border that zigzags through 20,000 points takes 6. Parts and holes may overlap freely: [4,000 buffers around addresses](hosts/c/crowded.c) take 0.1 seconds. But each place where a ring crosses itself costs as much as a point.

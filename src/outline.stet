@@ -4,6 +4,9 @@
 // that stick out and rings that cross themselves, and adding up their edges would count ground
 // twice or less than never. So a sweep goes down the rows, and keeps the stretches of each edge
 // that have the zone on just one side.
+//
+// The sweep stops wherever two edges cross, and thousands of parts that overlap cross millions of
+// times. So they're merged a few at a time, which drops most edges before they've met many others.
 
 import ./frame { Frame, GridPoint, Point, Position, max_position }
 import ./problem { PointIndex, Problem }
@@ -65,21 +68,20 @@ pub fn outline(frame: Frame, zone: [Polygon]) -> List<Border> fails Problem {
   claim if fails problem { problem is :bad_point(at) and is_bad_point(frame, zone, at) }
   claim terminates
 
-  var edges = List<Edge>(), walker = Walker {}
+  var parts = List<Part>()
   for polygon, shape in zone {
-    invariant are_new(edges, walker.rings.size)
-
-    outer = walker.add_polygon(shape.holes.size)
-    add_edges(edit edges, locate_ring(frame, shape.outer, polygon, 0), outer)
+    outer = to_stretches(locate_ring(frame, shape.outer, polygon, 0))
+    var holes = List<Part>()
     for hole, points in shape.holes {
-      invariant are_new(edges, outer + 1 + hole)
       invariant every earlier in shape.holes[..hole] { is_ring_in_reach(frame, earlier) }
 
-      add_edges(edit edges, locate_ring(frame, points, polygon, 1 + hole), outer + 1 + hole)
+      holes.push(Part { outer: to_stretches(locate_ring(frame, points, polygon, 1 + hole)) })
     }
+
+    parts.push(Part { outer, holes: merge_to_few(holes).map(hole => hole.outer) })
   }
 
-  sweep(edges, walker)
+  borders_of_union(merge_to_few(parts))
 }
 
 fn locate_ring(frame: Frame, points: [Point], polygon: Int, ring: Int) -> List<GridPoint>
@@ -102,32 +104,94 @@ fn locate_ring(frame: Frame, points: [Point], polygon: Int, ring: Int) -> List<G
   located
 }
 
-// `crossing` is what the edge has been since y = `since`, and is none while it isn't a border.
-type Edge { line: Line, ring: Size, since: Position, crossing: Crossing? = none }
-  where line.top.y <= since <= line.bottom.y
+type Stretch { line: Line, from: Position, to: Position }
+  where line.top.y <= from < to <= line.bottom.y
 
-// No edge has been swept yet, and each belongs to one of the rings.
-spec fn are_new(edges: [Edge], ring_count: Int) -> Bool {
-  every edge in edges { edge.ring < ring_count and edge.since == edge.line.top.y }
-}
+// A polygon on the grid, or several that were merged. Each list of stretches encloses the ground
+// that has an odd number of them to its left.
+type Part { outer: List<Stretch>, holes: List<List<Stretch>> = [] }
 
-fn add_edges(edit edges: List<Edge>, points: [GridPoint], ring: Size) {
-  claim if are_new(old edges, ring) { are_new(edges, ring + 1) }
-
-  var previous = points.last() else return
+fn to_stretches(points: [GridPoint]) -> List<Stretch> {
+  var stretches = List<Stretch>()
+  var previous = points.last() else return stretches
   for point in points {
     if previous.y != point.y {
       (top, bottom) = if previous.y < point.y { (previous, point) } else { (point, previous) }
-      edges.push(Edge { line: Line { top, bottom }, ring, since: top.y })
+      stretches.push(Stretch { line: Line { top, bottom }, from: top.y, to: bottom.y })
     }
 
     previous = point
+  }
+
+  stretches
+}
+
+const parts_per_sweep = 8
+
+// Returns the same ground as a few parts. Merging never makes a part with holes.
+fn merge_to_few(take parts: List<Part>) -> List<Part> {
+  // Neighbors from left to right make narrow groups, in which a row meets few edges.
+  parts.sort_by_int(part => part.outer.first()?.line.top.x else 0)
+
+  while parts.size > parts_per_sweep {
+    decreases parts.size
+
+    // The first groups are the small ones, so that the last and slowest sweeps are shared evenly.
+    var groups = parts_per_sweep
+    while groups * parts_per_sweep < parts.size { groups *= parts_per_sweep }
+    parts = parts.chunks(parts.size.ceil_div(groups)).map(group => merge(group))
+  }
+
+  parts
+}
+
+fn merge(parts: [Part]) -> Part {
+  var outer = List<Stretch>()
+  for Border { line, from, to, .. } in borders_of_union(parts) {
+    if from < to { outer.push(Stretch { line, from, to }) }
+  }
+
+  Part { outer }
+}
+
+fn borders_of_union(parts: [Part]) -> List<Border> {
+  var edges = List<Edge>(), walker = Walker {}
+  for part in parts {
+    invariant are_new(edges, walker.rings.size)
+
+    outer = walker.add_polygon(part.holes.size)
+    add_edges(edit edges, part.outer, outer)
+    for hole, stretches in part.holes {
+      invariant are_new(edges, outer + 1 + hole)
+
+      add_edges(edit edges, stretches, outer + 1 + hole)
+    }
+  }
+
+  sweep(edges, walker)
+}
+
+// `crossing` is what the edge has been since y = `since`, and is none while it isn't a border. The
+// edge ends at y = `until`.
+type Edge { line: Line, ring: Size, since: Position, until: Position, crossing: Crossing? = none }
+  where line.top.y <= since <= until <= line.bottom.y
+
+// No edge has been swept to its end, and each belongs to one of the rings.
+spec fn are_new(edges: [Edge], ring_count: Int) -> Bool {
+  every edge in edges { edge.ring < ring_count and edge.since < edge.until }
+}
+
+fn add_edges(edit edges: List<Edge>, stretches: [Stretch], ring: Size) {
+  claim if are_new(old edges, ring) { are_new(edges, ring + 1) }
+
+  for Stretch { line, from, to } in stretches {
+    edges.push(Edge { line, ring, since: from, until: to })
   }
 }
 
 // Ends the edge's present stretch at y, and begins another.
 fn Edge.change(edit self, y: Position, next: Crossing?, edit borders: List<Border>) {
-  require @since <= y <= @line.bottom.y
+  require @since <= y <= @until
 
   if @crossing is some(crossing) {
     borders.push(Border { line: @line, from: @since, to: y, crossing })
@@ -195,16 +259,16 @@ fn Walker.cross(edit self, ring_index: Size) -> Crossing? {
 fn sweep(take waiting: List<Edge>, take walker: Walker) -> List<Border> {
   proved require are_new(waiting, walker.rings.size)
 
-  waiting.sort_by_int(edge => -edge.line.top.y)
+  waiting.sort_by_int(edge => -edge.since)
 
   var borders = List<Border>(), active = List<Edge>()
-  var y = waiting.last()?.line.top.y else return borders
+  var y = waiting.last()?.since else return borders
   while not (waiting.is_empty() and active.is_empty()) {
     invariant are_waiting(waiting, y) and are_new(waiting, walker.rings.size)
     invariant are_active(active, y, walker.rings.size)
     decreases max_position - y
 
-    while waiting.last() is some(edge) and edge.line.top.y == y {
+    while waiting.last() is some(edge) and edge.since == y {
       invariant are_waiting(waiting, y) and are_new(waiting, walker.rings.size)
       invariant are_active(active, y, walker.rings.size)
 
@@ -218,7 +282,7 @@ fn sweep(take waiting: List<Edge>, take walker: Walker) -> List<Border> {
     prove y < bottom
     end = order_band(edit active, y, bottom)
     walk_band(edit active, y, end, edit walker, edit borders)
-    active.retain(edge => edge.line.bottom.y > end)
+    active.retain(edge => edge.until > end)
     y = end
   }
 
@@ -240,33 +304,31 @@ fn walk_band(
   for edit edge in edges {
     crossing = walker.cross(edge.ring)
     if crossing != edge.crossing { edge.change(top, crossing, edit borders) }
-    if edge.line.bottom.y == bottom { edge.change(bottom, none, edit borders) }
+    if edge.until == bottom { edge.change(bottom, none, edit borders) }
   }
 }
 
 // The edges begin at or below y, and the first to begin is last in the list.
 spec fn are_waiting(edges: [Edge], y: Int) -> Bool {
   every j, edge in edges {
-    y <= edge.line.top.y and every i in 0..j { edge.line.top.y <= edges[i].line.top.y }
+    y <= edge.since and every i in 0..j { edge.since <= edges[i].since }
   }
 }
 
 spec fn are_active(edges: [Edge], y: Int, ring_count: Int) -> Bool {
-  every edge in edges {
-    edge.ring < ring_count and edge.since <= y < edge.line.bottom.y
-  }
+  every edge in edges { edge.ring < ring_count and edge.since <= y < edge.until }
 }
 
 // Returns the next y at which an edge begins or ends.
 fn next_vertex(waiting: [Edge], active: [Edge]) -> Position {
   require not (waiting.is_empty() and active.is_empty())
 
-  claim every edge in active { result <= edge.line.bottom.y }
-  claim if waiting.last() is some(next) { result <= next.line.top.y }
-  claim waiting.last()?.line.top.y == result or any edge in active { result == edge.line.bottom.y }
+  claim every edge in active { result <= edge.until }
+  claim if waiting.last() is some(next) { result <= next.since }
+  claim waiting.last()?.since == result or any edge in active { result == edge.until }
 
-  var y = waiting.last()?.line.top.y else active[0].line.bottom.y
-  for edge in active { y = min(y, edge.line.bottom.y) }
+  var y = waiting.last()?.since else active[0].until
+  for edge in active { y = min(y, edge.until) }
   y
 }
 
