@@ -79,6 +79,31 @@ static void test_crowd(Crowd crowd) {
   if (crowd.long_radius >= 30) CHECK(inside > pow(crowd.spread + 4.0 / 3 * crowd.short_radius, 2));
 }
 
+// A grid of parcel numbers, each with its own weight, is how a job gives weights cell by cell.
+static void test_parcels(void) {
+  enum { ACROSS = 1000, CELLS = ACROSS * ACROSS, PARCELS = 250000 };
+  static int32_t codes[CELLS];
+  static gridtotals_LandUse uses[PARCELS];
+  for (int i = 0; i < CELLS; i++) codes[i] = i % PARCELS;
+  for (int i = 0; i < PARCELS; i++) uses[i] = (gridtotals_LandUse){.code = i, .weight = i % 2};
+
+  begin("250,000 parcels");
+  gridtotals_Grid land = {
+    .frame = unit_frame(ACROSS, ACROSS), .row_stride = ACROSS, .column_stride = 1,
+    .samples = {.kind = gridtotals_Samples_int32, .int32 = {codes, CELLS}},
+  };
+  const gridtotals_Point all[] = {{0, 0}, {ACROSS, 0}, {ACROSS, ACROSS}, {0, ACROSS}};
+  gridtotals_DistributionOrProblem spread = gridtotals_distribute(
+    zone_of(&(gridtotals_Polygon){.outer = {all, 4}}), CELLS / 2, &land, (gridtotals_LandUseSlice){uses, PARCELS});
+
+  CHECK(spread.kind == gridtotals_DistributionOrProblem_ok && spread.ok.placements.size == CELLS / 2);
+  for (size_t i = 0; i < spread.ok.placements.size; i++) {
+    CHECK(spread.ok.placements.data[i].column % 2 == 1 && spread.ok.placements.data[i].homes == 1);
+  }
+  gridtotals_drop_Distribution(&spread.ok);
+}
+
 int main(void) {
   for (size_t i = 0; i < COUNT(crowds); i++) test_crowd(crowds[i]);
+  test_parcels();
 }
