@@ -144,11 +144,11 @@ export fn distribute(
   claim terminates
 
   if homes < 0 { fail :negative_homes }
-  validate_uses(uses)
+  densities = to_densities(uses)
   land_use.validate()
 
   found = footprint(land_use.frame, district)
-  Search { sites, known, missing, suitable } = find_sites(found.runs, land_use, uses)
+  Search { sites, known, missing, suitable } = find_sites(found.runs, land_use, densities)
   areas = Areas { known: in_cells(known), missing: in_cells(missing), off_grid: found.off_grid }
   proof sites_are_the_suitable_cells(cells_of(found.runs), land_use, uses)
   if sites.is_empty() { fail :no_suitable_cell(areas) }
@@ -208,14 +208,48 @@ spec fn is_bad_use(uses: [LandUse], index: Int) -> Bool {
   not 0.0 <= use.weight < F64.infinity() or any i in 0..index { uses[i].code == use.code }
 }
 
-fn validate_uses(uses: [LandUse]) fails Problem {
+// The land uses, and their weights by code, since a job may list one for each of its parcels.
+type Densities { uses: [LandUse], by_code: Map<Int, F64> }
+
+spec fn Densities.is_valid(self) -> Bool { are_good_uses(@uses) and is_index_of(@by_code, @uses) }
+
+spec fn is_index_of(by_code: Map<Int, F64>, uses: [LandUse]) -> Bool {
+  (every use in uses {
+    by_code.get(Int(use.code)) is some(weight) and identical(weight, use.weight)
+  })
+    and every code, _ in by_code {
+      any use in uses { use.code == code }
+    }
+}
+
+fn to_densities(uses: [LandUse]) -> Densities fails Problem {
   claim succeeds == are_good_uses(uses)
+  claim if succeeds { result.is_valid() and identical(result.uses, uses) }
   claim if fails problem { problem is :bad_land_use(index) and is_bad_use(uses, index) }
 
+  var by_code = Map<Int, F64>()
   for index, use in uses {
+    invariant are_good_uses(uses[..index]) and is_index_of(by_code, uses[..index])
+
     if not (use.weight.is_finite() and use.weight >= 0.0) { fail :bad_land_use(index) }
-    if uses[..index].any(earlier => earlier.code == use.code) { fail :bad_land_use(index) }
+    if by_code.has(Int(use.code)) { fail :bad_land_use(index) }
+    by_code[Int(use.code)] = use.weight
   }
+
+  Densities { uses, by_code }
+}
+
+// Returns none unless the code is listed with a weight above 0.
+fn Densities.get(self, code: F64) -> F64? {
+  proved require @is_valid()
+  claim identical(
+    result,
+    @uses.first_where(use => F64(use.code) == code and use.weight > 0.0)?.weight,
+  )
+
+  whole = try code.to_int(-(1 << 31), (1 << 31) - 1)
+  weight = try @by_code.get(whole)
+  if F64(whole) == code and weight > 0.0 { weight } else { none }
 }
 
 // A suitable cell. Its weight is its land use's times its cover.
@@ -236,7 +270,9 @@ spec fn Search.fits_in(self, cell_count: Int) -> Bool {
   0 <= @suitable <= @known and 0 <= @missing and @known + @missing <= cell_count * whole_cell
 }
 
-fn find_sites(runs: [Run], land_use: Grid, uses: [LandUse]) -> Search {
+fn find_sites(runs: [Run], land_use: Grid, densities: Densities) -> Search {
+  spec uses = densities.uses
+  proved require densities.is_valid()
   proved require land_use.is_valid()
     and are_inside(runs, land_use.frame.rows, land_use.frame.columns)
   claim result.is_of(cells_of(runs), land_use, uses)
@@ -250,14 +286,15 @@ fn find_sites(runs: [Run], land_use: Grid, uses: [LandUse]) -> Search {
       invariant search.is_of(cells_of(runs[..done]) + cells_before(run, column), land_use, uses)
       invariant search.fits_in(done * max_cells + column)
 
-      search.visit(run, column, land_use, uses)
+      search.visit(run, column, land_use, densities)
     }
   }
 
   search
 }
 
-inline fn Search.visit(edit self, run: Run, column: Index, land_use: Grid, uses: [LandUse]) {
+inline fn Search.visit(edit self, run: Run, column: Index, land_use: Grid, densities: Densities) {
+  proved require densities.is_valid()
   proved require land_use.is_valid() and land_use.frame.has_cell(run.row, column)
 
   code = land_use.get(run.row, column) else {
@@ -266,9 +303,9 @@ inline fn Search.visit(edit self, run: Run, column: Index, land_use: Grid, uses:
   }
 
   @known += run.cover
-  use = uses.first_where(use => F64(use.code) == code and use.weight > 0.0) else return
+  density = densities.get(code) else return
   @suitable += run.cover
-  @sites.push(Site { row: run.row, column, weight: use.weight * F64(run.cover) })
+  @sites.push(Site { row: run.row, column, weight: density * F64(run.cover) })
 }
 
 fn place(homes: Int, take sites: List<Site>) -> List<Placement> fails Problem {
