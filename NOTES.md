@@ -3,8 +3,10 @@
 ## Open questions about the spec
 - **Which cells can hold homes?** The job lists the land-use codes that can, each with a weight. Every other code is excluded, so a kind of water that nobody thought of gets no homes.
 - **What if part of a district is off the grid, or its land use is missing?** All of its homes go to the cells that are known to be suitable, since the total has to add up. The unknown area is reported, so that the job can refuse the answer.
+- **Should a sliver get homes?** Any cover of 10⁻⁸ of a cell or more counts. So a district that's all water, but whose border strays 1 mm onto a hectare of houses, puts all its homes there and isn't reported. Only a tiny `suitable` area shows it. The alternative is a least area, which the job would have to choose.
 - **Weighted by what?** By each cell's covered fraction, times a second grid (such as homes) if the job passes one.
 - **Which percentile?** The smallest value with at least that share of the weight at or below it. It's never interpolated, so it's always a value that the zone has.
+- **Are thirds needed exactly?** Percentages have six decimal places, so 200/3 is a little over two thirds, and of three equal cells it gives the third and not the second. The alternative is to keep twelve places.
 
 ## Rules that must always hold
 1. A district's homes are whole numbers that add up exactly to its total.
@@ -17,13 +19,15 @@
 
 ## Other rules
 - Points are rounded to a billionth of a cell, and so are fractions. A cover below 10⁻⁸ of a cell (1 cm² of a hectare) counts as none, so a cell that a zone only touches isn't in it.
-- A point that's on a cell's wall to within the rounding of a `double` (3 nanometers in UTM) is put exactly on it.
+- A point that's on a cell's wall to within the rounding of a `double` (3 nanometers in UTM) is put exactly on it. Slanted edges aren't mended like that, so with cells of a few centimeters in UTM, two rings that follow one line by different points can leave a sliver that counts.
+- `off_grid` is exactly 0 if no ring leaves the frame. A spike that leaves it, and encloses nothing, can give about 10⁻⁸.
 - A frame has 1 to 10⁹ rows and columns, and a point has to be within 10⁹ cells of its origin.
 - A ring that crosses itself encloses the ground that it goes round an odd number of times. One with fewer than three points encloses nothing.
 - A stride of 0 is refused, unless the grid has just one row or column in that direction.
 - For a `float` grid, `nodata` is rounded to a float before it's compared.
 - A grid of weights has exactly the same frame as the values. A weight is taken to be spread evenly over its cell, so a border cell's homes count towards each zone by its fraction.
-- An infinite value, or a negative or infinite weight, is refused if it's in a cell of the zone that isn't missing. So are values and weights whose products overflow, from about 10²⁹⁹.
+- A summary refuses an infinite value, or a negative or infinite weight, if it's in a cell of the zone that isn't missing. An infinite land use is just a code that isn't listed.
+- Weights, and values times weights, are refused as `overflow` from about 10²⁹⁹.
 - A total that's too small for a `double` is 0, and the zone still gets its mean.
 - A zone with no cell that counts has no statistics, and not a total of 0.
 - Percentages are rounded to six decimal places. 0 gives the minimum, and 100 the maximum. A share that's short by no more than 10⁻¹² counts as reached, so that rounding doesn't decide a tie.

@@ -72,15 +72,15 @@ These hold for every input, and are about what the calls return. Where they spea
 
 **Refusals and crashes**
 - Bad input is refused, and the problem is one that the input really has, at the point, cell or index that it names.
-- Good input is accepted, unless it gets `no_suitable_cell` or `overflow`. `distribute` gives `overflow` just if a cell's weight is too large for a `double`, and `summarize` just if one of its two sums isn't finite. Which numbers make those sums overflow is only tested.
+- Good input is accepted, unless it gets `no_suitable_cell` or `overflow`. `distribute` gives `overflow` just if a cell's weight times 10⁹ is too large for a `double`, and `summarize` just if its weight or its total, times 10⁹, isn't finite. Which numbers make those sums overflow is only tested.
 - No call panics. So no index is outside its array, no integer overflows and nothing is divided by an integer 0. `cover`, `summarize` and `distribute` always end.
 
 The proofs take Stet's own library as given. They say nothing of how long a call takes, of running out of memory, or of a pointer, a size or a `kind` that C gets wrong.
 
 ## What's only tested
-- Covered fractions and the area off the grid, against a separate slow version. Fractions agree to 2·10⁻⁸ of a cell. That's tried on rings that cross, touch and overlap, and on frames in the Dutch grid, UTM and degrees, with rows and columns that run either way and edges that are hundreds of cells long. So it's only tested that holes don't count, and that a cell that's just touched isn't in the zone.
+- Covered fractions and the area off the grid, against a separate slow version. Fractions agree to 2·10⁻⁸ of a cell. That's tried on rings that cross, touch and overlap, and on frames in the Dutch grid, UTM and degrees, with rows and columns that run either way and edges that are hundreds of cells long. So it's only tested that holes don't count, that ground in several parts counts once, and that a cell that's just touched isn't in the zone.
 - The arithmetic of weights, totals and means, for numbers and products from 10⁻²⁹⁰ to 10²⁹⁰, and turning billionths into cells.
-- That scaling keeps each weight's ratio to the largest, to within 10⁻¹⁵.
+- That scaling keeps each weight's ratio to the largest, to within 10⁻¹⁵, and that the weights' unit doesn't change a percentile.
 - That the roundings of homes are spread over the map.
 - The messages, and the calls from C, also from several threads at once.
 
