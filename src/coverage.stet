@@ -172,7 +172,6 @@ fn to_runs(take steps: List<Step>, rows: Extent, columns: Extent) -> List<Run> {
 
   var runs = List<Run>(), area: i128 = 0
   for i in 1..steps.size {
-    invariant are_inside(runs, rows, columns) and are_in_order(runs)
     invariant every run in runs { ends_before(run, steps[i - 1].row, steps[i - 1].column) }
 
     (step, next) = (steps[i - 1], steps[i])

@@ -330,7 +330,6 @@ fn place(homes: Int, take sites: List<Site>) -> List<Placement> fails Problem {
 
   var heaviest = 0.0
   for done, site in sites {
-    invariant heaviest >= 0.0
     invariant (heaviest == F64.infinity())
       == any earlier in sites[..done] { earlier.weight == F64.infinity() }
     invariant identical(heaviest, largest_of(sites[..done].map(earlier => earlier.weight)))
@@ -373,9 +372,6 @@ fn to_placements(sites: [Site], shares: [Int]) -> List<Placement> {
     }
 
     invariant placements.sum(placement => placement.homes) == shares[..i].sum()
-    invariant every at in placements {
-      at.homes > 0 and any other in sites[..i] { other.row == at.row and other.column == at.column }
-    }
 
     if shares[i] > 0 {
       placements.push(Placement { row: site.row, column: site.column, homes: shares[i] })

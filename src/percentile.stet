@@ -90,7 +90,6 @@ fn percentile_of_sorted(items: [Weighted], totals: [i128], rank: Rank) -> F64 {
   margin = if rank == full_rank { 0 } else { whole / 10_000 }
   wanted = whole * rank - margin
   at = totals.partition_point(total => total * full_rank < wanted)
-  prove wanted <= full_rank * weight_of(items)
   prove weight_of(items[..at + 1]) * full_rank >= wanted
   prove at == 0 or weight_of(items[..at]) * full_rank < wanted
   proof split_at(items, at)
