@@ -1,12 +1,7 @@
 # Notes
 
 ## Open questions about the spec
-- **Which cells can hold homes?** The job lists the land-use codes that can, each with a weight. Every other code is excluded, so a kind of water that nobody thought of gets no homes.
-- **What if part of a district is off the grid, or its land use is missing?** All of its homes go to the cells that are known to be suitable, since the total has to add up. The unknown area is reported, so that the job can refuse the answer.
-- **Should a sliver get homes?** Any cover of 10⁻⁸ of a cell or more counts. So a district that's all water, but whose border strays 1 mm onto a hectare of houses, puts all its homes there and isn't reported. Only a tiny `suitable` area shows it. The alternative is a least area, which the job would have to choose.
-- **Weighted by what?** By each cell's covered fraction, times a second grid (such as homes) if the job passes one.
-- **Which percentile?** The smallest value with at least that share of the weight at or below it. It's never interpolated, so it's always a value that the zone has.
-- **Are thirds needed exactly?** Percentages have six decimal places, so 200/3 is a little over two thirds, and of three equal cells it gives the third and not the second. The alternative is to keep twelve places.
+None.
 
 ## Rules that must always hold
 1. A district's homes are whole numbers that add up exactly to its total.
@@ -16,8 +11,17 @@
 5. A cell counts for as much of it as the zone covers, and holes don't count.
 6. A percentile is a value from the zone, with the asked share of the weight at or below it.
 7. Bad shapes, grids and numbers get an error. They never crash the job, or cause a read outside its arrays.
+8. A district's counts for the bands, missing and off the grid are whole numbers that add up exactly to the homes given.
+9. Each of those counts is less than 1 from its share, so a band in which no home stands gets none.
+10. A missing value never adds to a band's share, or to a statistic.
+11. Placements that the library made for a district and a frame are never refused as bad for them.
 
 ## Other rules
+- The job lists the land-use codes that can hold homes, each with a weight. Every other code is excluded.
+- If part of a district is off the grid, or its land use is missing, all of its homes go to the cells that are known to be suitable. The unknown area is reported.
+- Any cover of 10⁻⁸ of a cell or more counts. So a district that's all water, but whose border strays 1 mm onto a hectare of houses, puts all its homes there and isn't reported. Only a tiny `suitable` area shows it.
+- A summary weighs each cell by its covered fraction, times a second grid if the job passes one.
+- A percentile is the smallest value with at least that share of the weight at or below it. It's never interpolated.
 - Points are rounded to a billionth of a cell, and so are fractions. A cover below 10⁻⁸ of a cell (1 cm² of a hectare) counts as none, so a cell that a zone only touches isn't in it.
 - A point that's on a cell's wall to within the rounding of a `double` (3 nanometers in UTM) is put exactly on it. Slanted edges aren't mended like that, so with cells of a few centimeters in UTM, two rings that follow one line by different points can leave a sliver that counts.
 - `off_grid` is exactly 0 if no ring leaves the frame. A spike that leaves it, and encloses nothing, can give about 10⁻⁸.
@@ -30,8 +34,18 @@
 - Weights, and values times weights, are refused as `overflow` from about 10²⁹⁹.
 - A total that's too small for a `double` is 0, and the zone still gets its mean.
 - A zone with no cell that counts has no statistics, and not a total of 0.
-- Percentages are rounded to six decimal places. 0 gives the minimum, and 100 the maximum. A share that's short by no more than 10⁻¹² counts as reached, so that rounding doesn't decide a tie.
+- Percentages are rounded to six decimal places, so 200/3 of three equal cells gives the third. 0 gives the minimum, and 100 the maximum. A share that's short by no more than 10⁻¹² counts as reached, so that rounding doesn't decide a tie.
 - A cell's share of the homes goes by its covered fraction times its land use's weight.
 - Roundings are spread over the map, and don't go to the largest remainders. So a cell can get one home more than a slightly heavier one. The same input always gives the same homes.
 - A district with no suitable cell is reported even if it has no homes.
 - A land-use code may be listed only once.
+
+### Homes by band
+- All of a placement's homes count, spread evenly over the part of its cell that the district covers. Each value's cell gets the share that stands in it, whatever its frame.
+- A value that equals a limit is in the band above it. For a `float` grid, limits are checked as given and then rounded to floats, so two that round alike have an empty band between them.
+- Counts are rounded once for the district. Each gets the whole part of its share, and the homes left over go to the largest remainders. On a tie the highest band goes first, then the lower ones, then missing, then off the grid.
+- The statistics are of the homes that have a value, weighted by their unrounded shares. There are none if no home has a value. The energy mean lies from the minimum to the maximum, and never causes an overflow.
+- A limit has to be finite, and above the one before.
+- A placement is refused if it's outside its frame or repeats an earlier one's cell (even with 0 homes), if its homes are negative, or if it has homes on a cell that the district doesn't cover. The first such one is named.
+- An infinite value is refused only where homes stand. Homes that add up beyond 2⁶³ − 1 are an `overflow`, as are values times homes from about 10²⁹⁹.
+- The district's points have to be within 10⁹ cells of both frames' origins.
