@@ -71,17 +71,19 @@ pub fn Frame.locate(self, point: Point) -> GridPoint? {
 
 // A coordinate that's on a cell's wall, as nearly as floats can say, is put exactly on it. On a
 // fine frame it could otherwise be many billionths into the next cell.
-fn place_on_axis(coordinate: F64, origin: F64, step: F64) -> Position? {
+pub fn place_on_axis(coordinate: F64, origin: F64, step: F64) -> Position? {
   claim (result is not none) == (((coordinate - origin) / step).abs() <= 1e9)
 
   cells = (coordinate - origin) / step
   position = try to_position(cells)
+  is_on_wall = (cells - cells.round()).abs() <= doubt(coordinate, origin, step)
+  if is_on_wall { nearest_wall(position) } else { position }
+}
 
-  // In cells, how far the three numbers' own rounding and the arithmetic may have moved it.
-  epsilon = F64.epsilon()
-  doubt =
-    (epsilon * coordinate.abs() + epsilon * origin.abs()) / step.abs() + 2.0 * epsilon * cells.abs()
-  if (cells - cells.round()).abs() <= doubt { nearest_wall(position) } else { position }
+// In cells, how far the three numbers' own rounding and the arithmetic may move a coordinate.
+pub fn doubt(coordinate: F64, origin: F64, step: F64) -> F64 {
+  (cells, epsilon) = ((coordinate - origin) / step, F64.epsilon())
+  (epsilon * coordinate.abs() + epsilon * origin.abs()) / step.abs() + 2.0 * epsilon * cells.abs()
 }
 
 fn nearest_wall(position: Position) -> Position { (position + side / 2).floor_div(side) * side }
