@@ -157,6 +157,7 @@ test "a message names the cause, and where it is" {
     (:bad_land_use(8), "land use 8 "),
     (:overflow, "too large"),
     (:no_suitable_cell(areas), "1.5 cells are excluded, 2 have no land use and 4 are off the grid"),
+    (:bad_placement(9), "placement 9 "),
   ]
 
   for (problem, words) in cases { expect describe(problem).contains(words) }

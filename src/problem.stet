@@ -8,6 +8,7 @@ pub data Cell { row: Int, column: Int }
 // A zone's area in cells, split by whether the grids have values there.
 pub data Areas { known: F64, missing: F64, off_grid: F64 }
 
+// C numbers the cases in this order, so a new one goes last.
 pub type Problem =
   | bad_frame
   | bad_point(PointIndex)
@@ -20,6 +21,7 @@ pub type Problem =
   | bad_land_use(Int)
   | overflow
   | no_suitable_cell(Areas)
+  | bad_placement(Int)
 
 Problem is Shown {
   fn text(self) -> Text {
@@ -40,6 +42,8 @@ Problem is Shown {
       :no_suitable_cell(areas) =>
         "the district has no suitable cell: {areas.known} cells are excluded, "
           + "{areas.missing} have no land use and {areas.off_grid} are off the grid"
+      :bad_placement(index) => "placement {index} is outside its frame, repeats a cell, "
+        + "has negative homes or has homes outside the district"
     }
   }
 }
