@@ -36,10 +36,13 @@ pub fn Ruler.step(self) -> F64 { @homes.step / F64(@ticks) }
 // Returns the homes' row or column at a position.
 pub fn Ruler.home_at(self, position: Position) -> Int { position.floor_div(@ticks * side) }
 
-// Returns where one of the homes' cells begins, or the ruler's end if that comes first.
+// Returns where one of the homes' cells begins, or the last position if that comes first.
 pub fn Ruler.home_wall(self, index: Size) -> Position {
   Int(min(i128(index) * (@ticks * side), max_position))
 }
+
+// Returns where the homes' last cell ends.
+pub fn Ruler.end(self) -> Position { @home_wall(@homes.count) }
 
 pub fn Ruler.interval_at(self, position: Position) -> Interval {
   require 0 <= position < max_position
@@ -83,8 +86,8 @@ pub fn Ruler.least_thickness(self, position: Position) -> F64 {
 
 fn Ruler.is_reversed(self) -> Bool { (@homes.step < 0.0) != (@values.step < 0.0) }
 
-// Returns the values' nth wall in the ruler's direction. One beyond the ruler is put at its end,
-// since no district reaches further.
+// Returns the values' nth wall in the ruler's direction. One that's out of reach is put at the
+// furthest position, since no district reaches beyond that.
 fn Ruler.value_wall(self, nth: Size) -> Position {
   index = if @is_reversed() { @values.count - nth } else { nth }
   coordinate = @values.origin + F64(index) * @values.step
