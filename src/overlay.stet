@@ -48,6 +48,13 @@ pub fn Overlay.patches(self, borders: [Border], plots: [Plot]) -> List<List<Patc
   by_plot
 }
 
+// Returns the values' cell at the middle of a plot's cell.
+pub fn Overlay.cell_at_middle(self, plot: Plot) -> Cell? {
+  claim @has_cell(result)
+
+  cell_of(@y.interval_at_middle(plot.row), @x.interval_at_middle(plot.column))
+}
+
 fn cell_of(down: Interval, across: Interval) -> Cell? {
   Cell { row: try down.value, column: try across.value }
 }

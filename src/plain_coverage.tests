@@ -36,7 +36,7 @@ fn cuts(numbers: [F64], low: F64, high: F64) -> List<F64> {
 
 // Between two xs at which lines end or meet, the covered length changes steadily. So its value
 // halfway between them gives the strip's area.
-fn plain_area(zone: [Polygon], left: F64, top: F64, right: F64, bottom: F64) -> F64 {
+pub fn plain_area(zone: [Polygon], left: F64, top: F64, right: F64, bottom: F64) -> F64 {
   var lines = sides(box(left, top, right, bottom)), corners = List<F64>()
   for part in zone {
     lines += sides(part.outer) + part.holes.flat_map(hole => sides(hole))
@@ -82,7 +82,7 @@ fn expect_plain_coverage(zone: [Polygon]) {
 }
 
 // The points are on a lattice from -1 to 4, with `fineness` steps to a cell.
-fn random_ring(edit rng: random.Rng, fineness: Int) -> List<Point> {
+pub fn random_ring(edit rng: random.Rng, fineness: Int) -> List<Point> {
   var points = List<Point>()
   for _ in 0..2 + rng.below(5) {
     x = F64(rng.below(5 * fineness + 1)) / F64(fineness) - 1.0
@@ -121,7 +121,7 @@ test "a dozen parts, or a dozen holes, cover what the plain version says" (seed:
 
 // These are in the Dutch national grid, UTM and degrees. Their rows run either way, as do their
 // columns, and floats can't hold all of their steps.
-const real_frames: List<Frame> = [
+pub const real_frames: List<Frame> = [
   real_frame(13_600.0, 619_300.0, 100.0, -100.0),
   real_frame(155_000.3, 463_000.7, 0.1, -0.1),
   real_frame(628_412.5, 5_804_100.0, 2.5, -4.0),
@@ -133,7 +133,7 @@ fn real_frame(x: F64, y: F64, step_x: F64, step_y: F64) -> Frame {
   Frame { origin: Point { x, y }, step_x, step_y, columns: 600, rows: 400 }
 }
 
-fn on_map(frame: Frame, column: F64, row: F64) -> Point {
+pub fn on_map(frame: Frame, column: F64, row: F64) -> Point {
   Point { x: frame.origin.x + column * frame.step_x, y: frame.origin.y + row * frame.step_y }
 }
 

@@ -74,6 +74,10 @@ pub fn Ruler.interval_at(self, position: Position) -> Interval {
   Interval { from, to, value: if @is_reversed() { @values.count - 1 - before } else { before } }
 }
 
+pub fn Ruler.interval_at_middle(self, home: Index) -> Interval {
+  @interval_at((@home_wall(home) + @home_wall(home + 1) - 1) / 2)
+}
+
 // Returns the least thickness that counts as ground near a position. It's 10⁻⁸ of the smaller cell,
 // as for a cover, or else as much as rounding can leave between a wall and a border along it.
 pub fn Ruler.least_thickness(self, position: Position) -> F64 {
