@@ -6,6 +6,7 @@ must not panic
 
 import ./src/coverage { Footprint, footprint, in_cells, is_fault_of_zone }
 import ./src/distribution
+import ./src/exposure
 import ./src/frame { Frame }
 import ./src/outline { Polygon, is_in_reach }
 import ./src/problem { Problem }

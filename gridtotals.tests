@@ -158,6 +158,7 @@ test "a message names the cause, and where it is" {
     (:overflow, "too large"),
     (:no_suitable_cell(areas), "1.5 cells are excluded, 2 have no land use and 4 are off the grid"),
     (:bad_placement(9), "placement 9 "),
+    (:bad_limit(4), "limit 4 "),
   ]
 
   for (problem, words) in cases { expect describe(problem).contains(words) }

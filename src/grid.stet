@@ -129,6 +129,6 @@ fn Samples.at(self, index: Int) -> F64 {
 }
 
 // A mark such as -9999.9 was rounded when it was stored in a float, and would never match as it is.
-fn Samples.as_stored(self, mark: F64) -> F64 {
+pub fn Samples.as_stored(self, mark: F64) -> F64 {
   if self is :float32(_) { F64(F32(mark)) } else { mark }
 }

@@ -84,6 +84,17 @@ pub fn outline(frame: Frame, zone: [Polygon]) -> List<Border> fails Problem {
   borders_of_union(merge_to_few(parts))
 }
 
+// Refuses what `outline` would, without the sweep.
+pub fn validate_reach(frame: Frame, zone: [Polygon]) fails Problem {
+  claim succeeds == is_in_reach(frame, zone)
+  claim if fails problem { problem is :bad_point(at) and is_bad_point(frame, zone, at) }
+
+  for polygon, shape in zone {
+    _ = locate_ring(frame, shape.outer, polygon, 0)
+    for hole, points in shape.holes { _ = locate_ring(frame, points, polygon, 1 + hole) }
+  }
+}
+
 fn locate_ring(frame: Frame, points: [Point], polygon: Int, ring: Int) -> List<GridPoint>
     fails Problem {
   claim succeeds == is_ring_in_reach(frame, points)

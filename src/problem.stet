@@ -22,6 +22,7 @@ pub type Problem =
   | overflow
   | no_suitable_cell(Areas)
   | bad_placement(Int)
+  | bad_limit(Int)
 
 Problem is Shown {
   fn text(self) -> Text {
@@ -44,6 +45,7 @@ Problem is Shown {
           + "{areas.missing} have no land use and {areas.off_grid} are off the grid"
       :bad_placement(index) => "placement {index} is outside its frame, repeats a cell, "
         + "has negative homes or has homes outside the district"
+      :bad_limit(index) => "limit {index} isn't finite, or isn't above the one before"
     }
   }
 }
