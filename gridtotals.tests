@@ -2,6 +2,7 @@
 
 import random
 import ./src/distribution { LandUse, distribute }
+import ./src/exposure { count_by_band }
 import ./src/frame { Point }
 import ./src/grid { Grid }
 import ./src/problem { Areas, Cell, PointIndex }
@@ -139,6 +140,53 @@ test "any numbers give an answer or a refusal" (
   } catch problem {
     expect not describe(problem).is_empty()
   }
+}
+
+fn refusal_of_cover(frame: Frame, zone: [Polygon]) -> Problem? {
+  _ = cover(frame, zone) catch problem { return problem }
+  none
+}
+
+test "distributed homes are all counted, on any values in any frame" (
+  seed: u64,
+  homes: u32,
+  numbers: [F64; 4],
+  origin: Point,
+  steps: (F64, F64),
+) {
+  var rng = random.new(seed)
+  (outer, hole) = (random_ring(edit rng), random_ring(edit rng))
+  district = [Polygon { outer, holes: [hole] }]
+  codes = random_values(edit rng)
+  land_use = grid_of(size, codes)
+  placed = distribute(district, homes, land_use, [
+    LandUse { code: 1, weight: 1.0 },
+  ]) catch :no_suitable_cell(_) {
+    return
+  }
+
+  plain = grid_of(2, numbers)
+  frame = each(plain.frame, Frame { ..plain.frame, origin, step_x: steps.0, step_y: steps.1 })
+  values = Grid { ..plain, frame }
+  found = count_by_band(
+    district,
+    placed.placements,
+    land_use.frame,
+    values,
+    [0.0],
+    [],
+  ) catch problem {
+    expect match problem {
+      :infinite_value(_) => numbers.any(number => number.abs() == F64.infinity())
+      :overflow => numbers.any(number => number.abs() * F64(homes) > 1e299)
+      else => refusal_of_cover(frame, district) == problem
+    }
+
+    return
+  }
+
+  expect found.bands.sum() + found.missing + found.off_grid == homes
+  if found.statistics is some(stats) { expect stats.min <= stats.energy_mean <= stats.max }
 }
 
 test "a message names the cause, and where it is" {

@@ -25,6 +25,7 @@ type Case {
   values: List<F64> = [50.0, 65.0],
   value_frame: Frame = hectares,
   limits: List<F64> = [55.0, 65.0],
+  percents: List<F64> = [50.0, 90.0],
 }
 
 fn Case.run_on(self, samples: Samples) -> Exposure {
@@ -38,7 +39,7 @@ fn Case.run_on(self, samples: Samples) -> Exposure {
     nodata: -9999.0,
   }
 
-  count_by_band(district, @placements, @frame, values, @limits)
+  count_by_band(district, @placements, @frame, values, @limits, @percents)
 }
 
 fn Case.run(self) -> Exposure { @run_on(:float64(@values)) }
@@ -46,9 +47,17 @@ fn Case.run(self) -> Exposure { @run_on(:float64(@values)) }
 // The bands, missing and off the grid.
 fn Exposure.counts(self) -> (List<Int>, Int, Int) { (@bands, @missing, @off_grid) }
 
+fn Exposure.stats(self) -> HomeStatistics { @statistics else panic("some homes have a value") }
+
+// The mean and the energy mean, to four places.
+fn Exposure.means(self) -> Text {
+  "{@stats().mean.to_fixed(4)} {@stats().energy_mean.to_fixed(4)}"
+}
+
 test "all of a border cell's homes count, and a value on a limit is in the band above" {
   found = Case {}.run()
   expect found.counts() == ([20, 0, 10], 0, 0)
+  expect found.means() == "55.0000 60.4951" and found.stats().percentiles == [50.0, 65.0]
 }
 
 test "a finer grid gets no homes in a hole, or beyond the border" {
@@ -60,6 +69,8 @@ test "a finer grid gets no homes in a hole, or beyond the border" {
   }.run()
 
   expect found.counts() == ([10, 10, 10], 10, 0)
+  expect found.stats().min == 50.0 and found.stats().max == 70.0
+  expect found.means() == "59.1667 64.0830" and found.stats().percentiles == [60.0, 70.0]
 }
 
 test "walls needn't line up" {
@@ -70,6 +81,7 @@ test "walls needn't line up" {
   }.run()
 
   expect found.counts() == ([4, 4, 16], 0, 11)
+  expect found.means() == "65.0000 68.3569"
 }
 
 test "a tie goes to the highest band, then the lower ones, then missing, then off the grid" {
@@ -82,6 +94,7 @@ test "a tie goes to the highest band, then the lower ones, then missing, then of
 
   single = Case { ..quarters, placements: in_row([1, 0]) }
   expect single.run().counts() == ([0, 0, 1], 0, 0)
+  expect single.run().stats().min == 50.0 and single.run().stats().mean == 60.0
   expect Case { ..single, limits: [65.0] }.run().counts() == ([1, 0], 0, 0)
 
   shifted = Case { ..single, value_frame: frame_at(-150.0, 100.0, 50.0, -100.0, 4) }
@@ -99,12 +112,12 @@ test "counts are rounded once for the district" {
   expect found.counts() == ([1, 1, 0], 0, 0)
 }
 
-test "there are counts even with no values, or no homes" {
+test "there are counts but no statistics with no values, or no homes" {
   unknown = Case { values: [F64.nan(), -9999.0] }.run()
-  expect unknown.counts() == ([0, 0, 0], 30, 0)
+  expect unknown.counts() == ([0, 0, 0], 30, 0) and unknown.statistics is none
 
   empty = Case { placements: [], limits: [] }.run()
-  expect empty.counts() == ([0], 0, 0)
+  expect empty.counts() == ([0], 0, 0) and empty.statistics is none
 }
 
 test "limits are rounded for a grid of floats, after they're checked" {
@@ -113,6 +126,13 @@ test "limits are rounded for a grid of floats, after they're checked" {
 
   awkward = Case { limits: [-1e300, 55.1, 55.100_000_001, 1e300] }
   expect awkward.run_on(:float32(floats)).bands == [0, 20, 0, 10, 0]
+}
+
+test "the energy mean never overflows, though the values' total may" {
+  expect Case { values: [4000.0, 4010.0] }.run().means() == "4003.3333 4006.0206"
+  expect Case { values: [-4010.0, -4000.0] }.run().means() == "-4006.6667 -4003.9794"
+  expect Case { values: [-1e290, 1e290] }.run().stats().energy_mean == 1e290
+  expect Case { values: [1e300, 1e300] }.run() fails :overflow
 }
 
 test "the homes that were distributed onto a sliver count on a coarse grid" {
@@ -126,7 +146,7 @@ test "the homes that were distributed onto a sliver count on a coarse grid" {
     value_frame: frame_at(0.0, 1e4, 1e4, -1e4, 1),
   }.run()
 
-  expect found.counts() == ([0, 500, 0], 0, 0)
+  expect found.counts() == ([0, 500, 0], 0, 0) and found.stats().mean == 58.0
 }
 
 test "a bad limit or placement is named" {
@@ -159,12 +179,13 @@ test "the largest count is split exactly, and more homes overflow" {
   expect found.counts() == ([third, third, third + 1], 0, 0)
 }
 
-test "bad frames, grids and points are refused, even with no homes" {
+test "bad frames, grids, percentages and points are refused, even with no homes" {
   empty = Case { placements: [] }
   flat = Frame { ..hectares, step_x: 0.0 }
   expect Case { ..empty, frame: flat }.run() fails :bad_frame
   expect Case { ..empty, value_frame: flat }.run() fails :bad_frame
   expect Case { ..empty, values: [50.0] }.run() fails :bad_layout
+  expect Case { ..empty, percents: [50.0, 101.0] }.run() fails :bad_percent(1)
 
   (tiny, second) =
     (Frame { ..hectares, step_x: 1e-7 }, PointIndex { polygon: 0, ring: 0, point: 1 })
@@ -213,12 +234,12 @@ fn Case.squares_in(self, cell: Cell) -> List<Point> {
 // Any number of squares up to 36 divides this, so the model's shares are exact.
 const parts_of_home = 144_403_552_893_600
 
-test "counts are those of an exact model that goes square by square" (seed: u64) {
+test "counts and statistics are those of an exact model that goes square by square" (seed: u64) {
   var rng = random.new(seed)
   var case = random_case(edit rng)
 
   // These are in the order in which they win a tie.
-  var owed = [0; 5], expected = [0; 5]
+  var owed = [0; 5], expected = [0; 5], known = List<(F64, Int)>()
   for i in 0..9 {
     cell = Cell { row: i % 3, column: i / 3 }
     squares = case.squares_in(cell)
@@ -227,7 +248,9 @@ test "counts are those of an exact model that goes square by square" (seed: u64)
     for square in squares {
       value = cell_at(case.value_frame, square).map(at => case.values[at.row * 4 + at.column])
       slot = if value is some(v) { [65.0, 55.0, 0.0].count(limit => v < limit) } else { 4 }
-      owed[slot] += homes * parts_of_home / squares.size
+      parts = homes * parts_of_home / squares.size
+      owed[slot] += parts
+      if value is some(v) and v > 0.0 and parts > 0 { known.push((v, parts)) }
     }
   }
 
@@ -238,5 +261,28 @@ test "counts are those of an exact model that goes square by square" (seed: u64)
     owed[slot] -= parts_of_home
   }
 
-  expect case.run().counts() == (expected[..3].reversed(), expected[3], expected[4])
+  found = case.run()
+  expect found.counts() == (expected[..3].reversed(), expected[3], expected[4])
+  expect Case { ..case, placements: case.placements.reversed() }.run() == found
+  expect (found.statistics is none) == known.is_empty()
+  if found.statistics is some(stats) { expect_plain_statistics(stats, known) }
+}
+
+// `known` has values, each with its parts of a home.
+fn expect_plain_statistics(stats: HomeStatistics, known: [(F64, Int)]) {
+  whole = known.sum(pair => pair.1)
+  var mean = 0.0, energy = 0.0
+  for (value, parts) in known {
+    mean += value * F64(parts) / F64(whole)
+    energy += F64(10.0).pow(value / 10.0) * F64(parts) / F64(whole)
+  }
+
+  values = known.map(pair => pair.0).sorted()
+  expect stats.min == values.first() and stats.max == values.last()
+  expect stats.mean.is_near(mean, 1e-11) and stats.energy_mean.is_near(10.0 * energy.log10(), 1e-11)
+  for i, percent in [50, 90] {
+    expect stats.percentiles[i] == values.first_where(value => {
+      100 * known.sum(pair => if pair.0 <= value { pair.1 } else { 0 }) >= percent * whole
+    })
+  }
 }

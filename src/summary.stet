@@ -80,6 +80,27 @@ export fn summarize(zone: [Polygon], values: Grid, weights: Grid?, percents: [F6
     if grid.frame != values.frame { fail :different_frames }
   }
 
+  ranks = to_ranks(percents)
+  found = footprint(values.frame, zone)
+  Survey { readings, known, missing } = survey(found.runs, values, weights)
+  Summary {
+    areas: Areas { known: in_cells(known), missing: in_cells(missing), off_grid: found.off_grid },
+    statistics: if readings.is_empty() { none } else { statistics_of(readings, ranks) },
+  }
+}
+
+pub fn to_ranks(percents: [F64]) -> List<Rank> fails Problem {
+  claim if succeeds {
+    result.size == percents.size and every i, percent in percents { rank_of(percent) == result[i] }
+  }
+
+  claim succeeds == percents.all(percent => 0.0 <= percent <= 100.0)
+  claim if fails problem {
+    problem is :bad_percent(index)
+      and percents.get(index) is some(percent)
+      and not 0.0 <= percent <= 100.0
+  }
+
   var ranks = List<Rank>()
   for index, percent in percents {
     invariant ranks.size == index and every i in 0..index { rank_of(percents[i]) == ranks[i] }
@@ -87,12 +108,7 @@ export fn summarize(zone: [Polygon], values: Grid, weights: Grid?, percents: [F6
     ranks.push(rank_of(percent) else fail :bad_percent(index))
   }
 
-  found = footprint(values.frame, zone)
-  Survey { readings, known, missing } = survey(found.runs, values, weights)
-  Summary {
-    areas: Areas { known: in_cells(known), missing: in_cells(missing), off_grid: found.off_grid },
-    statistics: if readings.is_empty() { none } else { statistics_of(readings, ranks) },
-  }
+  ranks
 }
 
 spec fn are_good_grids(values: Grid, weights: Grid?) -> Bool {
@@ -150,7 +166,7 @@ spec fn is_fault_of_cell(
 }
 
 // A cell that counts. Its weight is in billionths, as covers are.
-type Reading { value: Number, weight: F64 }
+pub data Reading { value: Number, weight: F64 }
 
 // The areas are in billionths of a cell.
 type Survey { readings: List<Reading> = [], known: i128 = 0, missing: i128 = 0 }
@@ -274,7 +290,7 @@ spec fn scaled(readings: [Reading]) -> [Weighted] {
   readings.map(reading => Weighted { value: reading.value, weight: scale.whole(reading.weight) })
 }
 
-fn statistics_of(readings: [Reading], ranks: [Rank]) -> Statistics fails Problem {
+pub fn statistics_of(readings: [Reading], ranks: [Rank]) -> Statistics fails Problem {
   require not readings.is_empty()
 
   claim if are_finite(totals_of(readings)) { succeeds } else { fails :overflow }
