@@ -1,12 +1,12 @@
-// A small mapping job. It spreads each district's homes over the land, and then reports the noise
-// that those homes are exposed to.
+// A small mapping job. It spreads each district's homes over the land, and then counts each
+// district's own homes by noise band.
 #include <inttypes.h>
 #include <stdio.h>
 #include "gridtotals.h"
 
 #define COUNT(array) (sizeof(array) / sizeof *(array))
 
-enum { ROWS = 4, COLUMNS = 6 };
+enum { ROWS = 4, COLUMNS = 6, NOISE_ROWS = 8, NOISE_COLUMNS = 12 };
 enum { WATER = 0, HOUSES = 1, FLATS = 2, PARK = 3, UNSURVEYED = 255 };
 #define NO_NOISE_DATA -9999.0f
 
@@ -22,12 +22,24 @@ static const uint8_t land_use[ROWS][COLUMNS] = {
   {PARK, HOUSES, HOUSES, HOUSES, HOUSES, WATER},
 };
 
-static const float noise[ROWS][COLUMNS] = {
-  {48, 52, 61, 66, 58, 51},
-  {47, 51, 60, 67, 59, 50},
-  {NO_NOISE_DATA, 50, 59, 68, 60, 50},
-  {45, 49, 58, 69, 61, 52},
+// The noise has its own frame, with cells of 50 m.
+static const gridtotals_Frame noise_frame = {
+  .origin = {155000, 463400}, .step_x = 50, .step_y = -50, .columns = NOISE_COLUMNS, .rows = NOISE_ROWS,
 };
+
+static const float noise[NOISE_ROWS][NOISE_COLUMNS] = {
+  {47, 49, 51, 54, 59, 63, 68, 64, 60, 56, 52, 50},
+  {47, 49, 51, 54, 59, 63, 68, 64, 60, 56, 52, 50},
+  {46, 48, 50, 53, 58, 62, 69, 65, 61, 57, 51, 49},
+  {46, 48, 50, 53, 58, 62, 69, 65, 61, 57, 51, 49},
+  {NO_NOISE_DATA, NO_NOISE_DATA, 49, 52, 57, 61, 67, 69, 62, 58, 51, 49},
+  {NO_NOISE_DATA, 47, 49, 52, 57, 61, 67, 69, 62, 58, 51, 49},
+  {44, 46, 48, 51, 55, 60, 66, 71, 65, 59, 53, 51},
+  {44, 46, 48, 51, 54, 60, 66, 71, 65, 59, 53, 51},
+};
+
+static const double limits[] = {55, 65};
+static const char *const band_names[COUNT(limits) + 1] = {"below 55 dB", "from 55 to below 65 dB", "at 65 dB or more"};
 
 static const gridtotals_LandUse uses[] = {{.code = HOUSES, .weight = 1}, {.code = FLATS, .weight = 4}};
 
@@ -51,9 +63,9 @@ static const District districts[] = {
   {"De Plas", 12, {.outer = {lake, COUNT(lake)}}},
 };
 
-static gridtotals_Grid row_by_row(gridtotals_Samples samples, gridtotals_F64OrNone nodata) {
+static gridtotals_Grid row_by_row(gridtotals_Frame on, gridtotals_Samples samples, gridtotals_F64OrNone nodata) {
   return (gridtotals_Grid){
-    .frame = frame, .samples = samples, .row_stride = COLUMNS, .column_stride = 1, .nodata = nodata,
+    .frame = on, .samples = samples, .row_stride = on.columns, .column_stride = 1, .nodata = nodata,
   };
 }
 
@@ -63,9 +75,10 @@ static void report(const District *district, const gridtotals_Problem *problem) 
   gridtotals_drop_Text(&message);
 }
 
-// Adds the district's homes to a grid. Returns false if they couldn't be placed.
-static bool place_homes(const District *district, int32_t homes[ROWS][COLUMNS]) {
-  gridtotals_Grid land = row_by_row(
+// Adds the district's homes to a grid, and keeps its placements in `placed` for the caller to drop.
+// Returns false if they couldn't be placed.
+static bool place_homes(const District *district, int32_t homes[ROWS][COLUMNS], gridtotals_Distribution *placed) {
+  gridtotals_Grid land = row_by_row(frame,
     (gridtotals_Samples){.kind = gridtotals_Samples_uint8, .uint8 = {&land_use[0][0], ROWS * COLUMNS}},
     (gridtotals_F64OrNone){true, UNSURVEYED});
 
@@ -83,41 +96,42 @@ static bool place_homes(const District *district, int32_t homes[ROWS][COLUMNS]) 
   }
   printf("%s: %" PRId64 " homes on %.2f ha, and %.2f ha has no land use\n",
     district->name, district->homes, result.ok.suitable, result.ok.areas.missing);
-  gridtotals_drop_Distribution(&result.ok);
+  *placed = result.ok;
   return true;
 }
 
-static void print_noise(const District *district, int32_t homes[ROWS][COLUMNS]) {
-  gridtotals_Grid values = row_by_row(
-    (gridtotals_Samples){.kind = gridtotals_Samples_float32, .float32 = {&noise[0][0], ROWS * COLUMNS}},
+static void print_noise(const District *district, const gridtotals_Distribution *placed) {
+  gridtotals_Grid values = row_by_row(noise_frame,
+    (gridtotals_Samples){.kind = gridtotals_Samples_float32, .float32 = {&noise[0][0], NOISE_ROWS * NOISE_COLUMNS}},
     (gridtotals_F64OrNone){true, NO_NOISE_DATA});
-  gridtotals_Grid weights = row_by_row(
-    (gridtotals_Samples){.kind = gridtotals_Samples_int32, .int32 = {&homes[0][0], ROWS * COLUMNS}},
-    (gridtotals_F64OrNone){0});
   const double percents[] = {50, 90};
 
-  gridtotals_SummaryOrProblem result = gridtotals_summarize(
-    (gridtotals_PolygonSlice){&district->shape, 1}, &values, (gridtotals_GridOrNone){true, weights},
-    (gridtotals_F64Slice){percents, COUNT(percents)});
-  if (result.kind == gridtotals_SummaryOrProblem_failed) {
+  gridtotals_ExposureOrProblem result = gridtotals_count_by_band(
+    (gridtotals_PolygonSlice){&district->shape, 1},
+    (gridtotals_PlacementSlice){placed->placements.data, placed->placements.size}, &frame, &values,
+    (gridtotals_F64Slice){limits, COUNT(limits)}, (gridtotals_F64Slice){percents, COUNT(percents)});
+  if (result.kind == gridtotals_ExposureOrProblem_failed) {
     report(district, &result.failed);
     return;
   }
 
+  printf("%s's homes:\n", district->name);
+  for (size_t i = 0; i < result.ok.bands.size; i++) printf("%5" PRId64 " %s\n", result.ok.bands.data[i], band_names[i]);
+  printf("%5" PRId64 " with no noise value\n", result.ok.missing);
+  printf("%5" PRId64 " off the noise grid\n", result.ok.off_grid);
   if (result.ok.statistics.is_some) {
-    const double *found = result.ok.statistics.value.percentiles.data;
-    printf("%s: half of the homes have at most %.0f dB and 90%% at most %.0f dB, and %.2f ha has no noise value\n",
-      district->name, found[0], found[1], result.ok.areas.missing);
-  } else {
-    printf("%s: no home has a noise value\n", district->name);
+    gridtotals_HomeStatistics found = result.ok.statistics.value;
+    printf("  half have at most %.0f dB and 90%% at most %.0f dB, and the energy mean is %.1f dB\n",
+      found.percentiles.data[0], found.percentiles.data[1], found.energy_mean);
   }
-  gridtotals_drop_Summary(&result.ok);
+  gridtotals_drop_Exposure(&result.ok);
 }
 
 int main(void) {
-  int32_t homes[ROWS][COLUMNS] = {{0}};
+  gridtotals_Distribution placed[COUNT(districts)];
   bool is_placed[COUNT(districts)];
-  for (size_t i = 0; i < COUNT(districts); i++) is_placed[i] = place_homes(&districts[i], homes);
+  int32_t homes[ROWS][COLUMNS] = {{0}};
+  for (size_t i = 0; i < COUNT(districts); i++) is_placed[i] = place_homes(&districts[i], homes, &placed[i]);
 
   for (int row = 0; row < ROWS; row++) {
     for (int column = 0; column < COLUMNS; column++) printf("%5" PRId32, homes[row][column]);
@@ -125,6 +139,8 @@ int main(void) {
   }
 
   for (size_t i = 0; i < COUNT(districts); i++) {
-    if (is_placed[i]) print_noise(&districts[i], homes);
+    if (!is_placed[i]) continue;
+    print_noise(&districts[i], &placed[i]);
+    gridtotals_drop_Distribution(&placed[i]);
   }
 }

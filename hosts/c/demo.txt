@@ -5,5 +5,17 @@ De Plas: the district has no suitable cell: 6 cells are excluded, 0 have no land
    34    0  126   26    0    0
    35   34   30    0    0    0
     0   35   27   26   26    0
-Westerkwartier: half of the homes have at most 60 dB and 90% at most 61 dB, and 1.00 ha has no noise value
-Oosthaven: half of the homes have at most 66 dB and 90% at most 67 dB, and 0.00 ha has no noise value
+Westerkwartier's homes:
+  170 below 55 dB
+  224 from 55 to below 65 dB
+    0 at 65 dB or more
+   26 with no noise value
+    0 off the noise grid
+  half have at most 58 dB and 90% at most 63 dB, and the energy mean is 58.1 dB
+Oosthaven's homes:
+    6 below 55 dB
+  152 from 55 to below 65 dB
+  117 at 65 dB or more
+    0 with no noise value
+    0 off the noise grid
+  half have at most 64 dB and 90% at most 68 dB, and the energy mean is 65.6 dB
