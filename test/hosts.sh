@@ -20,3 +20,6 @@ dist/large
 
 compile crowded
 dist/crowded
+
+compile city
+dist/city

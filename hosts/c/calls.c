@@ -60,6 +60,34 @@ static void test_distribute(void) {
   gridtotals_drop_Distribution(&result.ok);
 }
 
+static gridtotals_ExposureOrProblem count_by_band(gridtotals_PlacementSlice placements, gridtotals_F64Slice limits) {
+  gridtotals_Grid noise = band(1);
+  gridtotals_Frame one_cell = {.step_x = 2, .step_y = 2, .columns = 1, .rows = 1};
+  return gridtotals_count_by_band(zone_of(&district), placements, &one_cell, &noise, limits, (gridtotals_F64Slice){0});
+}
+
+static void test_count_by_band(void) {
+  const gridtotals_Placement placed[] = {{.homes = 6}, {.homes = 1}};
+  double limit = 60;
+  gridtotals_ExposureOrProblem result =
+    count_by_band((gridtotals_PlacementSlice){placed, 1}, (gridtotals_F64Slice){&limit, 1});
+  CHECK(result.kind == gridtotals_ExposureOrProblem_ok && result.ok.bands.size == 2);
+  CHECK(result.ok.bands.data[0] == 2 && result.ok.bands.data[1] == 3 && result.ok.missing == 1);
+  gridtotals_drop_Exposure(&result.ok);
+
+  result = count_by_band((gridtotals_PlacementSlice){0}, (gridtotals_F64Slice){0});
+  CHECK(result.kind == gridtotals_ExposureOrProblem_ok && result.ok.bands.size == 1 && !result.ok.statistics.is_some);
+  gridtotals_drop_Exposure(&result.ok);
+
+  result = count_by_band((gridtotals_PlacementSlice){placed, 2}, (gridtotals_F64Slice){0});
+  CHECK(result.kind == gridtotals_ExposureOrProblem_failed);
+  CHECK(result.failed.kind == gridtotals_Problem_bad_placement && result.failed.bad_placement == 1);
+}
+
+// Jobs may have logged or stored these numbers.
+_Static_assert(gridtotals_Problem_bad_frame == 0 && gridtotals_Problem_no_suitable_cell == 10
+  && gridtotals_Problem_bad_limit == 12, "a new problem goes last");
+
 static void check_refused(const gridtotals_Polygon *shape, gridtotals_Grid land, int kind, const char *words) {
   gridtotals_DistributionOrProblem result =
     gridtotals_distribute(zone_of(shape), 5, &land, (gridtotals_LandUseSlice){&houses, 1});
@@ -92,6 +120,7 @@ static void *test_all(void *unused) {
     test_cover();
     test_summarize();
     test_distribute();
+    test_count_by_band();
     test_refusals();
   }
   return unused;
