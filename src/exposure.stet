@@ -1,17 +1,17 @@
 // Counts a district's homes by the band of the value that they stand on, and summarizes the values.
 
 import math { ExactSum }
-import ./coverage { footprint, whole_cell }
+import ./coverage { footprint, is_fault_of_zone, whole_cell }
 import ./distribution { Placement }
 import ./frame { Frame }
-import ./grid { Grid }
-import ./outline { Polygon, validate_reach }
-import ./percentile { Rank }
-import ./plots { to_plots, total_homes }
+import ./grid { Grid, is_fault_of_grid }
+import ./outline { Polygon, is_in_reach, validate_reach }
+import ./percentile { Rank, is_percentile, rank_of }
+import ./plots { are_good_placements, is_bad_placement, to_plots, total_homes }
 import ./portions { Portion, are_on_frame, portions_of }
 import ./problem { Problem }
-import ./rounding { round_shares }
-import ./summary { Reading, statistics_of, to_ranks }
+import ./rounding { is_rounding_of, round_shares }
+import ./summary { Reading, are_finite, scaled, statistics_of, to_ranks, totals_of }
 
 // Of the homes that have a value, by their unrounded shares. The rules are a summary's.
 pub data HomeStatistics {
@@ -39,6 +39,58 @@ export fn count_by_band(
   limits: [F64],
   percents: [F64],
 ) -> Exposure fails Problem {
+  spec runs = footprint(frame, district).runs
+  spec standing = portions_of(district, to_plots(placements, frame, runs), frame, values.frame)
+  spec counted = readings_of(standing, values)
+  spec given = placements.sum(at => at.homes)
+
+  // **Exact total.**
+  claim if succeeds {
+    result.bands.sum() + result.missing + result.off_grid == given
+  }
+
+  // **Each count is less than 1 from its share.**
+  claim if succeeds {
+    result.bands.size == limits.size + 1 and every band, count in result.bands {
+      is_rounding_of(count, band_share(standing, values, limits, band))
+    }
+  }
+
+  claim if succeeds {
+    is_rounding_of(result.missing, missing_share(standing, values))
+      and is_rounding_of(result.off_grid, off_grid_share(standing))
+  }
+
+  // **Missing.** The statistics are of just the homes that have a value.
+  claim if succeeds { (result.statistics is none) == counted.is_empty() }
+  claim if succeeds and result.statistics is some(stats) {
+    stats.has_range_of(counted)
+      and identical(stats.mean, totals_of(counted).mean.clamp(stats.min, stats.max))
+      and identical(stats.energy_mean, energy_mean(counted, stats.max).clamp(stats.min, stats.max))
+  }
+
+  claim if succeeds and result.statistics is some(stats) {
+    stats.percentiles.size == percents.size and every i, percent in percents {
+      rank_of(percent) is some(rank) and is_percentile(scaled(counted), rank, stats.percentiles[i])
+    }
+  }
+
+  // **Refused if it's bad,** and for a true reason.
+  spec is_well_formed = are_good_arguments(district, frame, values, limits, percents)
+  claim if not is_well_formed {
+    fails problem and is_fault_of_arguments(problem, district, frame, values, limits, percents)
+  } else if not are_good_placements(placements, frame, runs) {
+    fails :bad_placement(index) and is_bad_placement(placements, index, frame, runs)
+  } else if given > Int.max_value() {
+    fails :overflow
+  } else if fails problem {
+    problem is :overflow or is_fault_of_value(problem, standing, values)
+  } else {
+    are_good_values(standing, values)
+  }
+
+  claim terminates
+
   frame.validate()
   values.validate()
   validate_limits(limits)
@@ -60,12 +112,105 @@ export fn count_by_band(
   }
 }
 
+spec fn are_good_arguments(
+  district: [Polygon],
+  frame: Frame,
+  values: Grid,
+  limits: [F64],
+  percents: [F64],
+) -> Bool {
+  frame.is_valid()
+    and values.is_valid()
+    and are_good_limits(limits)
+    and percents.all(percent => 0.0 <= percent <= 100.0)
+    and is_in_reach(frame, district)
+    and is_in_reach(values.frame, district)
+}
+
+spec fn is_fault_of_arguments(
+  problem: Problem,
+  district: [Polygon],
+  frame: Frame,
+  values: Grid,
+  limits: [F64],
+  percents: [F64],
+) -> Bool {
+  match problem {
+    :bad_limit(index) => is_bad_limit(limits, index)
+    :bad_percent(index) => percents.get(index) is some(percent) and not 0.0 <= percent <= 100.0
+    else => is_fault_of_grid(problem, values)
+      or is_fault_of_zone(problem, frame, district)
+      or is_fault_of_zone(problem, values.frame, district)
+  }
+}
+
+spec fn are_good_values(portions: [Portion], values: Grid) -> Bool {
+  every portion in portions {
+    if value_under(portion, values) is some(value) { value.is_finite() }
+  }
+}
+
+spec fn is_fault_of_value(problem: Problem, portions: [Portion], values: Grid) -> Bool {
+  problem is :infinite_value(at)
+    and values.value(at.row, at.column) is some(value)
+    and value.abs() == F64.infinity()
+    and any portion in portions { portion.cell == at }
+}
+
+spec fn is_bad_limit(limits: [F64], index: Int) -> Bool {
+  limit = limits.get(index) else return false
+  not limit.is_finite() or (index > 0 and limit <= limits[index - 1])
+}
+
+spec fn are_good_limits(limits: [F64]) -> Bool {
+  every index in 0..limits.size { not is_bad_limit(limits, index) }
+}
+
 fn validate_limits(limits: [F64]) fails Problem {
+  claim succeeds == are_good_limits(limits)
+  claim if fails problem { problem is :bad_limit(index) and is_bad_limit(limits, index) }
+
   for index, limit in limits {
     if not limit.is_finite() or (index > 0 and limit <= limits[index - 1]) {
       fail :bad_limit(index)
     }
   }
+}
+
+// This is none if the value is missing, or the homes are off the grid.
+spec fn value_under(portion: Portion, values: Grid) -> F64? {
+  cell = try portion.cell
+  values.value(cell.row, cell.column)
+}
+
+spec fn band_share(portions: [Portion], values: Grid, limits: [F64], band: Int) -> Int {
+  portions.sum(portion => {
+    is_in = value_under(portion, values) is some(value) and band_of(value, values, limits) == band
+    if is_in { portion.share } else { 0 }
+  })
+}
+
+spec fn missing_share(portions: [Portion], values: Grid) -> Int {
+  portions.sum(portion => {
+    if portion.cell is not none and value_under(portion, values) is none {
+      portion.share
+    } else {
+      0
+    }
+  })
+}
+
+spec fn off_grid_share(portions: [Portion]) -> Int {
+  portions.sum(portion => if portion.cell is none { portion.share } else { 0 })
+}
+
+spec fn portion_readings(portion: Portion, values: Grid) -> [Reading] {
+  value = value_under(portion, values) else return []
+  [Reading { value, weight: portion.homes * F64(whole_cell) }]
+}
+
+spec fn readings_of(portions: [Portion], values: Grid) -> [Reading] {
+  portions.flat_map(portion => portion_readings(portion, values))
 }
 
 // The counts are kept in one list, in which a later slot wins a tie.
@@ -76,11 +221,33 @@ const first_band_slot = 2
 // Each slot's share of the homes, and a reading for each portion that has a value.
 type Tally { shares: List<i128>, readings: List<Reading> }
 
+spec fn are_shares_of(shares: [i128], portions: [Portion], values: Grid, limits: [F64]) -> Bool {
+  shares.size == first_band_slot + limits.size + 1
+    and shares.sum() == portions.sum(portion => portion.share)
+    and shares.all(share => 0 <= share <= portions.sum(portion => portion.share))
+    and shares[off_grid_slot] == off_grid_share(portions)
+    and shares[missing_slot] == missing_share(portions, values)
+    and every band in 0..=limits.size {
+      shares[first_band_slot + band] == band_share(portions, values, limits, band)
+    }
+}
+
 fn tally(portions: [Portion], values: Grid, limits: [F64]) -> Tally fails Problem {
   proved require values.is_valid() and are_on_frame(portions, values.frame)
+  proved require portions.sum(portion => portion.share) <= i128.max_value()
+
+  claim if succeeds { are_shares_of(result.shares, portions, values, limits) }
+  claim if succeeds { identical(result.readings, readings_of(portions, values)) }
+  claim succeeds == are_good_values(portions, values)
+  claim if fails problem { is_fault_of_value(problem, portions, values) }
 
   var shares = List.filled(first_band_slot + limits.size + 1, i128(0)), readings = List<Reading>()
-  for portion in portions {
+  for done, portion in portions {
+    invariant are_shares_of(shares, portions[..done], values, limits)
+    invariant identical(readings, readings_of(portions[..done], values))
+    invariant are_good_values(portions[..done], values)
+
+    prove portions[..done + 1].sum(p => p.share) <= portions.sum(p => p.share)
     cell = portion.cell else {
       shares[off_grid_slot] += portion.share
       continue
@@ -92,16 +259,41 @@ fn tally(portions: [Portion], values: Grid, limits: [F64]) -> Tally fails Proble
     }
 
     if not value.is_finite() { fail :infinite_value(cell) }
-    band = limits.partition_point(limit => values.samples.as_stored(limit) <= value)
-    shares[first_band_slot + band] += portion.share
+    shares[first_band_slot + band_of(value, values, limits)] += portion.share
     readings.push(Reading { value, weight: portion.homes * F64(whole_cell) })
   }
 
   Tally { shares, readings }
 }
 
+spec fn reaches(value: F64, limit: F64, values: Grid) -> Bool {
+  value >= if values.samples is :float32(_) { F64(F32(limit)) } else { limit }
+}
+
+fn band_of(value: F64, values: Grid, limits: [F64]) -> Size {
+  // **Bands.** A value reaches the limit below its band, and not the one above.
+  claim result <= limits.size
+  claim if result > 0 { reaches(value, limits[result - 1], values) }
+  claim if result < limits.size { not reaches(value, limits[result], values) }
+
+  limits.partition_point(limit => values.samples.as_stored(limit) <= value)
+}
+
+spec fn HomeStatistics.has_range_of(self, readings: [Reading]) -> Bool {
+  readings.all(reading => @min <= reading.value <= @max)
+    and readings.any(reading => reading.value == @min)
+    and readings.any(reading => reading.value == @max)
+}
+
 fn home_statistics_of(readings: [Reading], ranks: [Rank]) -> HomeStatistics fails Problem {
   require not readings.is_empty()
+
+  claim if are_finite(totals_of(readings)) { succeeds } else { fails :overflow }
+  claim if succeeds { result.has_range_of(readings) }
+  claim if succeeds {
+    result.percentiles.size == ranks.size
+      and every i, rank in ranks { is_percentile(scaled(readings), rank, result.percentiles[i]) }
+  }
 
   plain = statistics_of(readings, ranks)
   HomeStatistics {

@@ -48,6 +48,13 @@ pub fn to_plots(placements: [Placement], frame: Frame, runs: [Run]) -> List<Plot
 
   var plots = List<Plot>(), seen = Set<(Int, Int)>()
   for index, Placement { row, column, homes } in placements {
+    invariant every earlier in placements[..index] { seen.has((earlier.row, earlier.column)) }
+    invariant every cell in seen {
+      any i in 0..index {
+        placements[i].row == cell.0 and placements[i].column == cell.1
+      }
+    }
+
     if not (0 <= row < frame.rows and 0 <= column < frame.columns) { fail :bad_placement(index) }
     if homes < 0 or seen.has((row, column)) { fail :bad_placement(index) }
     if homes > 0 and not is_covered(runs, row, column) { fail :bad_placement(index) }

@@ -16,13 +16,23 @@ pub fn round_shares(homes: Int, shares: [i128], margin: Size) -> List<Int> {
   claim result.size == shares.size and result.sum() == homes
   claim every i in 0..shares.size { is_rounding_of(result[i], shares[i]) }
 
+  prove every share in shares { share <= shares.sum() }
   var counts = shares.map(share => Int(share / one_home))
   left_over = homes - counts.sum()
   if left_over == 0 { return counts }
 
   remainders = shares.map(share => Int(share % one_home))
+  proof enough_remainders(shares)
   for i, extra in mark_largest(remainders, left_over, margin) { counts[i] += extra }
   counts
+}
+
+// No more homes are left over than there are shares with a remainder.
+proof fn enough_remainders(shares: [i128]) {
+  require every share in shares { share >= 0 }
+
+  spec rest = shares.sum() - shares.sum(share => share / one_home) * one_home
+  claim 0 <= rest <= shares.count(share => share % one_home > 0) * one_home
 }
 
 // Returns 1 for each of the `count` largest remainders, and 0 for the others.
@@ -34,12 +44,18 @@ fn mark_largest(remainders: [Int], count: Int, margin: Size) -> List<Int> {
   claim every i, mark in result { mark == 0 or (mark == 1 and remainders[i] > 0) }
 
   // Only a tie with the smallest remainder that's marked can matter.
-  cutoff = remainders.sorted()[remainders.size - count]
+  cutoff = nth_largest(remainders, count)
   lowest_tied = max(cutoff - margin, 1)
 
   var marks = remainders.map(remainder => if remainder - cutoff > margin { 1 } else { 0 })
   var spare = count - marks.sum()
   for i in reverse 0..marks.size {
+    invariant marks.size == remainders.size and marks.sum() + spare == count
+    invariant 0 <= spare <= remainders[..i].count(r => lowest_tied <= r <= cutoff + margin)
+    invariant every j in 0..i {
+      marks[j] == if remainders[j] - cutoff > margin { 1 } else { 0 }
+    }
+
     if spare > 0 and marks[i] == 0 and remainders[i] >= lowest_tied {
       marks[i] = 1
       spare -= 1
@@ -47,4 +63,16 @@ fn mark_largest(remainders: [Int], count: Int, margin: Size) -> List<Int> {
   }
 
   marks
+}
+
+fn nth_largest(numbers: [Int], nth: Int) -> Int {
+  require 0 < nth <= numbers.size
+
+  claim numbers.count(number => number > result) < nth <= numbers.count(number => number >= result)
+
+  sorted = numbers.sorted()
+  at = numbers.size - nth
+  prove sorted[..at + 1].count(number => number > sorted[at]) == 0
+  prove sorted[at..].count(number => number >= sorted[at]) == nth
+  sorted[at]
 }

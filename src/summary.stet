@@ -265,9 +265,9 @@ fn weight_at(weights: Grid?, cell: Cell) -> F64? {
 }
 
 // The weight and the total are in billionths.
-type Totals { weight: F64, total: F64, mean: F64 }
+pub data Totals { weight: F64, total: F64, mean: F64 }
 
-spec fn are_finite(totals: Totals) -> Bool {
+pub spec fn are_finite(totals: Totals) -> Bool {
   totals.weight.is_finite() and totals.total.is_finite()
 }
 
@@ -285,7 +285,7 @@ spec fn has_range_of(stats: Statistics, readings: [Reading]) -> Bool {
 }
 
 // The readings, with their weights as whole numbers.
-spec fn scaled(readings: [Reading]) -> [Weighted] {
+pub spec fn scaled(readings: [Reading]) -> [Weighted] {
   scale = Scale.up_to(largest_of(readings.map(reading => reading.weight)))
   readings.map(reading => Weighted { value: reading.value, weight: scale.whole(reading.weight) })
 }
@@ -328,7 +328,7 @@ pub fn statistics_of(readings: [Reading], ranks: [Rank]) -> Statistics fails Pro
   }
 }
 
-fn totals_of(readings: [Reading]) -> Totals {
+pub fn totals_of(readings: [Reading]) -> Totals {
   (weight, total) = exact_sums(readings)
   if weight >= 1.0 { return Totals { weight, total, mean: total / weight } }
 
