@@ -7,6 +7,7 @@ import ./coverage {
 import ./frame { Index, max_cells }
 import ./grid { Grid, is_fault_of_grid }
 import ./outline { Polygon, is_in_reach }
+import ./plots { are_good_placements, cells_are_in_runs }
 import ./problem { Areas, Problem }
 import ./split { split }
 import ./weight { Scale, largest_of }
@@ -107,6 +108,11 @@ export fn distribute(
     are_fair(result.placements, homes, sites_of(cells, land_use, uses))
   }
 
+  // **Never refused as bad** by count_by_band, for this district and frame.
+  claim if succeeds {
+    are_good_placements(result.placements, land_use.frame, covered.runs)
+  }
+
   // **Reported.**
   claim if succeeds { has_suitable_cell(cells, land_use, uses) }
   claim if fails :no_suitable_cell(_) { not has_suitable_cell(cells, land_use, uses) }
@@ -153,6 +159,7 @@ export fn distribute(
   proof sites_are_the_suitable_cells(cells_of(found.runs), land_use, uses)
   if sites.is_empty() { fail :no_suitable_cell(areas) }
 
+  proof cells_are_in_runs(found.runs)
   proof no_cell_twice(found.runs)
   proof no_site_twice(cells_of(found.runs), land_use, uses)
 

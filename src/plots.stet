@@ -1,6 +1,6 @@
 // Checks a caller's placements, and finds the cells on which homes stand.
 
-import ./coverage { Run, are_in_order }
+import ./coverage { Run, are_in_order, cells_of }
 import ./distribution { Placement }
 import ./frame { Frame, Index }
 import ./problem { Problem }
@@ -31,6 +31,10 @@ pub spec fn is_bad_placement(
 
 pub spec fn are_good_placements(placements: [Placement], frame: Frame, runs: [Run]) -> Bool {
   every index in 0..placements.size { not is_bad_placement(placements, index, frame, runs) }
+}
+
+pub proof fn cells_are_in_runs(runs: [Run]) {
+  claim every cell in cells_of(runs) { has_run_at(runs, cell.row, cell.column) }
 }
 
 // Returns the plots in order of row and then column. `runs` are the district's, on this frame.
