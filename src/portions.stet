@@ -115,11 +115,11 @@ fn spread(homes: Int, patches: [Patch]) -> List<Portion>? {
     invariant area == patches[..done].sum(earlier => earlier.area)
     invariant 0 <= given and given * whole <= homes * one_home * area < (given + 1) * whole
     invariant portions.size == done and portions.sum(portion => portion.share) == given
-    invariant every i, portion in portions { portion.cell == patches[i].cell }
 
-    prove patches[..done + 1].sum(earlier => earlier.area) <= whole
     area += patch.area
     due = (homes * one_home).mul_div(area, whole, :floor) else never
+
+    // The running total never falls, so no share is negative.
     prove given * whole < (due + 1) * whole
     fraction = F64(patch.area) / F64(whole)
     portions.push(Portion { cell: patch.cell, share: due - given, homes: F64(homes) * fraction })

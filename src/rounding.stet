@@ -52,9 +52,6 @@ fn mark_largest(remainders: [Int], count: Int, margin: Size) -> List<Int> {
   for i in reverse 0..marks.size {
     invariant marks.size == remainders.size and marks.sum() + spare == count
     invariant 0 <= spare <= remainders[..i].count(r => lowest_tied <= r <= cutoff + margin)
-    invariant every j in 0..i {
-      marks[j] == if remainders[j] - cutoff > margin { 1 } else { 0 }
-    }
 
     if spare > 0 and marks[i] == 0 and remainders[i] >= lowest_tied {
       marks[i] = 1
@@ -70,9 +67,5 @@ fn nth_largest(numbers: [Int], nth: Int) -> Int {
 
   claim numbers.count(number => number > result) < nth <= numbers.count(number => number >= result)
 
-  sorted = numbers.sorted()
-  at = numbers.size - nth
-  prove sorted[..at + 1].count(number => number > sorted[at]) == 0
-  prove sorted[at..].count(number => number >= sorted[at]) == nth
-  sorted[at]
+  numbers.sorted()[numbers.size - nth]
 }

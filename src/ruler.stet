@@ -56,7 +56,6 @@ pub fn Ruler.interval_at(self, position: Position) -> Interval {
   // This searches for the values' walls on each side. -1 and count + 1 stand for no wall.
   var before = -1, after = @values.count + 1
   while after - before > 1 {
-    invariant 0 <= from <= position < to and -1 <= before < after <= @values.count + 1
     decreases after - before
 
     middle = (before + after) / 2

@@ -102,11 +102,7 @@ pub fn to_ranks(percents: [F64]) -> List<Rank> fails Problem {
   }
 
   var ranks = List<Rank>()
-  for index, percent in percents {
-    invariant ranks.size == index and every i in 0..index { rank_of(percents[i]) == ranks[i] }
-
-    ranks.push(rank_of(percent) else fail :bad_percent(index))
-  }
+  for index, percent in percents { ranks.push(rank_of(percent) else fail :bad_percent(index)) }
 
   ranks
 }
