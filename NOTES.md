@@ -42,8 +42,11 @@ None.
 
 ### Homes by band
 - All of a placement's homes count, spread evenly over the part of its cell that the district covers. Each value's cell gets the share that stands in it, whatever its frame.
+- Ground that's less than 10⁻⁸ of the smaller cell thick, or within a `double`'s rounding, gets no homes. The exception is ground that's at least a thousandth of the most that its placement has in one of the values' cells, so that a sliver's homes are still spread along it.
+- If a cell's cover is nothing but rounding, and no ground is found in it, its homes stand at its middle.
 - A value that equals a limit is in the band above it. For a `float` grid, limits are checked as given and then rounded to floats, so two that round alike have an empty band between them.
 - Counts are rounded once for the district. Each gets the whole part of its share, and the homes left over go to the largest remainders. On a tie the highest band goes first, then the lower ones, then missing, then off the grid.
+- Shares are kept to 2⁻⁶³ of a home, and remainders that only that rounding could have parted are tied. The rounding of areas can still decide a tie, as on a slanted border.
 - The statistics are of the homes that have a value, weighted by their unrounded shares. There are none if no home has a value. The energy mean lies from the minimum to the maximum, and never causes an overflow.
 - A limit has to be finite, and above the one before.
 - A placement is refused if it's outside its frame or repeats an earlier one's cell (even with 0 homes), if its homes are negative, or if it has homes on a cell that the district doesn't cover. The first such one is named.

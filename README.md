@@ -1,15 +1,16 @@
 # gridtotals
-A library for C that computes how much of each grid cell a zone covers, summarizes grids by zone, and spreads a district's homes over the cells where homes can stand. Coordinate conversion, files and drawing stay with the caller.
+A library for C that computes how much of each grid cell a zone covers, summarizes grids by zone, spreads a district's homes over the cells where homes can stand, and counts those homes by noise band. Coordinate conversion, files and drawing stay with the caller.
 
 | Call | Gives |
 |-|-|
 | `gridtotals_cover` | Each cell's covered fraction, as spans along the rows |
 | `gridtotals_summarize` | A zone's weighted total, mean, minimum, maximum and percentiles, and how much of it has no data |
 | `gridtotals_distribute` | Whole homes for each suitable cell, or the problem `no_suitable_cell` |
+| `gridtotals_count_by_band` | A district's placed homes in each band of values, on a missing value and off the grid, with their mean, energy mean, minimum, maximum and percentiles |
 | `gridtotals_describe` | A message for a problem |
 
 ## Using it
-This builds the library and its header, which documents every type. Then it runs [a small mapping job](hosts/c/demo.c), which places three districts' homes and reports the noise at them.
+This builds the library and its header, which documents every type. Then it runs [a small mapping job](hosts/c/demo.c), which places three districts' homes and counts each one's own homes by band, from a finer noise grid.
 ```sh
 stet release gridtotals.stet --lib c -o dist/c
 cc -O2 -iquote dist/c hosts/c/demo.c dist/c/libgridtotals.a -pthread -lm -o dist/demo
@@ -47,7 +48,8 @@ int main(void) {
 - **A zone** is a list of polygons, each with an outer ring and any holes. Rings may run either way, closed or open. Parts that overlap count once, and a hole only cuts its own polygon.
 - **A grid** is read where it lies, as `double`, `float`, `int32_t`, `int16_t`, `uint16_t` or `uint8_t`. Its strides count items, not bytes, and may be negative. NaN and the grid's `nodata` are missing.
 - **Areas** are in cells. Check `missing` and `off_grid`: statistics and homes only use the rest.
-- **The mean is arithmetic.** For an energy average of decibels, pass a grid of energies.
+- **For the noise at homes, use `count_by_band`.** Pass it the district's placements and the frame that they're on. The values may have any frame in the same coordinates. Don't pass placed homes to `summarize` as weights, which applies a border cell's fraction a second time.
+- **The mean is arithmetic.** `count_by_band` also gives the energy mean. For one from `summarize`, pass a grid of energies.
 - **Free each `ok` result** with its `gridtotals_drop_` function. A problem needs no freeing. Calls keep no state, so threads may make them at once.
 - **Bad input gives a problem.** But running out of memory, or a `kind` that isn't one of the header's, aborts the process unless the call is inside `gridtotals_TRY`.
 
@@ -70,10 +72,19 @@ These hold for every input, and are about what the calls return. Where they spea
 - If the input is good, `no_suitable_cell` is reported exactly when the district has no such cell.
 - The known, missing and suitable areas are those of the district's cells. So are the areas in a `no_suitable_cell`.
 
+**Homes by band**
+- The bands, missing and off the grid are whole numbers that add up exactly to the homes given.
+- Placements that `distribute` made are never refused as bad for the same district and frame.
+
+The next three take the share of the homes that stands in each of the values' cells as given. That those shares match the polygons and the frames is only tested.
+- Each count is less than 1 from its share, so a band in which no home stands gets none. Which counts are rounded up is only tested.
+- A value's band is one whose lower limit it reaches, and whose upper limit it doesn't. A missing value adds to no band's share.
+- The statistics are made from exactly the homes that have a value, and are absent just if there are none. The minimum, the maximum and the percentiles are as in a summary. The arithmetic of both means is only tested.
+
 **Refusals and crashes**
 - Bad input is refused, and the problem is one that the input really has, at the point, cell or index that it names.
-- Good input is accepted, unless it gets `no_suitable_cell` or `overflow`. `distribute` gives `overflow` just if a cell's weight times 10⁹ is too large for a `double`, and `summarize` just if its weight or its total, times 10⁹, isn't finite. Which numbers make those sums overflow is only tested.
-- No call panics. So no index is outside its array, no integer overflows and nothing is divided by an integer 0. `cover`, `summarize` and `distribute` always end.
+- Good input is accepted, unless it gets `no_suitable_cell` or `overflow`. `distribute` gives `overflow` just if a cell's weight times 10⁹ is too large for a `double`, and `summarize` just if its weight or its total, times 10⁹, isn't finite. Which numbers make those sums overflow is only tested. `count_by_band` gives `overflow` for too many homes, and it's only tested when else it does.
+- No call panics. So no index is outside its array, no integer overflows and nothing is divided by an integer 0. `cover`, `summarize`, `distribute` and `count_by_band` always end.
 
 The proofs take Stet's own library as given. They say nothing of how long a call takes, of running out of memory, or of a pointer, a size or a `kind` that C gets wrong.
 
@@ -82,9 +93,13 @@ The proofs take Stet's own library as given. They say nothing of how long a call
 - The arithmetic of weights, totals and means, for numbers and products from 10⁻²⁹⁰ to 10²⁹⁰, and turning billionths into cells.
 - That scaling keeps each weight's ratio to the largest, to within 10⁻¹⁵, and that the weights' unit doesn't change a percentile.
 - That the roundings of homes are spread over the map.
+- Where homes stand among the values' cells, against the same slow version, on frames that are finer, coarser, shifted and reversed. So it's only tested that holes and touched cells get no homes.
+- The largest remainders and their ties, both means, and that the placements' order doesn't matter, against an exact model. Also that the energy mean is a number from the minimum to the maximum.
 - The messages, and the calls from C, also from several threads at once.
 
 ## Speed
-[hosts/c/large.c](hosts/c/large.c) has 16 million cells, in 400 ragged districts of 4,000 points each. On one core, each of the three calls takes 2 to 6 seconds for all of them together. A summary with percentiles needs about 50 bytes for each cell of its zone.
+[hosts/c/large.c](hosts/c/large.c) has 16 million cells, in 400 ragged districts of 4,000 points each. On one core, each of `cover`, `summarize` and `distribute` takes 2 to 6 seconds for all of them together. A summary with percentiles needs about 50 bytes for each cell of its zone.
+
+[hosts/c/city.c](hosts/c/city.c) has 40,000 hectares in 100 districts, with noise on 10 m cells. `count_by_band` takes about 2 seconds for all of them. Its work goes by the district's borders and the cells on which homes stand, and not by the size of either grid. It needs about 100 bytes for each of the values' cells that has homes, and 200 for each placement.
 
 Coverage takes time in proportion to a zone's points times the edges that one horizontal line meets. So one zone with 40,000 holes, or 100,000 buildings, takes some 3 seconds by itself, and an east-west border that zigzags through 20,000 points takes 6. Parts and holes may overlap freely: [4,000 buffers around addresses](hosts/c/crowded.c) take 0.1 seconds. But each place where a ring crosses itself costs as much as a point.
