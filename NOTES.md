@@ -1,7 +1,7 @@
 # Notes
 
 ## Open questions about the spec
-None.
+- What should happen when a district has more homes than its cells have room for? The ticket on ceilings doesn't say. Placing them would break rule 12, and leaving some out would break rule 1. So the district is refused with a new problem, `too_little_room`, which gives the room that it has. It's never reported as having no suitable cell (rule 3).
 
 ## Rules that must always hold
 1. A district's homes are whole numbers that add up exactly to its total.
@@ -15,6 +15,8 @@ None.
 9. Each of those counts is less than 1 from its share, so a band in which no home stands gets none.
 10. A missing value never adds to a band's share, or to a statistic.
 11. Placements that the library made for a district and a frame are never refused as bad for them.
+12. No cell gets more homes than its room.
+13. If no cell's share is above its room, the placements are the same as without ceilings.
 
 ## Other rules
 - The job lists the land-use codes that can hold homes, each with a weight. Every other code is excluded.
@@ -39,6 +41,13 @@ None.
 - Roundings are spread over the map, and don't go to the largest remainders. So a cell can get one home more than a slightly heavier one. The same input always gives the same homes.
 - A district with no suitable cell is reported even if it has no homes.
 - A land-use code may be listed only once.
+
+### Ceilings
+- A land use may have a ceiling, which is the most homes on one whole cell of it. Without one it has no limit. A ceiling below 1 is a `bad_land_use`, even if the weight is 0.
+- A cell's room is its ceiling times its covered fraction, in billionths as coverage gives it, rounded to the nearest whole number with a half going up. Each district has its own room in a cell that they share, so together they can pass its ceiling by those roundings.
+- A cell whose share is above its room gets exactly its room. The other homes are shared among the other suitable cells, and that repeats until no share is above its room. Only then are the shares rounded.
+- Ceilings don't change the areas. A cell with a room of 0 is still suitable, so a district of such cells gets `too_little_room` if it has homes, and never `no_suitable_cell`.
+- `too_little_room` comes after every other problem, including `overflow`.
 
 ### Homes by band
 - All of a placement's homes count, spread evenly over the part of its cell that the district covers. Each value's cell gets the share that stands in it, whatever its frame.
