@@ -260,7 +260,7 @@ fn Densities.get(self, code: F64) -> F64? {
 }
 
 // A suitable cell. Its weight is its land use's times its cover.
-type Site { row: Index, column: Index, weight: F64 }
+pub data Site { row: Index, column: Index, weight: F64 }
 
 // The areas are in billionths of a cell.
 type Search { sites: List<Site> = [], known: i128 = 0, missing: i128 = 0, suitable: i128 = 0 }
