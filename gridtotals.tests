@@ -203,10 +203,12 @@ test "a message names the cause, and where it is" {
     (:bad_percent(6), "percentage 6 "),
     (:negative_homes, "homes is negative"),
     (:bad_land_use(8), "land use 8 "),
+    (:bad_land_use(8), "ceiling"),
     (:overflow, "too large"),
     (:no_suitable_cell(areas), "1.5 cells are excluded, 2 have no land use and 4 are off the grid"),
     (:bad_placement(9), "placement 9 "),
     (:bad_limit(4), "limit 4 "),
+    (:too_little_room(150), "room for 150"),
   ]
 
   for (problem, words) in cases { expect describe(problem).contains(words) }

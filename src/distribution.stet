@@ -9,12 +9,14 @@ import ./grid { Grid, is_fault_of_grid }
 import ./outline { Polygon, is_in_reach }
 import ./plots { are_good_placements, cells_are_in_runs }
 import ./problem { Areas, Problem }
+import ./rooms { Filling, Lot, Room, fill, room_of }
 import ./split { split }
 import ./weight { Scale, largest_of }
 
 // A land-use code, and how densely homes stand on it compared with the others. A weight of 0
-// excludes it, as does leaving it out of the list.
-pub data LandUse { code: i32, weight: F64 }
+// excludes it, as does leaving it out of the list. `ceiling` is the most homes on one whole cell of
+// it, and is at least 1. Without one there's no limit.
+pub data LandUse { code: i32, weight: F64, ceiling: Int? = none }
 
 pub data Placement { row: Int, column: Int, homes: Int }
 
@@ -76,6 +78,10 @@ spec fn are_fair(placements: [Placement], homes: Int, sites: [Site]) -> Bool {
 // Spreads a district's homes over its suitable cells, by each one's covered fraction times the
 // weight of its land use. A cell whose code isn't in `uses`, or is missing, gets none. Fails with
 // no_suitable_cell if that leaves no cell, even when there are no homes.
+//
+// No cell gets more than its room, which is its land use's ceiling times its covered fraction,
+// rounded to the nearest. The homes that it can't hold are shared among the other cells. Fails with
+// too_little_room if they don't all fit.
 export fn distribute(
   district: [Polygon],
   homes: Int,
@@ -154,7 +160,7 @@ export fn distribute(
   land_use.validate()
 
   found = footprint(land_use.frame, district)
-  Search { sites, known, missing, suitable } = find_sites(found.runs, land_use, densities)
+  Search { sites, rooms, known, missing, suitable } = find_sites(found.runs, land_use, densities)
   areas = Areas { known: in_cells(known), missing: in_cells(missing), off_grid: found.off_grid }
   proof sites_are_the_suitable_cells(cells_of(found.runs), land_use, uses)
   if sites.is_empty() { fail :no_suitable_cell(areas) }
@@ -163,7 +169,13 @@ export fn distribute(
   proof no_cell_twice(found.runs)
   proof no_site_twice(cells_of(found.runs), land_use, uses)
 
-  Distribution { placements: place(homes, sites), areas, suitable: in_cells(suitable) }
+  placements = if uses.all(use => use.ceiling is none) {
+    place(homes, sites)
+  } else {
+    place_within(homes, List.filled_by(sites.size, i => Lot { site: sites[i], room: rooms[i] }))
+  }
+
+  Distribution { placements, areas, suitable: in_cells(suitable) }
 }
 
 proof fn sites_are_the_suitable_cells(cells: [CoveredCell], land_use: Grid, uses: [LandUse]) {
@@ -207,22 +219,27 @@ spec fn is_fault_of_arguments(
 }
 
 spec fn are_good_uses(uses: [LandUse]) -> Bool {
-  uses.all(use => 0.0 <= use.weight < F64.infinity()) and uses.all_distinct(use => use.code)
+  uses.all(use => has_good_numbers(use)) and uses.all_distinct(use => use.code)
+}
+
+spec fn has_good_numbers(use: LandUse) -> Bool {
+  0.0 <= use.weight < F64.infinity()
+    and if use.ceiling is some(ceiling) { ceiling >= 1 } else { true }
 }
 
 spec fn is_bad_use(uses: [LandUse], index: Int) -> Bool {
   use = uses.get(index) else return false
-  not 0.0 <= use.weight < F64.infinity() or any i in 0..index { uses[i].code == use.code }
+  not has_good_numbers(use) or any i in 0..index { uses[i].code == use.code }
 }
 
-// The land uses, and their weights by code, since a job may list one for each of its parcels.
-type Densities { uses: [LandUse], by_code: Map<Int, F64> }
+// The land uses, and the same by code, since a job may list one for each of its parcels.
+type Densities { uses: [LandUse], by_code: Map<Int, LandUse> }
 
 spec fn Densities.is_valid(self) -> Bool { are_good_uses(@uses) and is_index_of(@by_code, @uses) }
 
-spec fn is_index_of(by_code: Map<Int, F64>, uses: [LandUse]) -> Bool {
+spec fn is_index_of(by_code: Map<Int, LandUse>, uses: [LandUse]) -> Bool {
   (every use in uses {
-    by_code.get(Int(use.code)) is some(weight) and identical(weight, use.weight)
+    by_code.get(Int(use.code)) is some(found) and identical(found, use)
   })
     and every code, _ in by_code {
       any use in uses { use.code == code }
@@ -234,36 +251,40 @@ fn to_densities(uses: [LandUse]) -> Densities fails Problem {
   claim if succeeds { result.is_valid() and identical(result.uses, uses) }
   claim if fails problem { problem is :bad_land_use(index) and is_bad_use(uses, index) }
 
-  var by_code = Map<Int, F64>()
+  var by_code = Map<Int, LandUse>()
   for index, use in uses {
     invariant are_good_uses(uses[..index]) and is_index_of(by_code, uses[..index])
 
     if not (use.weight.is_finite() and use.weight >= 0.0) { fail :bad_land_use(index) }
+    if use.ceiling is some(ceiling) and ceiling < 1 { fail :bad_land_use(index) }
     if by_code.has(Int(use.code)) { fail :bad_land_use(index) }
-    by_code[Int(use.code)] = use.weight
+    by_code[Int(use.code)] = use
   }
 
   Densities { uses, by_code }
 }
 
 // Returns none unless the code is listed with a weight above 0.
-fn Densities.get(self, code: F64) -> F64? {
+fn Densities.get(self, code: F64) -> LandUse? {
   proved require @is_valid()
-  claim identical(
-    result,
-    @uses.first_where(use => F64(use.code) == code and use.weight > 0.0)?.weight,
-  )
+  claim identical(result, @uses.first_where(use => F64(use.code) == code and use.weight > 0.0))
 
   whole = try code.to_int(-(1 << 31), (1 << 31) - 1)
-  weight = try @by_code.get(whole)
-  if F64(whole) == code and weight > 0.0 { weight } else { none }
+  use = try @by_code.get(whole)
+  if F64(whole) == code and use.weight > 0.0 { use } else { none }
 }
 
 // A suitable cell. Its weight is its land use's times its cover.
 pub data Site { row: Index, column: Index, weight: F64 }
 
-// The areas are in billionths of a cell.
-type Search { sites: List<Site> = [], known: i128 = 0, missing: i128 = 0, suitable: i128 = 0 }
+// Each site's room is at the same index. The areas are in billionths of a cell.
+type Search {
+  sites: List<Site> = [],
+  rooms: List<Room> = [],
+  known: i128 = 0,
+  missing: i128 = 0,
+  suitable: i128 = 0,
+}
 
 spec fn Search.is_of(self, cells: [CoveredCell], land_use: Grid, uses: [LandUse]) -> Bool {
   identical(@sites, sites_of(cells, land_use, uses))
@@ -310,9 +331,22 @@ inline fn Search.visit(edit self, run: Run, column: Index, land_use: Grid, densi
   }
 
   @known += run.cover
-  density = densities.get(code) else return
+  use = densities.get(code) else return
   @suitable += run.cover
-  @sites.push(Site { row: run.row, column, weight: density * F64(run.cover) })
+  @sites.push(Site { row: run.row, column, weight: use.weight * F64(run.cover) })
+  @rooms.push(room_of(use.ceiling, run.cover))
+}
+
+// A full lot's homes are whole already, so it carries no rounding to the lots after it, and the
+// open ones can be placed as if they were alone.
+fn place_within(homes: Int, take lots: List<Lot>) -> List<Placement> fails Problem {
+  if lots.any(lot => lot.site.weight == F64.infinity()) { fail :overflow }
+  room = lots.sum(lot => i128(lot.room))
+  if room < homes { fail :too_little_room(Int(room)) }
+
+  Filling { full, open, left } = fill(homes, lots)
+  place(left, open.map(lot => lot.site))
+    + to_placements(full.map(lot => lot.site), full.map(lot => Int(lot.room)))
 }
 
 fn place(homes: Int, take sites: List<Site>) -> List<Placement> fails Problem {

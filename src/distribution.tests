@@ -88,3 +88,105 @@ test "the z order interleaves the bits" (row: Index, column: Index) {
 
   expect z_order(row, column) == expected
 }
+
+const terraces = 3.0
+
+// The ticket on ceilings lists houses, flats and terraces.
+fn zoning(for_houses: Int? = none, for_flats: Int? = 50) -> List<LandUse> {
+  [
+    LandUse { code: 1, weight: 1.0, ceiling: for_houses },
+    LandUse { code: 2, weight: 4.0, ceiling: for_flats },
+    LandUse { code: 3, weight: 2.0, ceiling: 42 },
+  ]
+}
+
+// Distributes homes over three hectares, from x = 0 to `right`.
+fn over_hectares(homes: Int, codes: [F64], listed: [LandUse], right: F64 = 300.0) -> Distribution {
+  origin = Point { x: 0.0, y: 100.0 }
+  frame = Frame { origin, step_x: 100.0, step_y: -100.0, columns: 3, rows: 1 }
+  district = [Polygon { outer: box(0.0, 100.0, right, 0.0), holes: [] }]
+  distribute(district, homes, Grid { ..grid_of(3, codes), frame }, listed)
+}
+
+fn Distribution.in_row(self) -> List<Int> {
+  var homes = List.filled(3, 0)
+  for at in @placements { homes[at.column] += at.homes }
+  homes
+}
+
+test "a cell at its ceiling leaves its other homes to the rest" {
+  expect over_hectares(120, [houses, flats, houses], zoning()).in_row() == [35, 50, 35]
+  expect over_hectares(120, [houses, flats, houses], uses).in_row() == [20, 80, 20]
+}
+
+test "a ceiling that isn't reached changes nothing" {
+  expect over_hectares(60, [houses, flats, houses], zoning()).in_row() == [10, 40, 10]
+}
+
+test "a second round fills another cell" {
+  found = over_hectares(140, [houses, terraces, flats], zoning(for_houses: 60))
+  expect found.in_row() == [48, 42, 50]
+}
+
+test "a border cell's room goes by its fraction, with a half going up" {
+  codes = [houses, houses, flats]
+  expect over_hectares(101, codes, zoning(for_flats: 25), 250.0).in_row() == [44, 44, 13]
+  expect over_hectares(102, codes, zoning(for_flats: 25), 209.0).in_row() == [50, 50, 2]
+}
+
+test "a sliver has no room, but is still suitable" {
+  found = over_hectares(1000, [houses, houses, flats], zoning(), 200.5)
+  expect found.in_row() == [500, 500, 0] and found.placements.size == 2
+  expect found.suitable == 2.005
+}
+
+test "the other cells' shares are rounded" {
+  expect over_hectares(121, [houses, flats, houses], zoning()).in_row() == [36, 50, 35]
+}
+
+test "water's ceiling gives it no room" {
+  listed = zoning() + [LandUse { code: 0, weight: 0.0, ceiling: 100 }]
+  expect over_hectares(120, [flats, water, houses], listed).in_row() == [50, 0, 70]
+  expect over_hectares(120, [flats, water, flats], listed) fails :too_little_room(100)
+}
+
+test "a ceiling below 1 is refused, even with a weight of 0" {
+  codes = [houses, flats, houses]
+  ceiling = each(0, -1, Int.min_value())
+  expect over_hectares(120, codes, zoning(for_flats: ceiling)) fails :bad_land_use(1)
+
+  listed = zoning() + [LandUse { code: 0, weight: 0.0, ceiling }]
+  expect over_hectares(120, codes, listed) fails :bad_land_use(3)
+}
+
+test "the smallest and the largest ceilings work" {
+  codes = [houses, flats, houses]
+  most = Int.max_value()
+  expect over_hectares(121, codes, zoning(for_flats: 1)).in_row() == [60, 1, 60]
+  expect over_hectares(120, codes, zoning(for_flats: most)).in_row() == [20, 80, 20]
+  expect over_hectares(most, codes, zoning(for_houses: most, for_flats: 1)).in_row()
+    == [most / 2, 1, most / 2]
+}
+
+test "a district can be filled, and is refused with one home more" {
+  codes = [houses, terraces, flats]
+  expect over_hectares(152, codes, zoning(for_houses: 60)).in_row() == [60, 42, 50]
+  expect over_hectares(153, codes, zoning(for_houses: 60)) fails :too_little_room(152)
+}
+
+test "a district with no room at all is refused only if it has homes" {
+  codes = [water, water, flats]
+  expect over_hectares(0, codes, zoning(), 200.5).placements.is_empty()
+  expect over_hectares(1, codes, zoning(), 200.5) fails :too_little_room(0)
+  expect over_hectares(1, codes, zoning(), 200.0) fails :no_suitable_cell(_)
+}
+
+test "the others go by their own weights, however heavy the full cell is" {
+  listed = uses + [LandUse { code: 3, weight: each(1e18, 1e290), ceiling: 42 }]
+  expect over_hectares(142, [houses, terraces, flats], listed).in_row() == [20, 42, 80]
+}
+
+test "a weight that overflows is refused, even if its cell would be full" {
+  listed = uses + [LandUse { code: 3, weight: F64.max_value(), ceiling: 42 }]
+  expect over_hectares(100, [each(houses, water), terraces, water], listed) fails :overflow
+}

@@ -23,6 +23,7 @@ pub type Problem =
   | no_suitable_cell(Areas)
   | bad_placement(Int)
   | bad_limit(Int)
+  | too_little_room(Int)  // Holds the most homes that the district has room for.
 
 Problem is Shown {
   fn text(self) -> Text {
@@ -37,8 +38,8 @@ Problem is Shown {
       :bad_weight(at) => "the weight at row {at.row}, column {at.column} is negative or infinite"
       :bad_percent(index) => "percentage {index} isn't from 0 to 100"
       :negative_homes => "the number of homes is negative"
-      :bad_land_use(index) =>
-        "land use {index} repeats a code, or its weight isn't finite and at least 0"
+      :bad_land_use(index) => "land use {index} repeats a code, "
+        + "its weight isn't finite and at least 0, or its ceiling is below 1"
       :overflow => "the zone's values or weights are too large to add up"
       :no_suitable_cell(areas) =>
         "the district has no suitable cell: {areas.known} cells are excluded, "
@@ -46,6 +47,8 @@ Problem is Shown {
       :bad_placement(index) => "placement {index} is outside its frame, repeats a cell, "
         + "has negative homes or has homes outside the district"
       :bad_limit(index) => "limit {index} isn't finite, or isn't above the one before"
+      :too_little_room(room) =>
+        "the district has too many homes: its ceilings leave room for {room}"
     }
   }
 }
