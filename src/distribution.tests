@@ -190,3 +190,27 @@ test "a weight that overflows is refused, even if its cell would be full" {
   listed = uses + [LandUse { code: 3, weight: F64.max_value(), ceiling: 42 }]
   expect over_hectares(100, [each(houses, water), terraces, water], listed) fails :overflow
 }
+
+test "a ceiling that's exactly reached changes nothing, whatever the weights' unit" {
+  unit = F64(each(1..100)) / each(3.0, 10.0, 100.0)
+  free = [LandUse { code: 1, weight: unit }, LandUse { code: 2, weight: 2.0 * unit }]
+  limited = [free[0], LandUse { ..free[1], ceiling: 51 }]
+
+  // The houses' shares are 25.5 each, so the least change to them could swap their roundings.
+  codes = [houses, houses, flats]
+  expect over_hectares(102, codes, limited) == over_hectares(102, codes, free)
+}
+
+test "the room comes first where rounding alone would pass it" {
+  free = [LandUse { code: 1, weight: 1.0 / 3.0 }, LandUse { code: 2, weight: 2.0 / 3.0 }]
+  limited = [free[0], LandUse { ..free[1], ceiling: 51 }]
+  expect over_hectares(102, [houses, flats, houses], free).in_row() == [25, 52, 25]
+  expect over_hectares(102, [houses, flats, houses], limited).in_row() == [26, 51, 25]
+}
+
+test "a share that's truly above its room is passed on, however little" {
+  free = [LandUse { code: 1, weight: 1.0 }, LandUse { code: 2, weight: 2.0 + 1e-12 }]
+  limited = [free[0], LandUse { ..free[1], ceiling: 51 }]
+  expect over_hectares(102, [houses, houses, flats], free).in_row() == [25, 26, 51]
+  expect over_hectares(102, [houses, houses, flats], limited).in_row() == [26, 25, 51]
+}

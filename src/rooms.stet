@@ -2,7 +2,7 @@
 
 import ./coverage { Cover, whole_cell }
 import ./distribution { Site }
-import ./weight { Scale, Weight }
+import ./weight { Scale }
 
 pub type Room = Int where it >= 0
 
@@ -33,11 +33,26 @@ fn sharing_of(homes: Int, lots: [Lot]) -> Sharing {
   Sharing { homes, scale, whole }
 }
 
-// The lot's share is above its room.
+// The share `homes * weight / whole` is above the room.
+fn is_above(homes: Int, weight: Int, whole: i128, room: Room) -> Bool {
+  i128(room).checked_mul(whole) is some(most) and i128(homes) * weight > most
+}
+
 fn Sharing.overfills(self, lot: Lot) -> Bool {
-  lot.room < @homes
-    and i128(lot.room).checked_mul(@whole) is some(most)
-    and i128(@homes) * @scale.whole(lot.site.weight) > most
+  lot.room < @homes and is_above(@homes, @scale.whole(lot.site.weight), @whole, lot.room)
+}
+
+// A whole weight is less than this from the exact one, after its roundings to a double, of its
+// product with the cover, and to a whole number.
+const weight_error = 2
+
+// Some share is above its room, but none by more than the rounding of the weights could explain.
+pub fn is_barely_over(homes: Int, lots: [Lot]) -> Bool {
+  sharing = sharing_of(homes, lots)
+  largest_whole = sharing.whole + weight_error * lots.size
+  lots.any(lot => sharing.overfills(lot)) and not lots.any(lot => {
+    is_above(homes, sharing.scale.whole(lot.site.weight) - weight_error, largest_whole, lot.room)
+  })
 }
 
 // The full lots get exactly their room, and the open ones share the homes that are left.
