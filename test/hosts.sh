@@ -23,3 +23,6 @@ dist/crowded
 
 compile city
 dist/city
+
+compile ceilings
+dist/ceilings

@@ -86,7 +86,7 @@ static void test_count_by_band(void) {
 
 // Jobs may have logged or stored these numbers.
 _Static_assert(gridtotals_Problem_bad_frame == 0 && gridtotals_Problem_no_suitable_cell == 10
-  && gridtotals_Problem_bad_limit == 12, "a new problem goes last");
+  && gridtotals_Problem_bad_limit == 12 && gridtotals_Problem_too_little_room == 13, "a new problem goes last");
 
 static void check_refused(const gridtotals_Polygon *shape, gridtotals_Grid land, int kind, const char *words) {
   gridtotals_DistributionOrProblem result =
