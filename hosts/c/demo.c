@@ -41,7 +41,10 @@ static const float noise[NOISE_ROWS][NOISE_COLUMNS] = {
 static const double limits[] = {55, 65};
 static const char *const band_names[COUNT(limits) + 1] = {"below 55 dB", "from 55 to below 65 dB", "at 65 dB or more"};
 
-static const gridtotals_LandUse uses[] = {{.code = HOUSES, .weight = 1}, {.code = FLATS, .weight = 4}};
+static const gridtotals_LandUse uses[] = {
+  {.code = HOUSES, .weight = 1},
+  {.code = FLATS, .weight = 4, .ceiling = {true, 120}},
+};
 
 static const gridtotals_Point west[] = {{155000, 463000}, {155200, 463000}, {155300, 463400}, {155000, 463400}};
 static const gridtotals_Point enclave[] = {{155020, 463320}, {155080, 463320}, {155080, 463380}, {155020, 463380}};

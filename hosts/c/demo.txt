@@ -1,17 +1,17 @@
 Westerkwartier: 420 homes on 7.64 ha, and 0.00 ha has no land use
 Oosthaven: 275 homes on 6.00 ha, and 1.00 ha has no land use
 De Plas: the district has no suitable cell: 6 cells are excluded, 0 have no land use and 0 are off the grid
-   22   35  134  105    0    0
-   34    0  126   26    0    0
-   35   34   30    0    0    0
-    0   35   27   26   26    0
+   25   39  118  105    0    0
+   39    0  114   26    0    0
+   39   39   32    0    0    0
+    0   39   28   26   26    0
 Westerkwartier's homes:
-  170 below 55 dB
-  224 from 55 to below 65 dB
+  192 below 55 dB
+  199 from 55 to below 65 dB
     0 at 65 dB or more
-   26 with no noise value
+   29 with no noise value
     0 off the noise grid
-  half have at most 58 dB and 90% at most 63 dB, and the energy mean is 58.1 dB
+  half have at most 55 dB and 90% at most 63 dB, and the energy mean is 57.7 dB
 Oosthaven's homes:
     6 below 55 dB
   152 from 55 to below 65 dB
