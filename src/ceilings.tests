@@ -2,7 +2,7 @@
 
 import random
 import ../gridtotals { cover }
-import ./distribution { LandUse, Placement, distribute }
+import ./distribution { LandUse, distribute }
 import ./frame { Point }
 import ./outline { Polygon }
 import ./shapes { box, grid_of, unit_frame }

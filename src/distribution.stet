@@ -1,5 +1,6 @@
 // Spreads a district's homes over the cells where homes can stand.
 
+import ./ceilings { place_within }
 import ./coverage {
   CoveredCell, Run, are_inside, cells_before, cells_of, footprint, in_cells, is_fault_of_zone,
   no_cell_twice, whole_cell,
@@ -9,7 +10,7 @@ import ./grid { Grid, is_fault_of_grid }
 import ./outline { Polygon, is_in_reach }
 import ./plots { are_good_placements, cells_are_in_runs }
 import ./problem { Areas, Problem }
-import ./rooms { Filling, Lot, Room, fill, is_barely_over, room_of }
+import ./rooms { Lot, Room, room_of }
 import ./split { split }
 import ./weight { Scale, largest_of }
 
@@ -337,31 +338,7 @@ inline fn Search.visit(edit self, run: Run, column: Index, land_use: Grid, densi
   @rooms.push(room_of(use.ceiling, run.cover))
 }
 
-fn place_within(homes: Int, take lots: List<Lot>) -> List<Placement> fails Problem {
-  if lots.any(lot => lot.site.weight == F64.infinity()) { fail :overflow }
-  room = lots.sum(lot => i128(lot.room))
-  if room < homes { fail :too_little_room(Int(room)) }
-
-  // With weights such as 1.1, a share that equals its room can come out a hair above it. Filling
-  // that lot could swap the roundings of two others, although no ceiling is passed.
-  if is_barely_over(homes, lots) {
-    plain = place(homes, lots.map(lot => lot.site))
-    if are_within_rooms(plain, lots) { return plain }
-  }
-
-  // A full lot's homes are whole already, so it carries no rounding to the lots after it, and the
-  // open ones can be placed as if they were alone.
-  Filling { full, open, left } = fill(homes, lots)
-  place(left, open.map(lot => lot.site))
-    + to_placements(full.map(lot => lot.site), full.map(lot => Int(lot.room)))
-}
-
-fn are_within_rooms(placements: [Placement], lots: [Lot]) -> Bool {
-  rooms = Map.of(lots, lot => ((Int(lot.site.row), Int(lot.site.column)), lot.room))
-  placements.all(at => rooms.get((at.row, at.column)) is some(room) and at.homes <= room)
-}
-
-fn place(homes: Int, take sites: List<Site>) -> List<Placement> fails Problem {
+pub fn place(homes: Int, take sites: List<Site>) -> List<Placement> fails Problem {
   require homes >= 0, not sites.is_empty()
   proved require sites.all_distinct(site => (site.row, site.column))
 
@@ -405,7 +382,7 @@ fn place(homes: Int, take sites: List<Site>) -> List<Placement> fails Problem {
 }
 
 // Gives each site the share at the same index, and leaves out those that get none.
-fn to_placements(sites: [Site], shares: [Int]) -> List<Placement> {
+pub fn to_placements(sites: [Site], shares: [Int]) -> List<Placement> {
   require shares.size == sites.size
   proved require every share in shares { share >= 0 }
   proved require sites.all_distinct(site => (site.row, site.column))
