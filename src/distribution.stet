@@ -1,6 +1,6 @@
 // Spreads a district's homes over the cells where homes can stand.
 
-import ./ceilings { place_within }
+import ./ceilings { follow_rounds, place_within, sites_in }
 import ./coverage {
   CoveredCell, Run, are_inside, cells_before, cells_of, footprint, in_cells, is_fault_of_zone,
   no_cell_twice, whole_cell,
@@ -10,7 +10,9 @@ import ./grid { Grid, is_fault_of_grid }
 import ./outline { Polygon, is_in_reach }
 import ./plots { are_good_placements, cells_are_in_runs }
 import ./problem { Areas, Problem }
-import ./rooms { Lot, Room, room_of }
+import ./rooms {
+  Lot, Room, all_fit, all_nearly_fit, no_limit, room_of, scale_of, total_room, total_weight,
+}
 import ./split { split }
 import ./weight { Scale, largest_of }
 
@@ -62,13 +64,39 @@ spec fn sites_of(cells: [CoveredCell], land_use: Grid, uses: [LandUse]) -> [Site
   cells.flat_map(cell => cell_sites(cell, land_use, uses))
 }
 
-spec fn homes_at(placements: [Placement], site: Site) -> Int {
+// The same sites, each with its room.
+spec fn cell_lots(cell: CoveredCell, land_use: Grid, uses: [LandUse]) -> [Lot] {
+  code = land_use.value(cell.row, cell.column) else return []
+  use = uses.first_where(use => F64(use.code) == code and use.weight > 0.0) else return []
+  if not has_good_numbers(use) { return [] }
+  site = Site { row: cell.row, column: cell.column, weight: use.weight * F64(cell.cover) }
+  [Lot { site, room: room_of(use.ceiling, cell.cover) }]
+}
+
+spec fn lots_of(cells: [CoveredCell], land_use: Grid, uses: [LandUse]) -> [Lot] {
+  cells.flat_map(cell => cell_lots(cell, land_use, uses))
+}
+
+// The homes are at most the cell's ceiling, and at most a half above its fraction of that.
+spec fn has_room_for(homes: Int, cell: CoveredCell, land_use: Grid, uses: [LandUse]) -> Bool {
+  every use in uses {
+    if land_use.value(cell.row, cell.column) == F64(use.code) and use.ceiling is some(ceiling) {
+      homes <= ceiling and homes * whole_cell <= ceiling * cell.cover + whole_cell / 2
+    }
+  }
+}
+
+spec fn have_no_ceiling(uses: [LandUse]) -> Bool {
+  every use in uses { use.ceiling is none }
+}
+
+pub spec fn homes_at(placements: [Placement], site: Site) -> Int {
   placements.sum(at => if at.row == site.row and at.column == site.column { at.homes } else { 0 })
 }
 
 // Each site's homes are less than 1 from `homes * weight / whole`, with the weights as whole
 // numbers.
-spec fn are_fair(placements: [Placement], homes: Int, sites: [Site]) -> Bool {
+pub spec fn are_fair(placements: [Placement], homes: Int, sites: [Site]) -> Bool {
   scale = Scale.up_to(largest_of(sites.map(site => site.weight)))
   whole = sites.sum(site => scale.whole(site.weight))
   every site in sites {
@@ -91,6 +119,7 @@ export fn distribute(
 ) -> Distribution fails Problem {
   spec covered = footprint(land_use.frame, district)
   spec cells = cells_of(covered.runs)
+  spec lots = lots_of(cells, land_use, uses)
   spec true_areas = Areas {
     known: in_cells(known_area(cells, land_use)),
     missing: in_cells(missing_area(cells, land_use)),
@@ -111,8 +140,31 @@ export fn distribute(
 
   // **Each cell once, with its own share.**
   claim if succeeds { result.placements.all_distinct(at => (at.row, at.column)) }
-  claim if succeeds {
+  claim if succeeds and (have_no_ceiling(uses) or all_fit(homes, lots)) {
     are_fair(result.placements, homes, sites_of(cells, land_use, uses))
+  }
+
+  // **Shared again** until no share is above its room. The first shares may stand if only the
+  // rounding of the weights put them above it.
+  claim if succeeds {
+    follow_rounds(result.placements, homes, lots)
+      or (all_nearly_fit(homes, lots) and are_fair(result.placements, homes, sites_in(lots)))
+  }
+
+  // **Never above its room.**
+  claim if succeeds {
+    every at in result.placements {
+      any cell in cells {
+        cell.row == at.row
+          and cell.column == at.column
+          and has_room_for(at.homes, cell, land_use, uses)
+      }
+    }
+  }
+
+  // **Placed by the weights alone** if no share is above its room.
+  claim if succeeds and (have_no_ceiling(uses) or all_fit(homes, lots)) {
+    result.placements == place(homes, sites_of(cells, land_use, uses))
   }
 
   // **Never refused as bad** by count_by_band, for this district and frame.
@@ -150,6 +202,8 @@ export fn distribute(
     fails :no_suitable_cell(_)
   } else if any site in sites_of(cells, land_use, uses) { site.weight == F64.infinity() } {
     fails :overflow
+  } else if not have_no_ceiling(uses) and total_room(lots) < homes {
+    fails :too_little_room(room) and room == total_room(lots)
   } else {
     succeeds
   }
@@ -170,10 +224,16 @@ export fn distribute(
   proof no_cell_twice(found.runs)
   proof no_site_twice(cells_of(found.runs), land_use, uses)
 
+  proof lots_are_the_sites(cells_of(found.runs), land_use, uses)
+  proof lots_have_their_cells_rooms(cells_of(found.runs), land_use, uses)
+
   placements = if uses.all(use => use.ceiling is none) {
+    proof no_limits_always_fit(homes, lots)
     place(homes, sites)
   } else {
-    place_within(homes, List.filled_by(sites.size, i => Lot { site: sites[i], room: rooms[i] }))
+    with_rooms = List.filled_by(sites.size, i => Lot { site: sites[i], room: rooms[i] })
+    prove identical(with_rooms[..], lots)
+    place_within(homes, with_rooms)
   }
 
   Distribution { placements, areas, suitable: in_cells(suitable) }
@@ -190,6 +250,36 @@ proof fn sites_are_the_suitable_cells(cells: [CoveredCell], land_use: Grid, uses
 proof fn no_site_twice(cells: [CoveredCell], land_use: Grid, uses: [LandUse]) {
   require cells.all_distinct(cell => (cell.row, cell.column))
   claim sites_of(cells, land_use, uses).all_distinct(site => (site.row, site.column))
+}
+
+proof fn lots_are_the_sites(cells: [CoveredCell], land_use: Grid, uses: [LandUse]) {
+  require are_good_uses(uses)
+  claim identical(sites_in(lots_of(cells, land_use, uses)), sites_of(cells, land_use, uses))
+}
+
+proof fn lots_have_their_cells_rooms(cells: [CoveredCell], land_use: Grid, uses: [LandUse]) {
+  require are_good_uses(uses)
+
+  spec lots = lots_of(cells, land_use, uses)
+  claim if have_no_ceiling(uses) {
+    every lot in lots { lot.room == no_limit }
+  }
+
+  claim every lot in lots {
+    any cell in cells {
+      cell.row == lot.site.row
+        and cell.column == lot.site.column
+        and has_room_for(lot.room, cell, land_use, uses)
+    }
+  }
+}
+
+proof fn no_limits_always_fit(homes: Int, lots: [Lot]) {
+  require 0 <= homes <= no_limit, every lot in lots { lot.room == no_limit }
+  claim all_fit(homes, lots)
+
+  spec scale = scale_of(lots)
+  prove every lot in lots { scale.whole(lot.site.weight) <= total_weight(lots, scale) }
 }
 
 spec fn are_good_arguments(
@@ -289,6 +379,7 @@ type Search {
 
 spec fn Search.is_of(self, cells: [CoveredCell], land_use: Grid, uses: [LandUse]) -> Bool {
   identical(@sites, sites_of(cells, land_use, uses))
+    and @rooms == lots_of(cells, land_use, uses).map(lot => lot.room)
     and @known == known_area(cells, land_use)
     and @missing == missing_area(cells, land_use)
     and @suitable == suitable_area(cells, land_use, uses)
