@@ -163,6 +163,7 @@ export fn distribute(
   }
 
   // **Placed by the weights alone** if no share is above its room.
+  claim if fails :too_little_room(_) { not all_fit(homes, lots) }
   claim if succeeds and (have_no_ceiling(uses) or all_fit(homes, lots)) {
     result.placements == place(homes, sites_of(cells, land_use, uses))
   }
@@ -233,10 +234,63 @@ export fn distribute(
   } else {
     with_rooms = List.filled_by(sites.size, i => Lot { site: sites[i], room: rooms[i] })
     prove identical(with_rooms[..], lots)
+    proof shares_that_fit_have_room(homes, lots)
     place_within(homes, with_rooms)
   }
 
   Distribution { placements, areas, suitable: in_cells(suitable) }
+}
+
+// **The same as without ceilings,** if no cell's share is above its room.
+pub proof fn ceilings_that_fit_change_nothing(
+  district: [Polygon],
+  homes: Int,
+  land_use: Grid,
+  uses: [LandUse],
+  free: [LandUse],
+) {
+  require are_good_arguments(district, homes, land_use, uses), lack_only_ceilings(free, uses)
+  require footprint(land_use.frame, district) succeeds
+
+  spec cells = cells_of(footprint(land_use.frame, district).runs)
+  spec lots = lots_of(cells, land_use, uses)
+  claim if all_fit(homes, lots) and distribute(district, homes, land_use, free) returns plain {
+    if distribute(district, homes, land_use, uses) returns limited {
+      limited.placements == plain.placements
+    }
+  }
+
+  sites_ignore_ceilings(cells, land_use, uses, free)
+}
+
+spec fn lack_only_ceilings(free: [LandUse], uses: [LandUse]) -> Bool {
+  free.size == uses.size
+    and every i, use in uses { identical(free[i], LandUse { ..use, ceiling: none }) }
+}
+
+proof fn sites_ignore_ceilings(
+  cells: [CoveredCell],
+  land_use: Grid,
+  uses: [LandUse],
+  free: [LandUse],
+) {
+  require lack_only_ceilings(free, uses)
+  claim identical(sites_of(cells, land_use, uses), sites_of(cells, land_use, free))
+
+  prove every cell in cells {
+    identical(cell_sites(cell, land_use, uses), cell_sites(cell, land_use, free))
+  }
+}
+
+proof fn shares_that_fit_have_room(homes: Int, lots: [Lot]) {
+  claim if all_fit(homes, lots) and not lots.is_empty() { homes <= total_room(lots) }
+
+  spec scale = scale_of(lots)
+  spec whole = total_weight(lots, scale)
+  if all_fit(homes, lots) {
+    sum_le(lots, lot => homes * scale.whole(lot.site.weight), lot => lot.room * whole)
+    prove homes * whole <= total_room(lots) * whole
+  }
 }
 
 proof fn sites_are_the_suitable_cells(cells: [CoveredCell], land_use: Grid, uses: [LandUse]) {
