@@ -98,8 +98,6 @@ proof fn parts_are_apart(full: [Lot], open: [Lot], lots: [Lot]) {
   claim every lot in open {
     any other in lots { identical(lot, other) }
   }
-
-  prove are_apart(full + open)
 }
 
 spec fn are_on_sites(placements: [Placement], sites: [Site]) -> Bool {
@@ -112,14 +110,6 @@ proof fn within_rooms(placements: [Placement], lots: [Lot]) {
   require are_on_sites(placements, sites_in(lots))
   require every lot in lots { homes_at(placements, lot.site) <= lot.room }
   claim are_on_lots(placements, lots)
-
-  prove every at in placements {
-    every lot in lots {
-      if lot.site.row == at.row and lot.site.column == at.column {
-        at.homes <= homes_at(placements, lot.site)
-      }
-    }
-  }
 }
 
 // A room is whole, so rounding a share that's at most the room can't pass it.
@@ -135,8 +125,6 @@ proof fn shares_stay_in_rooms(placements: [Placement], homes: Int, lots: [Lot]) 
   prove every lot in lots {
     homes_at(placements, lot.site) * whole < lot.room * whole + whole
   }
-
-  within_rooms(placements, lots)
 }
 
 proof fn parts_join(

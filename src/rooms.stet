@@ -167,10 +167,7 @@ fn take_overfilled(homes: Int, edit lots: List<Lot>) -> List<Lot> {
 
   sharing = sharing_of(homes, lots)
   prove every lot in lots { sharing.overfills(lot) == is_over(lot, homes, lots) }
-  proof filter_same(lots, lot => sharing.overfills(lot), lot => is_over(lot, homes, lots))
-  proof filter_same(lots, lot => not sharing.overfills(lot), lot => not is_over(lot, homes, lots))
   over = lots.filter(lot => sharing.overfills(lot))
-  prove identical(over[..], lots.filter(lot => is_over(lot, homes, lots)))
   lots.retain(lot => not sharing.overfills(lot))
   over
 }
