@@ -46,7 +46,7 @@
 - A land use may have a ceiling, which is the most homes on one whole cell of it. Without one it has no limit. A ceiling below 1 is a `bad_land_use`, even if the weight is 0.
 - A cell's room is its ceiling times its covered fraction, in billionths as coverage gives it, rounded to the nearest whole number with a half going up. Each district has its own room in a cell that they share, so together they can pass its ceiling by those roundings.
 - A cell whose share is above its room gets exactly its room. The other homes are shared among the other suitable cells, and that repeats until no share is above its room. Only then are the shares rounded.
-- A share that's above its room only by the rounding of the weights (about 10⁻¹⁵ of the heaviest cell's) counts as equal to it for rule 13. But if that same rounding gives the cell one home too many without ceilings, rule 12 comes first.
+- A share that's above its room only by the rounding of the weights (to about 10⁻¹⁵ of the heaviest) counts as equal to it for rule 13. But if that same rounding gives the cell one home too many without ceilings, rule 12 comes first.
 - Ceilings don't change the areas. A cell with a room of 0 is still suitable, so a district of such cells gets `too_little_room` if it has homes, and never `no_suitable_cell`.
 - `too_little_room` comes after every other problem, including `overflow`.
 

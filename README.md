@@ -5,7 +5,7 @@ A library for C that computes how much of each grid cell a zone covers, summariz
 |-|-|
 | `gridtotals_cover` | Each cell's covered fraction, as spans along the rows |
 | `gridtotals_summarize` | A zone's weighted total, mean, minimum, maximum and percentiles, and how much of it has no data |
-| `gridtotals_distribute` | Whole homes for each suitable cell, or the problem `no_suitable_cell` |
+| `gridtotals_distribute` | Whole homes for each suitable cell, within any ceilings, or the problem `no_suitable_cell` or `too_little_room` |
 | `gridtotals_count_by_band` | A district's placed homes in each band of values, on a missing value and off the grid, with their mean, energy mean, minimum, maximum and percentiles |
 | `gridtotals_describe` | A message for a problem |
 
@@ -48,6 +48,7 @@ int main(void) {
 - **A zone** is a list of polygons, each with an outer ring and any holes. Rings may run either way, closed or open. Parts that overlap count once, and a hole only cuts its own polygon.
 - **A grid** is read where it lies, as `double`, `float`, `int32_t`, `int16_t`, `uint16_t` or `uint8_t`. Its strides count items, not bytes, and may be negative. NaN and the grid's `nodata` are missing.
 - **Areas** are in cells. Check `missing` and `off_grid`: statistics and homes only use the rest.
+- **A land use may have a ceiling,** the most homes on one whole cell, as in `{.code = FLATS, .weight = 4, .ceiling = {true, 120}}`. A cell's room is that times its covered fraction, rounded to the nearest, and the homes that it can't hold go to the district's other cells. If they don't all fit, `too_little_room` gives the district's room. An initializer that leaves `ceiling` out sets none, but zero a `gridtotals_LandUse` that you fill field by field.
 - **For the noise at homes, use `count_by_band`.** Pass it the district's placements and the frame that they're on. The values may have any frame in the same coordinates. Don't pass placed homes to `summarize` as weights, which applies a border cell's fraction a second time.
 - **The mean is arithmetic.** `count_by_band` also gives the energy mean. For one from `summarize`, pass a grid of energies.
 - **Free each `ok` result** with its `gridtotals_drop_` function. A problem needs no freeing. Calls keep no state, so threads may make them at once.
@@ -68,9 +69,17 @@ These hold for every input, and are about what the calls return. Where they spea
 **Homes**
 - A district's homes are whole numbers that add up exactly to its total.
 - Every home is in one of the district's cells, whose land use isn't missing and is listed with a weight above 0. None is on a code that's listed with a weight of 0.
-- No cell is listed twice, and each suitable cell's homes are less than 1 from its exact share. That too is with the weights scaled to whole numbers.
+- No cell is listed twice. If there are no ceilings, or no share is above its room, each suitable cell's homes are less than 1 from its exact share. That too is with the weights scaled to whole numbers.
 - If the input is good, `no_suitable_cell` is reported exactly when the district has no such cell.
 - The known, missing and suitable areas are those of the district's cells. So are the areas in a `no_suitable_cell`.
+
+**Ceilings**
+
+Shares here are also by the scaled weights, and each round scales its own.
+- No cell gets more homes than its room, or than its ceiling. That's for one district's homes.
+- If no cell's share is above its room, the district isn't refused for room, and its placements are the same as without ceilings.
+- Otherwise each cell whose share is above its room gets exactly its room, round after round, and every other cell is less than 1 from its share of the rest. The exception is a district whose shares pass their rooms by no more than the scaling's error, where each cell may be less than 1 from its first share.
+- If the input is good and doesn't overflow, `too_little_room` is reported exactly when there are suitable cells and their rooms add up to less than the homes. It gives that sum.
 
 **Homes by band**
 - The bands, missing and off the grid are whole numbers that add up exactly to the homes given.
@@ -83,7 +92,7 @@ The next three take the share of the homes that stands in each of the values' ce
 
 **Refusals and crashes**
 - Bad input is refused, and the problem is one that the input really has, at the point, cell or index that it names.
-- Good input is accepted, unless it gets `no_suitable_cell` or `overflow`. `distribute` gives `overflow` just if a cell's weight times 10⁹ is too large for a `double`, and `summarize` just if its weight or its total, times 10⁹, isn't finite. Which numbers make those sums overflow is only tested. `count_by_band` gives `overflow` for too many homes, and it's only tested when else it does.
+- Good input is accepted, unless it gets `no_suitable_cell`, `too_little_room` or `overflow`. `distribute` gives `overflow` just if a cell's weight times 10⁹ is too large for a `double`, and `summarize` just if its weight or its total, times 10⁹, isn't finite. Which numbers make those sums overflow is only tested. `count_by_band` gives `overflow` for too many homes, and it's only tested when else it does.
 - No call panics. So no index is outside its array, no integer overflows and nothing is divided by an integer 0. `cover`, `summarize`, `distribute` and `count_by_band` always end.
 
 The proofs take Stet's own library as given. They say nothing of how long a call takes, of running out of memory, or of a pointer, a size or a `kind` that C gets wrong.
@@ -92,13 +101,16 @@ The proofs take Stet's own library as given. They say nothing of how long a call
 - Covered fractions and the area off the grid, against a separate slow version. Fractions agree to 2·10⁻⁸ of a cell. That's tried on rings that cross, touch and overlap, and on frames in the Dutch grid, UTM and degrees, with rows and columns that run either way and edges that are hundreds of cells long. So it's only tested that holes don't count, that ground in several parts counts once, and that a cell that's just touched isn't in the zone.
 - The arithmetic of weights, totals and means, for numbers and products from 10⁻²⁹⁰ to 10²⁹⁰, and turning billionths into cells.
 - That scaling keeps each weight's ratio to the largest, to within 10⁻¹⁵, and that the weights' unit doesn't change a percentile.
-- That the roundings of homes are spread over the map.
+- That the roundings of homes are spread over the map. With ceilings, that's against an exact model.
+- That a ceiling which a share reaches exactly changes nothing, even if the scaling puts the share just above it. The exception is where that would round the cell past its room.
 - Where homes stand among the values' cells, against the same slow version, on frames that are finer, coarser, shifted and reversed. So it's only tested that holes and touched cells get no homes.
 - The largest remainders and their ties, both means, and that the placements' order doesn't matter, against an exact model. Also that the energy mean is a number from the minimum to the maximum.
 - The messages, and the calls from C, also from several threads at once.
 
 ## Speed
 [hosts/c/large.c](hosts/c/large.c) has 16 million cells, in 400 ragged districts of 4,000 points each. On one core, each of `cover`, `summarize` and `distribute` takes 2 to 6 seconds for all of them together. A summary with percentiles needs about 50 bytes for each cell of its zone.
+
+[hosts/c/ceilings.c](hosts/c/ceilings.c) has one district of a million cells, and 5,000 land uses with ceilings. `distribute` takes about 0.1 seconds, or 5 if the weights are chosen to need hundreds of rounds, by spanning a `double`'s whole range.
 
 [hosts/c/city.c](hosts/c/city.c) has 40,000 hectares in 100 districts, with noise on 10 m cells. `count_by_band` takes about 2 seconds for all of them. Its work goes by the district's borders and the cells on which homes stand, and not by the size of either grid. It needs about 100 bytes for each of the values' cells that has homes, and 200 for each placement.
 
