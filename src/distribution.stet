@@ -228,7 +228,7 @@ export fn distribute(
   proof lots_are_the_sites(cells_of(found.runs), land_use, uses)
   proof lots_have_their_cells_rooms(cells_of(found.runs), land_use, uses)
 
-  placements = if uses.all(use => use.ceiling is none) {
+  placements = if not densities.has_ceilings {
     proof no_limits_always_fit(homes, lots)
     place(homes, sites)
   } else {
@@ -377,18 +377,17 @@ spec fn is_bad_use(uses: [LandUse], index: Int) -> Bool {
   not has_good_numbers(use) or any i in 0..index { uses[i].code == use.code }
 }
 
-// The land uses, and the same by code, since a job may list one for each of its parcels.
-type Densities { uses: [LandUse], by_code: Map<Int, LandUse> }
+// The land uses, and their indexes by code, since a job may list one for each of its parcels.
+type Densities { uses: [LandUse], by_code: Map<Int, Int>, has_ceilings: Bool }
 
-spec fn Densities.is_valid(self) -> Bool { are_good_uses(@uses) and is_index_of(@by_code, @uses) }
+spec fn Densities.is_valid(self) -> Bool {
+  are_good_uses(@uses) and is_index_of(@by_code, @uses) and @has_ceilings != have_no_ceiling(@uses)
+}
 
-spec fn is_index_of(by_code: Map<Int, LandUse>, uses: [LandUse]) -> Bool {
-  (every use in uses {
-    by_code.get(Int(use.code)) is some(found) and identical(found, use)
-  })
-    and every code, _ in by_code {
-      any use in uses { use.code == code }
-    }
+spec fn is_index_of(by_code: Map<Int, Int>, uses: [LandUse]) -> Bool {
+  (every index, use in uses { by_code.get(Int(use.code)) == index }) and every code, _ in by_code {
+    any use in uses { use.code == code }
+  }
 }
 
 fn to_densities(uses: [LandUse]) -> Densities fails Problem {
@@ -396,17 +395,17 @@ fn to_densities(uses: [LandUse]) -> Densities fails Problem {
   claim if succeeds { result.is_valid() and identical(result.uses, uses) }
   claim if fails problem { problem is :bad_land_use(index) and is_bad_use(uses, index) }
 
-  var by_code = Map<Int, LandUse>()
+  var by_code = Map<Int, Int>()
   for index, use in uses {
     invariant are_good_uses(uses[..index]) and is_index_of(by_code, uses[..index])
 
     if not (use.weight.is_finite() and use.weight >= 0.0) { fail :bad_land_use(index) }
     if use.ceiling is some(ceiling) and ceiling < 1 { fail :bad_land_use(index) }
     if by_code.has(Int(use.code)) { fail :bad_land_use(index) }
-    by_code[Int(use.code)] = use
+    by_code[Int(use.code)] = index
   }
 
-  Densities { uses, by_code }
+  Densities { uses, by_code, has_ceilings: uses.any(use => use.ceiling is not none) }
 }
 
 // Returns none unless the code is listed with a weight above 0.
@@ -415,14 +414,15 @@ fn Densities.get(self, code: F64) -> LandUse? {
   claim identical(result, @uses.first_where(use => F64(use.code) == code and use.weight > 0.0))
 
   whole = try code.to_int(-(1 << 31), (1 << 31) - 1)
-  use = try @by_code.get(whole)
+  use = @uses[try @by_code.get(whole)]
   if F64(whole) == code and use.weight > 0.0 { use } else { none }
 }
 
 // A suitable cell. Its weight is its land use's times its cover.
 pub data Site { row: Index, column: Index, weight: F64 }
 
-// Each site's room is at the same index. The areas are in billionths of a cell.
+// If there are ceilings, each site's room is at the same index. The areas are in billionths of a
+// cell.
 type Search {
   sites: List<Site> = [],
   rooms: List<Room> = [],
@@ -433,7 +433,7 @@ type Search {
 
 spec fn Search.is_of(self, cells: [CoveredCell], land_use: Grid, uses: [LandUse]) -> Bool {
   identical(@sites, sites_of(cells, land_use, uses))
-    and @rooms == lots_of(cells, land_use, uses).map(lot => lot.room)
+    and (have_no_ceiling(uses) or @rooms == lots_of(cells, land_use, uses).map(lot => lot.room))
     and @known == known_area(cells, land_use)
     and @missing == missing_area(cells, land_use)
     and @suitable == suitable_area(cells, land_use, uses)
@@ -480,7 +480,7 @@ inline fn Search.visit(edit self, run: Run, column: Index, land_use: Grid, densi
   use = densities.get(code) else return
   @suitable += run.cover
   @sites.push(Site { row: run.row, column, weight: use.weight * F64(run.cover) })
-  @rooms.push(room_of(use.ceiling, run.cover))
+  if densities.has_ceilings { @rooms.push(room_of(use.ceiling, run.cover)) }
 }
 
 pub fn place(homes: Int, take sites: List<Site>) -> List<Placement> fails Problem {
