@@ -55,45 +55,50 @@ int main(void) {
 - **Bad input gives a problem.** But running out of memory, or a `kind` that isn't one of the header's, aborts the process unless the call is inside `gridtotals_TRY`.
 
 ## What's proved
-These hold for every input, and are about what the calls return. Where they speak of a zone's cells and fractions, they mean the ones that `cover` gives. That those match the polygons is only tested.
+These hold for every input, and are about what the calls return. They share two gaps:
+- **The geometry is only tested.** A zone's cells and fractions here are the ones that `cover` gives, rounded to billionths. It isn't proved that they match the polygons.
+- **Weights are rounded first.** Shares and percentiles here go by the weights after they're scaled to whole numbers, and that scaling is only tested. It's good to 10⁻¹⁵ of the largest weight, but that can tip a tie. With weights of 1/3 and 2/3, a cell whose true share is 51 can get 52 homes, and a ceiling of 51 then changes the placements.
 
 **Coverage**
 - Spans are inside the frame and in order, and never give a cell twice. Each fraction is above 0 and at most 1.
 
 **Summaries**
 - A cell whose value or weight is missing adds to the missing area, and every other cell to the known area.
-- The statistics are made from exactly the cells that have a value and a weight above 0, and are absent just if there are none. Adding those up into the weight, the total and the mean is only tested.
-- The minimum and the maximum are the least and the greatest of those values.
-- Each percentile is the smallest of them with the asked share of the weight at or below it, to within 10⁻¹², and they come in the order asked. That's with the weights scaled to whole numbers, and the scaling is only tested.
+- The statistics are made from exactly the cells that have a value and a weight above 0. They're absent only if there's no such cell. Adding up the weight, the total and the mean is only tested.
+- The minimum and the maximum are the least and the greatest of those cells' values.
+- Each percentile is the smallest of those values that has the asked share of the weight at or below it. The percentage is first rounded to six decimal places, and a share that's short by at most 10⁻¹² counts as reached. Percentiles come in the order asked.
 
 **Homes**
+
+A suitable cell is one of the district's cells whose land use isn't missing, and is listed with a weight above 0.
 - A district's homes are whole numbers that add up exactly to its total.
-- Every home is in one of the district's cells, whose land use isn't missing and is listed with a weight above 0. None is on a code that's listed with a weight of 0.
-- No cell is listed twice. If there are no ceilings, or no share is above its room, each suitable cell's homes are less than 1 from its exact share. That too is with the weights scaled to whole numbers.
-- If the input is good, `no_suitable_cell` is reported exactly when the district has no such cell.
-- The known, missing and suitable areas are those of the district's cells. So are the areas in a `no_suitable_cell`.
+- Every home is on a suitable cell, so none is on a code that's listed with a weight of 0. No cell is listed twice.
+- Without ceilings, each suitable cell's homes are less than 1 from its share.
+- If the input is good, `no_suitable_cell` is reported exactly when the district has no suitable cell.
+- The known, missing and suitable areas are the sums of the fractions of those kinds of cell. A `no_suitable_cell` gives the known and missing areas in the same way.
 
 **Ceilings**
-
-Shares here are also by the scaled weights, and each round scales its own.
-- No cell gets more homes than its room, or than its ceiling. That's for one district's homes.
+- No cell gets more homes from one district than its room, or than its ceiling.
 - If no cell's share is above its room, the district isn't refused for room, and its placements are the same as without ceilings.
-- Otherwise each cell whose share is above its room gets exactly its room, round after round, and every other cell is less than 1 from its share of the rest. The exception is a district whose shares pass their rooms by no more than the scaling's error, where each cell may be less than 1 from its first share.
+- Otherwise, each cell whose share is above its room gets exactly its room, and the other homes are shared again, until no share is above its room. Every other cell's homes are less than 1 from its last share. But if shares pass their rooms only by the rounding of the weights, the first shares may be used instead.
 - If the input is good and doesn't overflow, `too_little_room` is reported exactly when there are suitable cells and their rooms add up to less than the homes. It gives that sum.
 
 **Homes by band**
-- The bands, missing and off the grid are whole numbers that add up exactly to the homes given.
+- The counts for the bands, missing and off the grid are whole numbers that add up exactly to the homes given.
 - Placements that `distribute` made are never refused as bad for the same district and frame.
 
-The next three take the share of the homes that stands in each of the values' cells as given. That those shares match the polygons and the frames is only tested.
+The call first works out how many homes stand in each of the values' cells, and whether it gets that right is only tested. The next three rules start from those numbers.
 - Each count is less than 1 from its share, so a band in which no home stands gets none. Which counts are rounded up is only tested.
-- A value's band is one whose lower limit it reaches, and whose upper limit it doesn't. A missing value adds to no band's share.
-- The statistics are made from exactly the homes that have a value, and are absent just if there are none. The minimum, the maximum and the percentiles are as in a summary. The arithmetic of both means is only tested.
+- A value's band is one whose lower limit it reaches, and whose upper limit it doesn't. For a `float` grid, the limits are first rounded to floats. A missing value adds to no band's share.
+- The statistics are made from exactly the homes that have a value, and are absent only if there are none. The minimum, the maximum and the percentiles are as in a summary. It's only tested that the statistics weigh the homes as the counts do, and that both means are worked out correctly.
 
 **Refusals and crashes**
 - Bad input is refused, and the problem is one that the input really has, at the point, cell or index that it names.
-- Good input is accepted, unless it gets `no_suitable_cell`, `too_little_room` or `overflow`. `distribute` gives `overflow` just if a cell's weight times 10⁹ is too large for a `double`, and `summarize` just if its weight or its total, times 10⁹, isn't finite. Which numbers make those sums overflow is only tested. `count_by_band` gives `overflow` for too many homes, and it's only tested when else it does.
-- No call panics. So no index is outside its array, no integer overflows and nothing is divided by an integer 0. `cover`, `summarize`, `distribute` and `count_by_band` always end.
+- Good input is accepted, unless it gets `no_suitable_cell`, `too_little_room` or `overflow`.
+- `distribute` gives `overflow` exactly when a cell's weight times 10⁹ is too large for a `double`. `summarize` gives it exactly when its weight or its total, times 10⁹, is too large, though adding those up is only tested.
+- `count_by_band` gives `overflow` if the homes add up beyond 2⁶³ − 1. That it doesn't give it for ordinary input is only tested.
+- No call panics. So no index is outside its array, no integer overflows and nothing is divided by an integer 0.
+- `cover`, `summarize`, `distribute` and `count_by_band` always end.
 
 The proofs take Stet's own library as given. They say nothing of how long a call takes, of running out of memory, or of a pointer, a size or a `kind` that C gets wrong.
 
@@ -114,4 +119,4 @@ The proofs take Stet's own library as given. They say nothing of how long a call
 
 [hosts/c/city.c](hosts/c/city.c) has 40,000 hectares in 100 districts, with noise on 10 m cells. `count_by_band` takes about 2 seconds for all of them. Its work goes by the district's borders and the cells on which homes stand, and not by the size of either grid. It needs about 100 bytes for each of the values' cells that has homes, and 200 for each placement.
 
-Coverage takes time in proportion to a zone's points times the edges that one horizontal line meets. So one zone with 40,000 holes, or 100,000 buildings, takes some 3 seconds by itself, and an east-west border that zigzags through 20,000 points takes 6. Parts and holes may overlap freely: [4,000 buffers around addresses](hosts/c/crowded.c) take 0.1 seconds. But each place where a ring crosses itself costs as much as a point.
+Coverage takes time in proportion to a zone's points times the edges that one horizontal line meets. So one zone with 40,000 holes, or 100,000 buildings, takes some 3 seconds by itself, and an east-west border that zigzags through 20,000 points takes 6. Parts and holes that merge into a simple outline are quick: [4,000 buffers around addresses](hosts/c/crowded.c) take 0.1 seconds. But each place where a ring crosses itself costs as much as a point, and so does each corner that crossing parts or holes leave in the outline. So 400 long ditches that cross 400 others take 50 seconds.
