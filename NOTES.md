@@ -1,7 +1,7 @@
 # Notes
 
 ## Open questions about the spec
-- What should happen when a district has more homes than its cells have room for? The ticket on ceilings doesn't say. Placing them would break rule 12, and leaving some out would break rule 1. So the district is refused with a new problem, `too_little_room`, which gives the room that it has. It's never reported as having no suitable cell (rule 3).
+None.
 
 ## Rules that must always hold
 1. A district's homes are whole numbers that add up exactly to its total.
@@ -17,6 +17,7 @@
 11. Placements that the library made for a district and a frame are never refused as bad for them.
 12. No cell gets more homes than its room.
 13. If no cell's share is above its room, the placements are the same as without ceilings.
+14. A district with more homes than its suitable cells have room for is refused with `too_little_room`, which gives the room that it has.
 
 ## Other rules
 - The job lists the land-use codes that can hold homes, each with a weight. Every other code is excluded.
@@ -36,9 +37,9 @@
 - Weights, and values times weights, are refused as `overflow` from about 10²⁹⁹.
 - A total that's too small for a `double` is 0, and the zone still gets its mean.
 - A zone with no cell that counts has no statistics, and not a total of 0.
-- Percentages are rounded to six decimal places, so 200/3 of three equal cells gives the third. 0 gives the minimum, and 100 the maximum. A share that's short by no more than 10⁻¹² counts as reached, so that rounding doesn't decide a tie.
+- Percentages are rounded to six decimal places, so 200/3 of three equal cells gives the third. 0 gives the minimum, and 100 the maximum. A share that's short by no more than 10⁻¹² counts as reached, so that the rounding of weights doesn't decide a tie. The rounding of fractions still can: a zone that covers 1/3, 1/3 and 2/3 of cells with 50, 50 and 70 has a median of 70.
 - A cell's share of the homes goes by its covered fraction times its land use's weight.
-- Roundings are spread over the map, and don't go to the largest remainders. So a cell can get one home more than a slightly heavier one. The same input always gives the same homes.
+- Roundings are spread over the map, and don't go to the largest remainders. So a home can go to a far lighter cell, and pass over the heavy ones: on cells that weigh 1, 0.001 and 1, a district's only home goes to the middle one. The same input always gives the same homes.
 - A district with no suitable cell is reported even if it has no homes.
 - A land-use code may be listed only once.
 
