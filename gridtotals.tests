@@ -1,12 +1,12 @@
 // Tests the exports together, on generated input.
 
 import random
-import ./src/distribution { LandUse, distribute }
+import ./src/distribution { LandUse, Placement, distribute }
 import ./src/exposure { count_by_band }
 import ./src/frame { Point }
 import ./src/grid { Grid }
 import ./src/problem { Areas, Cell, PointIndex }
-import ./src/shapes { grid_of, unit_frame }
+import ./src/shapes { box, grid_of, unit_frame }
 import ./src/summary { summarize }
 
 const size = 4
@@ -212,4 +212,21 @@ test "a message names the cause, and where it is" {
   ]
 
   for (problem, words) in cases { expect describe(problem).contains(words) }
+}
+
+// Counts homes by band, with no limits. Each count stands on the value at the same index.
+fn bands_of(homes: [Int], values: [F64]) -> List<Int> {
+  district = [Polygon { outer: box(0.0, 0.0, F64(values.size), 1.0), holes: [] }]
+  placements =
+    List.filled_by(homes.size, column => { Placement { row: 0, column, homes: homes[column] } })
+
+  grid = grid_of(values.size, values)
+  count_by_band(district, placements, grid.frame, grid, [], []).bands
+}
+
+test "too many homes are an overflow whose message names them" {
+  values = [50.0, 60.0, 70.0]
+  expect bands_of([1 << 62, (1 << 62) - 1], values) == [Int.max_value()]
+  expect bands_of([1 << 62, 1 << 62], values) fails :overflow
+  expect describe(:overflow).contains("homes")
 }
