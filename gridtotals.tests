@@ -230,3 +230,28 @@ test "too many homes are an overflow whose message names them" {
   expect bands_of([1 << 62, 1 << 62], values) fails :overflow
   expect describe(:overflow).contains("homes")
 }
+
+fn message_of(call: fn() fails Problem) -> Text {
+  call() catch problem { return describe(problem) }
+  panic("the call was accepted")
+}
+
+// One problem has several causes, so its message has to fit each call that can give it.
+test "whichever numbers are too large, in whichever call, the message names them" (seed: u64) {
+  var rng = random.new(seed)
+  huge = [(1.0 + rng.float()).ldexp(1000 + rng.below(23))]
+  plain = [1.0]
+  homes = 1 + rng.below(Int.max_value())
+  zone = [Polygon { outer: box(0.0, 0.0, 1.0, 1.0), holes: [] }]
+  heavy = [LandUse { code: 1, weight: huge[0], ceiling: each(none, 1) }]
+
+  expect message_of(() => { _ = summarize(zone, grid_of(1, huge), none, []) }).contains("values")
+  expect message_of(() => { _ = summarize(zone, grid_of(1, plain), grid_of(1, huge), []) })
+    .contains("weights")
+
+  expect message_of(() => { _ = distribute(zone, 1, grid_of(1, plain), heavy) }).contains("weights")
+  expect message_of(() => { _ = bands_of([homes], huge) }).contains("values")
+  expect message_of(() => {
+    _ = bands_of([homes, Int.max_value() - rng.below(homes)], [1.0, 1.0])
+  }).contains("homes")
+}
