@@ -40,7 +40,7 @@ Problem is Shown {
       :negative_homes => "the number of homes is negative"
       :bad_land_use(index) => "land use {index} repeats a code, "
         + "its weight isn't finite and at least 0, or its ceiling is below 1"
-      :overflow => "the zone's values or weights are too large to add up"
+      :overflow => "the zone's values, weights or homes are too large to add up"
       :no_suitable_cell(areas) =>
         "the district has no suitable cell: {areas.known} cells are excluded, "
           + "{areas.missing} have no land use and {areas.off_grid} are off the grid"
