@@ -24,17 +24,33 @@ pub data Grid {
   nodata: F64?,
 }
 
-// No cell is outside the caller's array, and a stride is only 0 if it's never used.
+// No cell is outside the caller's array, and no two cells read the same item.
 pub spec fn Grid.has_good_layout(self) -> Bool {
-  (@row_stride != 0 or @frame.rows == 1)
-    and (@column_stride != 0 or @frame.columns == 1)
-    and every row in 0..@frame.rows {
-      every column in 0..@frame.columns { @is_in_array(row, column) }
+  @fits_its_array() and @has_an_item_for_each_cell()
+}
+
+spec fn Grid.fits_its_array(self) -> Bool {
+  every row in 0..@frame.rows {
+    every column in 0..@frame.columns { @is_in_array(row, column) }
+  }
+}
+
+spec fn Grid.has_an_item_for_each_cell(self) -> Bool {
+  every row in 0..@frame.rows, other_row in 0..@frame.rows {
+    every column in 0..@frame.columns, other_column in 0..@frame.columns {
+      if @item_of(row, column) == @item_of(other_row, other_column) {
+        row == other_row and column == other_column
+      }
     }
+  }
+}
+
+spec fn Grid.item_of(self, row: Int, column: Int) -> Int {
+  @first + row * @row_stride + column * @column_stride
 }
 
 pub spec fn Grid.is_in_array(self, row: Int, column: Int) -> Bool {
-  0 <= @first + row * @row_stride + column * @column_stride < @samples.count()
+  0 <= @item_of(row, column) < @samples.count()
 }
 
 pub spec fn Grid.is_valid(self) -> Bool { @frame.is_valid() and @has_good_layout() }
@@ -77,7 +93,7 @@ pub spec fn Grid.value(self, row: Int, column: Int) -> F64? {
 
   claim if result is some(number) { not number.is_nan() }
 
-  index = @first + row * @row_stride + column * @column_stride
+  index = @item_of(row, column)
   stored = match @samples {
     :float64(items) => try items.get(index)
     :float32(items) => F64(try items.get(index))

@@ -18,13 +18,15 @@ test "strides give padded, transposed, flipped and interleaved grids" {
   expect cells(laid_out(11, -6, -2)) == [11, 9, 7, 5, 3, 1]
 }
 
-test "a layout is accepted exactly if every cell is in the array" {
+test "a layout is accepted exactly if every cell has its own item of the array" {
+  (columns, rows) = (each(1..=4), each(1..=4))
   for first in -1..=12 {
     for down in -12..=12 {
-      for across in -6..=6 {
-        fits = [0, 1, 2, 3, 4, 5].all(i => 0 <= first + i / 3 * down + i % 3 * across < 12)
-        grid = laid_out(first, down, across)
-        if fits and down != 0 and across != 0 {
+      for across in -12..=12 {
+        read =
+          List.filled_by(rows * columns, i => first + i / columns * down + i % columns * across)
+        grid = Grid { ..laid_out(first, down, across), frame: unit_frame(columns, rows) }
+        if read.all(item => 0 <= item < 12) and Set.of(read).size == read.size {
           grid.validate()
         } else {
           expect grid.validate() fails :bad_layout
