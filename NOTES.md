@@ -18,6 +18,7 @@ None.
 12. No cell gets more homes than its room.
 13. If no cell's share is above its room, the placements are the same as without ceilings.
 14. A district with more homes than its suitable cells have room for is refused with `too_little_room`, which gives the room that it has.
+15. No accepted grid reads one item for two of its cells.
 
 ## Other rules
 - The job lists the land-use codes that can hold homes, each with a weight. Every other code is excluded.
@@ -30,7 +31,7 @@ None.
 - `off_grid` is exactly 0 if no ring leaves the frame. A spike that leaves it, and encloses nothing, can give about 10⁻⁸.
 - A frame has 1 to 10⁹ rows and columns, and a point has to be within 10⁹ cells of its origin.
 - A ring that crosses itself encloses the ground that it goes round an odd number of times. One with fewer than three points encloses nothing.
-- A stride of 0 is refused, unless the grid has just one row or column in that direction.
+- A grid is a `bad_layout` if any two cells of its frame would read the same item, whichever cells the zone covers. Rows may interleave without meeting, and a single row or column may have any stride in that direction.
 - For a `float` grid, `nodata` is rounded to a float before it's compared.
 - A grid of weights has exactly the same frame as the values. A weight is taken to be spread evenly over its cell, so a border cell's homes count towards each zone by its fraction.
 - A summary refuses an infinite value, or a negative or infinite weight, if it's in a cell of the zone that isn't missing. An infinite land use is just a code that isn't listed.

@@ -46,7 +46,7 @@ int main(void) {
 }
 ```
 - **A zone** is a list of polygons, each with an outer ring and any holes. Rings may run either way, closed or open. Parts that overlap count once, and a hole only cuts its own polygon.
-- **A grid** is read where it lies, as `double`, `float`, `int32_t`, `int16_t`, `uint16_t` or `uint8_t`. Its strides count items, not bytes, and may be negative. NaN and the grid's `nodata` are missing.
+- **A grid** is read where it lies, as `double`, `float`, `int32_t`, `int16_t`, `uint16_t` or `uint8_t`. Its strides count items, not bytes, and may be negative. A layout in which two cells would read the same item is refused. NaN and the grid's `nodata` are missing.
 - **Areas** are in cells. Check `missing` and `off_grid`: statistics and homes only use the rest.
 - **A land use may have a ceiling,** the most homes on one whole cell, as in `{.code = FLATS, .weight = 4, .ceiling = {true, 120}}`. A cell's room is that times its covered fraction, rounded to the nearest, and the homes that it can't hold go to the district's other cells. If they don't all fit, `too_little_room` gives the district's room. An initializer that leaves `ceiling` out sets none, but zero a `gridtotals_LandUse` that you fill field by field.
 - **For the noise at homes, use `count_by_band`.** Pass it the district's placements and the frame that they're on. The values may have any frame in the same coordinates. Don't pass placed homes to `summarize` as weights, which applies a border cell's fraction a second time.
@@ -94,6 +94,7 @@ The call first works out how many homes stand in each of the values' cells, and 
 
 **Refusals and crashes**
 - Bad input is refused, and the problem is one that the input really has, at the point, cell or index that it names.
+- No accepted grid reads one item for two of its cells. A layout is refused only for that, or for a cell outside the array.
 - Good input is accepted, unless it gets `no_suitable_cell`, `too_little_room` or `overflow`.
 - `distribute` gives `overflow` exactly when a cell's weight times 10⁹ is too large for a `double`. `summarize` gives it exactly when its weight or its total, times 10⁹, is too large, though adding those up is only tested.
 - `count_by_band` gives `overflow` if the homes add up beyond 2⁶³ − 1. That it doesn't give it for ordinary input is only tested.

@@ -13,8 +13,8 @@ pub type Samples =
   | uint8([u8])
 
 // The value of the cell at (row, column) is item
-// `first + row * row_stride + column * column_stride` of the samples. A stride may be negative. A
-// value is missing if it's NaN or equals `nodata`.
+// `first + row * row_stride + column * column_stride` of the samples. A stride may be negative, but
+// no two cells may read the same item. A value is missing if it's NaN or equals `nodata`.
 pub data Grid {
   frame: Frame,
   samples: Samples,
@@ -69,10 +69,6 @@ pub fn Grid.validate(self) fails Problem {
 
   @frame.validate()
 
-  // A stride that C left at 0 would quietly repeat one row or column over the whole map.
-  if @row_stride == 0 and @frame.rows > 1 { fail :bad_layout }
-  if @column_stride == 0 and @frame.columns > 1 { fail :bad_layout }
-
   // The first and the last item are at corners.
   prove if @has_good_layout() {
     @is_in_array(0, 0)
@@ -85,6 +81,71 @@ pub fn Grid.validate(self) fails Problem {
   across = i128(@frame.columns - 1) * @column_stride
   if @first + min(down, 0) + min(across, 0) < 0 { fail :bad_layout }
   if @first + max(down, 0) + max(across, 0) >= @samples.count() { fail :bad_layout }
+
+  prove @fits_its_array()
+  if @repeats_an_item() { fail :bad_layout }
+}
+
+// A stride that's too short, or that C left at 0, would quietly read one value for several cells.
+fn Grid.repeats_an_item(self) -> Bool {
+  proved require @frame.is_valid() and @fits_its_array()
+  claim result == not @has_an_item_for_each_cell()
+
+  (rows, columns) = (@frame.rows, @frame.columns)
+  if (@row_stride == 0 and rows > 1) or (@column_stride == 0 and columns > 1) {
+    prove @item_of(0, 0)
+      == if @row_stride == 0 and rows > 1 { @item_of(1, 0) } else { @item_of(0, 1) }
+    return true
+  }
+
+  if rows == 1 or columns == 1 { return false }
+
+  // These are the fewest rows and columns that move by the same number of items.
+  prove @is_in_array(0, 0) and @is_in_array(1, 0) and @is_in_array(0, 1)
+  (down, across) = (@row_stride.abs(), @column_stride.abs())
+  common = down.gcd(across)
+  (rows_apart, columns_apart) = (across / common, down / common)
+  prove rows_apart * down == columns_apart * across
+  if rows_apart < rows and columns_apart < columns {
+    prove @item_of(rows_apart, 0) == @item_of(0, columns_apart)
+      or @item_of(rows_apart, columns_apart) == @item_of(0, 0)
+    return true
+  }
+
+  prove every row in 0..rows, other_row in 0..rows {
+    every column in 0..columns, other_column in 0..columns {
+      if @item_of(row, column) == @item_of(other_row, other_column) {
+        row == other_row and column == other_column
+      }
+    }
+  } by {
+    fewest_steps(down, (row - other_row).abs(), across, (column - other_column).abs(), common)
+  }
+
+  false
+}
+
+// Steps of two lengths first meet at their least common multiple. The proof is Euclid's algorithm.
+proof fn fewest_steps(a: Int, a_steps: Int, b: Int, b_steps: Int, common: Int) {
+  require a > 0, b > 0, a_steps >= 0, b_steps >= 0
+  require every d in 1..=min(a, b) {
+    if a % d == 0 and b % d == 0 { d <= common }
+  }
+
+  decreases a + b
+  claim if a * a_steps == b * b_steps and a_steps > 0 {
+    a_steps * common >= b and b_steps * common >= a
+  }
+
+  if a * a_steps == b * b_steps and a_steps > 0 {
+    if a > b {
+      fewest_steps(a - b, a_steps, b, b_steps - a_steps, common)
+    } else if b > a {
+      fewest_steps(a, a_steps - b_steps, b - a, b_steps, common)
+    } else {
+      prove a % a == 0 and a <= common
+    }
+  }
 }
 
 // **Missing.** A cell's value is what's stored for it, unless that's NaN or the mark for no data.

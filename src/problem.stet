@@ -32,7 +32,8 @@ Problem is Shown {
         "a frame needs a finite origin, finite steps other than 0, and 1 to 10^9 rows and columns"
       :bad_point(at) => "point {at.point} of ring {at.ring} of polygon {at.polygon} "
         + "isn't within 10^9 cells of the grid's origin"
-      :bad_layout => "a grid's stride is 0, or puts a cell outside its array"
+      :bad_layout => "a grid's stride is 0, or its layout makes two cells read the same item "
+        + "or puts a cell outside its array"
       :different_frames => "the values and the weights have different frames"
       :infinite_value(at) => "the value at row {at.row}, column {at.column} is infinite"
       :bad_weight(at) => "the weight at row {at.row}, column {at.column} is negative or infinite"
