@@ -84,6 +84,38 @@ static void test_count_by_band(void) {
   CHECK(result.failed.kind == gridtotals_Problem_bad_placement && result.failed.bad_placement == 1);
 }
 
+static void check_summary(gridtotals_Grid grid, double mean, double missing) {
+  double right = grid.frame.columns, bottom = grid.frame.rows;
+  const gridtotals_Point all[] = {{0, 0}, {right, 0}, {right, bottom}, {0, bottom}};
+  gridtotals_SummaryOrProblem result =
+    gridtotals_summarize(zone_of(&(gridtotals_Polygon){.outer = {all, 4}}), &grid, no_weights, (gridtotals_F64Slice){0});
+  CHECK(result.kind == gridtotals_SummaryOrProblem_ok && result.ok.statistics.is_some);
+  CHECK(result.ok.statistics.value.mean == mean && result.ok.areas.missing == missing);
+  gridtotals_drop_Summary(&result.ok);
+}
+
+static void test_grids_made_in_one_step(void) {
+  const gridtotals_Frame one_row = unit_frame(3, 1), two_rows = unit_frame(3, 2);
+  float floats[] = {50, 60, -9999};
+  gridtotals_Grid noise = gridtotals_float32_grid(&one_row, (gridtotals_F32Slice){floats, 3}, -9999);
+  check_summary(noise, 55, 1);
+
+  // The array isn't copied.
+  floats[2] = 70;
+  check_summary(noise, 60, 0);
+
+  const uint8_t bytes[] = {0, 60, 255};
+  check_summary(gridtotals_uint8_grid(&one_row, (gridtotals_Bytes){bytes, 3}, 255), 30, 1);
+  check_summary(gridtotals_uint8_grid(&one_row, (gridtotals_Bytes){bytes, 3}, NAN), 105, 0);
+
+  const int16_t shorts[] = {1, 2, 3, 10, 20, 30};
+  check_summary(gridtotals_int16_grid(&two_rows, (gridtotals_I16Slice){shorts, 6}, NAN), 66 / 6, 0);
+  gridtotals_Grid too_short = gridtotals_int16_grid(&two_rows, (gridtotals_I16Slice){shorts, 5}, NAN);
+  gridtotals_SummaryOrProblem result =
+    gridtotals_summarize(zone_of(&district), &too_short, no_weights, (gridtotals_F64Slice){0});
+  CHECK(result.kind == gridtotals_SummaryOrProblem_failed && result.failed.kind == gridtotals_Problem_bad_layout);
+}
+
 // Jobs may have logged or stored these numbers.
 _Static_assert(gridtotals_Problem_bad_frame == 0 && gridtotals_Problem_no_suitable_cell == 10
   && gridtotals_Problem_bad_limit == 12 && gridtotals_Problem_too_little_room == 13, "a new problem goes last");
@@ -121,6 +153,7 @@ static void *test_all(void *unused) {
     test_summarize();
     test_distribute();
     test_count_by_band();
+    test_grids_made_in_one_step();
     test_refusals();
   }
   return unused;
