@@ -5,7 +5,9 @@ set -eu
 stet build --lib c gridtotals.stet -o dist/c
 
 compile() {
-  cc -O2 -Wall -Wextra -Werror -iquote dist/c "hosts/c/$1.c" dist/c/libgridtotals.a -pthread -lm -o "dist/$1"
+  name=$1
+  shift
+  cc -O2 -Wall -Wextra -Werror "$@" -iquote dist/c "hosts/c/$name.c" dist/c/libgridtotals.a -pthread -lm -o "dist/$name"
 }
 
 compile demo
@@ -14,6 +16,22 @@ diff hosts/c/demo.txt dist/demo.txt
 
 compile calls
 dist/calls
+
+# Each call that makes a grid reads an array of its own type, and draws a warning for any other.
+for kind in float64:F64Slice:double float32:F32Slice:float int32:I32Slice:int32_t \
+    int16:I16Slice:int16_t uint16:U16Slice:uint16_t uint8:Bytes:uint8_t; do
+  slice=${kind#*:}
+  call="-DMAKE=gridtotals_${kind%%:*}_grid -DSLICE=gridtotals_${slice%:*}"
+  compile kinds $call -DITEM="${kind##*:}"
+  dist/kinds
+
+  for other in double float int64_t int32_t uint32_t int16_t uint16_t int8_t uint8_t char; do
+    if [ "$other" != "${kind##*:}" ] && compile kinds $call -DITEM=$other 2> /dev/null; then
+      echo "failed: ${kind%%:*}_grid took an array of $other without a warning"
+      exit 1
+    fi
+  done
+done
 
 compile large
 dist/large
