@@ -7,13 +7,14 @@ A library for C that computes how much of each grid cell a zone covers, summariz
 | `gridtotals_summarize` | A zone's weighted total, mean, minimum, maximum and percentiles, and how much of it has no data |
 | `gridtotals_distribute` | Whole homes for each suitable cell, within any ceilings, or the problem `no_suitable_cell` or `too_little_room` |
 | `gridtotals_count_by_band` | A district's placed homes in each band of values, on a missing value and off the grid, with their mean, energy mean, minimum, maximum and percentiles |
+| `gridtotals_float32_grid` and others | A grid, from its frame, its array and its mark for no data |
 | `gridtotals_describe` | A message for a problem |
 
 ## Using it
 This builds the library and its header, which documents every type. Then it runs [a small mapping job](hosts/c/demo.c), which places three districts' homes and counts each one's own homes by band, from a finer noise grid.
 ```sh
 stet release gridtotals.stet --lib c -o dist/c
-cc -O2 -iquote dist/c hosts/c/demo.c dist/c/libgridtotals.a -pthread -lm -o dist/demo
+cc -O2 -Wall -iquote dist/c hosts/c/demo.c dist/c/libgridtotals.a -pthread -lm -o dist/demo
 dist/demo
 ```
 A shorter caller, which compiles in the same way:
@@ -23,11 +24,8 @@ A shorter caller, which compiles in the same way:
 
 int main(void) {
   float noise[2][2] = {{50, 60}, {70, -9999}};
-  gridtotals_Grid grid = {
-    .frame = {.origin = {0, 200}, .step_x = 100, .step_y = -100, .columns = 2, .rows = 2},
-    .samples = {.kind = gridtotals_Samples_float32, .float32 = {&noise[0][0], 4}},
-    .row_stride = 2, .column_stride = 1, .nodata = {true, -9999},
-  };
+  gridtotals_Frame frame = {.origin = {0, 200}, .step_x = 100, .step_y = -100, .columns = 2, .rows = 2};
+  gridtotals_Grid grid = gridtotals_float32_grid(&frame, (gridtotals_F32Slice){&noise[0][0], 4}, -9999);
   gridtotals_Point ring[] = {{0, 0}, {150, 0}, {150, 200}, {0, 200}};
   gridtotals_Polygon zone = {.outer = {ring, 4}};
   double percents[] = {90};
@@ -46,7 +44,18 @@ int main(void) {
 }
 ```
 - **A zone** is a list of polygons, each with an outer ring and any holes. Rings may run either way, closed or open. Parts that overlap count once, and a hole only cuts its own polygon.
-- **A grid** is read where it lies, as `double`, `float`, `int32_t`, `int16_t`, `uint16_t` or `uint8_t`. Its strides count items, not bytes, and may be negative. A layout in which two cells would read the same item is refused. NaN and the grid's `nodata` are missing.
+- **A grid** is read where it lies, so keep its array for as long as you use it. NaN and the grid's mark for no data are missing. Make one with the call for its array's type, which reads the array row by row. The mark is a plain number, and `NAN` means that there's none. An array of another type draws a warning. Compile with `-Wall`, or gcc leaves out that warning for a type that only differs in its sign.
+
+  | Array of | Call | Pass the array and its number of items as |
+  |-|-|-|
+  | `double` | `gridtotals_float64_grid` | `gridtotals_F64Slice` |
+  | `float` | `gridtotals_float32_grid` | `gridtotals_F32Slice` |
+  | `int32_t` | `gridtotals_int32_grid` | `gridtotals_I32Slice` |
+  | `int16_t` | `gridtotals_int16_grid` | `gridtotals_I16Slice` |
+  | `uint16_t` | `gridtotals_uint16_grid` | `gridtotals_U16Slice` |
+  | `uint8_t` | `gridtotals_uint8_grid` | `gridtotals_Bytes` |
+- **For another layout,** set the grid's `first`, `row_stride` and `column_stride` afterwards. They count items, not bytes, and a stride may be negative. A layout in which two cells would read the same item is refused.
+- **Take care if you fill in a grid by hand.** Two slips compile silently, and give wrong answers. A mark has to be switched on, as in `.nodata = {true, -9999}`: with `{-9999}` or just `.nodata.value`, cells of -9999 count as values. And the samples need their `.kind`, or they're read as doubles, even past the array's end.
 - **Areas** are in cells. Check `missing` and `off_grid`: statistics and homes only use the rest.
 - **A land use may have a ceiling,** the most homes on one whole cell, as in `{.code = FLATS, .weight = 4, .ceiling = {true, 120}}`. A cell's room is that times its covered fraction, rounded to the nearest, and the homes that it can't hold go to the district's other cells. If they don't all fit, `too_little_room` gives the district's room. An initializer that leaves `ceiling` out sets none, but zero a `gridtotals_LandUse` that you fill field by field.
 - **For the noise at homes, use `count_by_band`.** Pass it the district's placements and the frame that they're on. The values may have any frame in the same coordinates. Don't pass placed homes to `summarize` as weights, which applies a border cell's fraction a second time.
@@ -111,7 +120,7 @@ The proofs take Stet's own library as given. They say nothing of how long a call
 - That a ceiling which a share reaches exactly changes nothing, even if the scaling puts the share just above it. The exception is where that would round the cell past its room.
 - Where homes stand among the values' cells, against the same slow version, on frames that are finer, coarser, shifted and reversed. So it's only tested that holes and touched cells get no homes.
 - The largest remainders and their ties, both means, and that the placements' order doesn't matter, against an exact model. Also that the energy mean is a number from the minimum to the maximum.
-- The messages, and the calls from C, also from several threads at once.
+- The messages, and the calls from C, also from several threads at once. That includes the calls that make a grid, and the compiler's warning for an array of another type.
 
 ## Speed
 [hosts/c/large.c](hosts/c/large.c) has 16 million cells, in 400 ragged districts of 4,000 points each. On one core, each of `cover`, `summarize` and `distribute` takes 2 to 6 seconds for all of them together. A summary with percentiles needs about 50 bytes for each cell of its zone.

@@ -15,6 +15,9 @@ pub type Samples =
 // The value of the cell at (row, column) is item
 // `first + row * row_stride + column * column_stride` of the samples. A stride may be negative, but
 // no two cells may read the same item. A value is missing if it's NaN or equals `nodata`.
+//
+// Where a call such as float32_grid will do, use that. Filled in by hand, a grid whose samples have
+// no `kind` is read as doubles, and a `nodata` without `is_some` is ignored.
 pub data Grid {
   frame: Frame,
   samples: Samples,
@@ -22,6 +25,41 @@ pub data Grid {
   row_stride: Int,
   column_stride: Int,
   nodata: F64?,
+}
+
+// Makes a grid that reads an array of double row by row, uncopied. A mark of NaN means none.
+export fn float64_grid(frame: Frame, items: [F64], nodata: F64) -> Grid {
+  row_by_row(frame, :float64(items), nodata)
+}
+
+// Makes a grid that reads an array of float row by row, uncopied. A mark of NaN means none.
+export fn float32_grid(frame: Frame, items: [F32], nodata: F64) -> Grid {
+  row_by_row(frame, :float32(items), nodata)
+}
+
+// Makes a grid that reads an array of int32_t row by row, uncopied. A mark of NaN means none.
+export fn int32_grid(frame: Frame, items: [i32], nodata: F64) -> Grid {
+  row_by_row(frame, :int32(items), nodata)
+}
+
+// Makes a grid that reads an array of int16_t row by row, uncopied. A mark of NaN means none.
+export fn int16_grid(frame: Frame, items: [i16], nodata: F64) -> Grid {
+  row_by_row(frame, :int16(items), nodata)
+}
+
+// Makes a grid that reads an array of uint16_t row by row, uncopied. A mark of NaN means none.
+export fn uint16_grid(frame: Frame, items: [u16], nodata: F64) -> Grid {
+  row_by_row(frame, :uint16(items), nodata)
+}
+
+// Makes a grid that reads an array of uint8_t row by row, uncopied. A mark of NaN means none.
+export fn uint8_grid(frame: Frame, items: [u8], nodata: F64) -> Grid {
+  row_by_row(frame, :uint8(items), nodata)
+}
+
+fn row_by_row(frame: Frame, samples: Samples, mark: F64) -> Grid {
+  nodata = if mark.is_nan() { none } else { mark }
+  Grid { frame, samples, first: 0, row_stride: frame.columns, column_stride: 1, nodata }
 }
 
 // No cell is outside the caller's array, and no two cells read the same item.

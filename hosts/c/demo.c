@@ -66,12 +66,6 @@ static const District districts[] = {
   {"De Plas", 12, {.outer = {lake, COUNT(lake)}}},
 };
 
-static gridtotals_Grid row_by_row(gridtotals_Frame on, gridtotals_Samples samples, gridtotals_F64OrNone nodata) {
-  return (gridtotals_Grid){
-    .frame = on, .samples = samples, .row_stride = on.columns, .column_stride = 1, .nodata = nodata,
-  };
-}
-
 static void report(const District *district, const gridtotals_Problem *problem) {
   gridtotals_Text message = gridtotals_describe(problem);
   printf("%s: %.*s\n", district->name, (int)message.size, message.data);
@@ -81,9 +75,7 @@ static void report(const District *district, const gridtotals_Problem *problem) 
 // Adds the district's homes to a grid, and keeps its placements in `placed` for the caller to drop.
 // Returns false if they couldn't be placed.
 static bool place_homes(const District *district, int32_t homes[ROWS][COLUMNS], gridtotals_Distribution *placed) {
-  gridtotals_Grid land = row_by_row(frame,
-    (gridtotals_Samples){.kind = gridtotals_Samples_uint8, .uint8 = {&land_use[0][0], ROWS * COLUMNS}},
-    (gridtotals_F64OrNone){true, UNSURVEYED});
+  gridtotals_Grid land = gridtotals_uint8_grid(&frame, (gridtotals_Bytes){&land_use[0][0], ROWS * COLUMNS}, UNSURVEYED);
 
   gridtotals_DistributionOrProblem result = gridtotals_distribute(
     (gridtotals_PolygonSlice){&district->shape, 1}, district->homes, &land,
@@ -104,9 +96,8 @@ static bool place_homes(const District *district, int32_t homes[ROWS][COLUMNS], 
 }
 
 static void print_noise(const District *district, const gridtotals_Distribution *placed) {
-  gridtotals_Grid values = row_by_row(noise_frame,
-    (gridtotals_Samples){.kind = gridtotals_Samples_float32, .float32 = {&noise[0][0], NOISE_ROWS * NOISE_COLUMNS}},
-    (gridtotals_F64OrNone){true, NO_NOISE_DATA});
+  gridtotals_Grid values = gridtotals_float32_grid(
+    &noise_frame, (gridtotals_F32Slice){&noise[0][0], NOISE_ROWS * NOISE_COLUMNS}, NO_NOISE_DATA);
   const double percents[] = {50, 90};
 
   gridtotals_ExposureOrProblem result = gridtotals_count_by_band(
