@@ -201,11 +201,22 @@ test "a ceiling that's exactly reached changes nothing, whatever the weights' un
   expect over_hectares(102, codes, limited) == over_hectares(102, codes, free)
 }
 
-test "the room comes first where rounding alone would pass it" {
-  free = [LandUse { code: 1, weight: 1.0 / 3.0 }, LandUse { code: 2, weight: 2.0 / 3.0 }]
-  limited = [free[0], LandUse { ..free[1], ceiling: 51 }]
-  expect over_hectares(102, [houses, flats, houses], free).in_row() == [25, 52, 25]
-  expect over_hectares(102, [houses, flats, houses], limited).in_row() == [26, 51, 25]
+// Houses and flats with these weights, and with no ceiling on houses.
+fn weighted(for_houses: F64, for_flats: F64, ceiling: Int? = none) -> List<LandUse> {
+  [LandUse { code: 1, weight: for_houses }, LandUse { code: 2, weight: for_flats, ceiling }]
+}
+
+test "thirds give a whole share exactly, with or without a ceiling that it reaches" {
+  (for_houses, for_flats) = each((1.0 / 3.0, 2.0 / 3.0), (1.0, 2.0))
+  listed = weighted(for_houses, for_flats, each(none, 51))
+  expect over_hectares(102, [houses, flats, houses], listed).in_row() == [26, 51, 25]
+}
+
+test "equal weights give a whole share exactly, between two half cells" {
+  codes = [houses, flats, houses]
+  district = [Polygon { outer: box(0.5, 0.0, 2.5, 1.0), holes: [] }]
+  found = distribute(district, 102, grid_of(3, codes), weighted(100.0 / 3.0, 100.0 / 3.0))
+  expect found.in_row() == [26, 51, 25]
 }
 
 test "a share that's truly above its room is passed on, however little" {
