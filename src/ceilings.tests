@@ -1,5 +1,6 @@
 // Tests distributing with ceilings against a slow, exact model, on generated districts.
 
+import big { Integer }
 import random
 import ../gridtotals { cover }
 import ./distribution { LandUse, distribute }
@@ -139,4 +140,83 @@ test "with weights of any size, the homes add up and stay within their rooms" (s
         and at.homes <= most
     })
   }
+}
+
+// The double as a whole number of the smallest double's units.
+fn exactly(weight: F64) -> Integer {
+  (fraction, exponent) = weight.frexp()
+  digits = Integer.from_float(fraction.ldexp(53)) else panic("a weight is finite")
+  digits.shl(1074 + exponent).shr(53)
+}
+
+// A cell's weight as it was given, times its cover. `cell` was made with a weight of 1.
+fn Job.true_weight(self, cell: PlainCell) -> Integer {
+  code = @codes[cell.row * size + cell.column]
+  use = @uses.first_where(use => F64(use.code) == code) else panic("the cell is suitable")
+  exactly(use.weight).mul_int(cell.weight)
+}
+
+// Checks the placements against the true shares, in whole numbers of any size.
+fn Job.expect_true_shares(self, homes: Int, placements: [Placement]) {
+  var open = @with_weights(_ => 1.0).suitable_cells(), left = homes
+  loop {
+    var whole = Integer.from_int(0)
+    for cell in open { whole = whole.add(@true_weight(cell)) }
+    over = open.find_where(cell => {
+      cell.room is some(room) and @true_weight(cell).mul_int(left).compare(whole.mul_int(room)) > 0
+    })
+
+    if over is some(at) {
+      full = open.remove(at)
+      expect homes_on(placements, full) == full.room
+      left -= homes_on(placements, full)
+      continue
+    }
+
+    for cell in open {
+      error = whole.mul_int(homes_on(placements, cell)).sub(@true_weight(cell).mul_int(left))
+      expect error.abs().compare(whole) < 0
+    }
+
+    if open.size == @suitable_count() { expect placements == @without_ceilings().place(homes) }
+    return
+  }
+}
+
+fn Job.suitable_count(self) -> Int { @with_weights(_ => 1.0).suitable_cells().size }
+
+// Gives each land use the weight for its code.
+fn Job.with_weights(self, weight_of: fn(Int) -> F64) -> Job {
+  Job { ..self, uses: @uses.map(use => LandUse { ..use, weight: weight_of(use.code) }) }
+}
+
+fn homes_on(placements: [Placement], cell: PlainCell) -> Int {
+  placements.first_where(at => (at.row, at.column) == (cell.row, cell.column))?.homes else 0
+}
+
+// Rounding does harm where shares are whole or halves, and where rooms are just reached. So the
+// weights are small multiples of one unit, apart from some that are far lighter or heavier.
+test "each cell is less than 1 from its true share, whatever the weights" (seed: u64) {
+  var rng = random.new(seed)
+  multiples = List.filled_by(5, _ => F64(1 + rng.below(4)))
+  var job = random_job(edit rng).with_weights(code => multiples[code])
+  weights = job.suitable_cells().map(cell => cell.weight)
+  if weights.is_empty() { return }
+
+  // Each share is then a whole number of halves, at `level` homes for a whole cell of weight 1.
+  var common = 0
+  for weight in weights { common = common.gcd(weight) }
+  homes = weights.sum() / common * (1 + rng.below(1 << rng.below(26))) / 2
+  level = F64(homes) * 1e9 / F64(weights.sum())
+  for edit use in job.uses {
+    reached = max((level * use.weight).round().to_int() else panic("a share is finite"), 1)
+    use.ceiling = [none, none, reached, reached, reached + 1, 1 + reached / 2][rng.below(6)]
+  }
+
+  unit = (F64(1 + rng.below(100)) / [3.0, 7.0, 10.0][rng.below(3)]).ldexp(rng.below(1400) - 700)
+  shifts = List.filled_by(5, _ => if rng.below(8) == 0 { rng.below(600) - 370 } else { 0 })
+  job = job.with_weights(code => (multiples[code] * unit).ldexp(shifts[code]))
+
+  placements = job.place(homes) catch :too_little_room(_) { return }
+  job.expect_true_shares(homes, placements)
 }
