@@ -16,9 +16,10 @@ None.
 10. A missing value never adds to a band's share, or to a statistic.
 11. Placements that the library made for a district and a frame are never refused as bad for them.
 12. No cell gets more homes than its room.
-13. If no cell's share is above its room, the placements are the same as without ceilings.
+13. If no cell's share is above its room, the placements are the same as without ceilings, whatever the weights.
 14. A district with more homes than its suitable cells have room for is refused with `too_little_room`, which gives the room that it has.
 15. No accepted grid reads one item for two of its cells.
+16. Each cell's homes are less than 1 from its true share, so a share that's a whole number is met exactly. Under ceilings, that's its last share.
 
 ## Other rules
 - The job lists the land-use codes that can hold homes, each with a weight. Every other code is excluded.
@@ -39,8 +40,9 @@ None.
 - A total that's too small for a `double` is 0, and the zone still gets its mean.
 - A zone with no cell that counts has no statistics, and not a total of 0.
 - Percentages are rounded to six decimal places, so 200/3 of three equal cells gives the third. 0 gives the minimum, and 100 the maximum. A share that's short by no more than 10⁻¹² counts as reached, so that the rounding of weights doesn't decide a tie. The rounding of fractions still can: a zone that covers 1/3, 1/3 and 2/3 of cells with 50, 50 and 70 has a median of 70.
-- A cell's share of the homes goes by its covered fraction times its land use's weight.
+- A cell's share of the homes goes by its covered fraction times its land use's weight. Shares are exact, by the fractions in billionths and the weights as the `double`s that were given, for any number of homes.
 - Roundings are spread over the map, and don't go to the largest remainders. So a home can go to a far lighter cell, and pass over the heavy ones: on cells that weigh 1, 0.001 and 1, a district's only home goes to the middle one. The same input always gives the same homes.
+- Weights such as 0.1 and 0.3 aren't exactly 1 to 3 as `double`s. So that this doesn't tip a rounding, their shares are rounded as those of 1 and 3 would be, as far as rule 16 allows. A ceiling that such a share is meant to reach then changes no cell's homes, though it may change the placements' order.
 - A district with no suitable cell is reported even if it has no homes.
 - A land-use code may be listed only once.
 
@@ -48,7 +50,6 @@ None.
 - A land use may have a ceiling, which is the most homes on one whole cell of it. Without one it has no limit. A ceiling below 1 is a `bad_land_use`, even if the weight is 0.
 - A cell's room is its ceiling times its covered fraction, in billionths as coverage gives it, rounded to the nearest whole number with a half going up. Each district has its own room in a cell that they share, so together they can pass its ceiling by those roundings.
 - A cell whose share is above its room gets exactly its room. The other homes are shared among the other suitable cells, and that repeats until no share is above its room. Only then are the shares rounded.
-- A share that's above its room only by the rounding of the weights (to about 10⁻¹⁵ of the heaviest) counts as equal to it for rule 13. But if that same rounding gives the cell one home too many without ceilings, rule 12 comes first.
 - Ceilings don't change the areas. A cell with a room of 0 is still suitable, so a district of such cells gets `too_little_room` if it has homes, and never `no_suitable_cell`.
 - `too_little_room` comes after every other problem, including `overflow`.
 

@@ -66,7 +66,7 @@ int main(void) {
 ## What's proved
 These hold for every input, and are about what the calls return. They share two gaps:
 - **The geometry is only tested.** A zone's cells and fractions here are the ones that `cover` gives, rounded to billionths. It isn't proved that they match the polygons.
-- **Weights are rounded first.** Shares and percentiles here go by the weights after they're scaled to whole numbers, and that scaling is only tested. It's good to 10⁻¹⁵ of the largest weight, but that can tip a tie. With weights of 1/3 and 2/3, a cell whose true share is 51 can get 52 homes, and a ceiling of 51 then changes the placements.
+- **A percentile's weights are rounded first.** Percentiles here go by the weights after they're scaled to whole numbers, and that scaling is only tested. It's good to 10⁻¹⁵ of the largest weight.
 
 **Coverage**
 - Spans are inside the frame and in order, and never give a cell twice. Each fraction is above 0 and at most 1.
@@ -79,17 +79,17 @@ These hold for every input, and are about what the calls return. They share two 
 
 **Homes**
 
-A suitable cell is one of the district's cells whose land use isn't missing, and is listed with a weight above 0.
+A suitable cell is one of the district's cells whose land use isn't missing, and is listed with a weight above 0. Its share goes by that weight, exactly as it was given, times its fraction. Reading a `double`'s bits as an exact number is only tested.
 - A district's homes are whole numbers that add up exactly to its total.
 - Every home is on a suitable cell, so none is on a code that's listed with a weight of 0. No cell is listed twice.
-- Without ceilings, each suitable cell's homes are less than 1 from its share.
+- Without ceilings, each suitable cell's homes are less than 1 from its share, so a share that's a whole number is met exactly. That holds for any weights, and any number of homes.
 - If the input is good, `no_suitable_cell` is reported exactly when the district has no suitable cell.
 - The known, missing and suitable areas are the sums of the fractions of those kinds of cell. A `no_suitable_cell` gives the known and missing areas in the same way.
 
 **Ceilings**
 - No cell gets more homes from one district than its room, or than its ceiling.
 - If no cell's share is above its room, the district isn't refused for room, and its placements are the same as without ceilings.
-- Otherwise, each cell whose share is above its room gets exactly its room, and the other homes are shared again, until no share is above its room. Every other cell's homes are less than 1 from its last share. But if shares pass their rooms only by the rounding of the weights, the first shares may be used instead.
+- Otherwise, each cell whose share is above its room gets exactly its room, and the other homes are shared again, until no share is above its room. Every other cell's homes are less than 1 from its last share.
 - If the input is good and doesn't overflow, `too_little_room` is reported exactly when there are suitable cells and their rooms add up to less than the homes. It gives that sum.
 
 **Homes by band**
@@ -115,9 +115,9 @@ The proofs take Stet's own library as given. They say nothing of how long a call
 ## What's only tested
 - Covered fractions and the area off the grid, against a separate slow version. Fractions agree to 2·10⁻⁸ of a cell. That's tried on rings that cross, touch and overlap, and on frames in the Dutch grid, UTM and degrees, with rows and columns that run either way and edges that are hundreds of cells long. So it's only tested that holes don't count, that ground in several parts counts once, and that a cell that's just touched isn't in the zone.
 - The arithmetic of weights, totals and means, for numbers and products from 10⁻²⁹⁰ to 10²⁹⁰, and turning billionths into cells.
-- That scaling keeps each weight's ratio to the largest, to within 10⁻¹⁵, and that the weights' unit doesn't change a percentile.
+- That a percentile's scaling keeps each weight's ratio to the largest, to within 10⁻¹⁵, and that the weights' unit doesn't change a percentile.
 - That the roundings of homes are spread over the map. With ceilings, that's against an exact model.
-- That a ceiling which a share reaches exactly changes nothing, even if the scaling puts the share just above it. The exception is where that would round the cell past its room.
+- That weights such as 0.1 and 0.3 place homes as 1 and 3 do, also under a ceiling that a share just reaches.
 - Where homes stand among the values' cells, against the same slow version, on frames that are finer, coarser, shifted and reversed. So it's only tested that holes and touched cells get no homes.
 - The largest remainders and their ties, both means, and that the placements' order doesn't matter, against an exact model. Also that the energy mean is a number from the minimum to the maximum.
 - The messages, and the calls from C, also from several threads at once. That includes the calls that make a grid, and the compiler's warning for an array of another type.
@@ -125,7 +125,7 @@ The proofs take Stet's own library as given. They say nothing of how long a call
 ## Speed
 [hosts/c/large.c](hosts/c/large.c) has 16 million cells, in 400 ragged districts of 4,000 points each. On one core, each of `cover`, `summarize` and `distribute` takes 2 to 6 seconds for all of them together. A summary with percentiles needs about 50 bytes for each cell of its zone.
 
-[hosts/c/ceilings.c](hosts/c/ceilings.c) has one district of a million cells, and 5,000 land uses with ceilings. `distribute` takes about 0.1 seconds, or 5 if the weights are chosen to need hundreds of rounds, by spanning a `double`'s whole range.
+[hosts/c/ceilings.c](hosts/c/ceilings.c) has one district of a million cells, and 5,000 land uses with ceilings. `distribute` takes about 0.2 seconds, or 1.5 if the weights are chosen to need hundreds of rounds, by spanning a `double`'s whole range. With or without ceilings, weights that are more than about a million times apart need longer numbers, and take two to four times as long as others.
 
 [hosts/c/city.c](hosts/c/city.c) has 40,000 hectares in 100 districts, with noise on 10 m cells. `count_by_band` takes about 2 seconds for all of them. Its work goes by the district's borders and the cells on which homes stand, and not by the size of either grid. It needs about 100 bytes for each of the values' cells that has homes, and 200 for each placement.
 

@@ -2,10 +2,7 @@
 
 import ./distribution { Placement, Site, are_fair, homes_at, place, to_placements }
 import ./problem { Problem }
-import ./rooms {
-  Filling, Lot, all_fit, all_nearly_fit, fill, is_barely_over, last_round, scale_of, total_room,
-  total_weight,
-}
+import ./rooms { Filling, Lot, all_fit, fill, last_round, total_room, total_weight }
 
 pub spec fn sites_in(lots: [Lot]) -> [Site] { lots.map(lot => lot.site) }
 
@@ -30,7 +27,7 @@ pub spec fn follow_rounds(placements: [Placement], homes: Int, lots: [Lot]) -> B
 pub fn place_within(homes: Int, lots: [Lot]) -> List<Placement> fails Problem {
   proved require homes >= 0 and not lots.is_empty() and are_apart(lots)
 
-  claim if any lot in lots { lot.site.weight == F64.infinity() } {
+  claim if any lot in lots { lot.site.weight.overflows() } {
     fails :overflow
   } else if total_room(lots) < homes {
     fails :too_little_room(room) and room == total_room(lots)
@@ -41,25 +38,14 @@ pub fn place_within(homes: Int, lots: [Lot]) -> List<Placement> fails Problem {
   claim if succeeds { result.sum(placement => placement.homes) == homes }
   claim if succeeds { are_on_lots(result, lots) }
   claim if succeeds { result.all_distinct(at => (at.row, at.column)) }
-  claim if succeeds {
-    follow_rounds(result, homes, lots)
-      or (all_nearly_fit(homes, lots) and are_fair(result, homes, sites_in(lots)))
-  }
-
+  claim if succeeds { follow_rounds(result, homes, lots) }
   claim if succeeds and all_fit(homes, lots) {
     result == place(homes, lots.map(lot => lot.site)) and are_fair(result, homes, sites_in(lots))
   }
 
-  if lots.any(lot => lot.site.weight == F64.infinity()) { fail :overflow }
+  if lots.any(lot => lot.site.weight.overflows()) { fail :overflow }
   room = lots.sum(lot => i128(lot.room))
   if room < homes { fail :too_little_room(Int(room)) }
-
-  // With weights such as 1.1, a share that equals its room can come out a hair above it. Filling
-  // that lot could swap the roundings of two others, although no ceiling is passed.
-  if is_barely_over(homes, lots) {
-    plain = place(homes, lots.map(lot => lot.site))
-    if are_within_rooms(plain, lots) { return plain }
-  }
 
   // A full lot's homes are whole already, so it carries no rounding to the lots after it, and the
   // open ones can be placed as if they were alone.
@@ -72,13 +58,6 @@ pub fn place_within(homes: Int, lots: [Lot]) -> List<Placement> fails Problem {
   proof within_rooms(filled, full)
   proof parts_join(shared, filled, full, open, lots, left)
   shared + filled
-}
-
-fn are_within_rooms(placements: [Placement], lots: [Lot]) -> Bool {
-  claim if result and every at in placements { at.homes > 0 } { are_on_lots(placements, lots) }
-
-  rooms = Map.of(lots, lot => ((Int(lot.site.row), Int(lot.site.column)), lot.room))
-  placements.all(at => rooms.get((at.row, at.column)) is some(room) and at.homes <= room)
 }
 
 spec fn share_no_cell(full: [Lot], open: [Lot]) -> Bool {
@@ -118,10 +97,8 @@ proof fn shares_stay_in_rooms(placements: [Placement], homes: Int, lots: [Lot]) 
   require are_on_sites(placements, sites_in(lots))
   claim are_on_lots(placements, lots)
 
-  spec scale = scale_of(lots)
-  spec whole = total_weight(lots, scale)
-  prove identical(sites_in(lots).map(site => site.weight), lots.map(lot => lot.site.weight))
-  prove sites_in(lots).sum(site => scale.whole(site.weight)) == whole
+  spec whole = total_weight(lots)
+  prove sites_in(lots).sum(site => site.weight.value()) == whole
   prove every lot in lots {
     homes_at(placements, lot.site) * whole < lot.room * whole + whole
   }

@@ -10,11 +10,9 @@ import ./grid { Grid, is_fault_of_grid }
 import ./outline { Polygon, is_in_reach }
 import ./plots { are_good_placements, cells_are_in_runs }
 import ./problem { Areas, Problem }
-import ./rooms {
-  Lot, Room, all_fit, all_nearly_fit, no_limit, room_of, scale_of, total_room, total_weight,
-}
-import ./split { split }
-import ./weight { Scale, largest_of }
+import ./rooms { Lot, Room, all_fit, no_limit, room_of, total_room, total_weight }
+import ./split { is_near_share, split }
+import ./true_weight { TrueWeight }
 
 // A land-use code, and how densely homes stand on it compared with the others. A weight of 0
 // excludes it, as does leaving it out of the list. `ceiling` is the most homes on one whole cell of
@@ -57,7 +55,9 @@ spec fn suitable_area(cells: [CoveredCell], land_use: Grid, uses: [LandUse]) -> 
 spec fn cell_sites(cell: CoveredCell, land_use: Grid, uses: [LandUse]) -> [Site] {
   code = land_use.value(cell.row, cell.column) else return []
   use = uses.first_where(use => F64(use.code) == code and use.weight > 0.0) else return []
-  [Site { row: cell.row, column: cell.column, weight: use.weight * F64(cell.cover) }]
+  if use.weight == F64.infinity() { return [] }
+  weight = TrueWeight { density: use.weight, cover: cell.cover }
+  [Site { row: cell.row, column: cell.column, weight }]
 }
 
 spec fn sites_of(cells: [CoveredCell], land_use: Grid, uses: [LandUse]) -> [Site] {
@@ -69,7 +69,8 @@ spec fn cell_lots(cell: CoveredCell, land_use: Grid, uses: [LandUse]) -> [Lot] {
   code = land_use.value(cell.row, cell.column) else return []
   use = uses.first_where(use => F64(use.code) == code and use.weight > 0.0) else return []
   if not has_good_numbers(use) { return [] }
-  site = Site { row: cell.row, column: cell.column, weight: use.weight * F64(cell.cover) }
+  weight = TrueWeight { density: use.weight, cover: cell.cover }
+  site = Site { row: cell.row, column: cell.column, weight }
   [Lot { site, room: room_of(use.ceiling, cell.cover) }]
 }
 
@@ -94,13 +95,11 @@ pub spec fn homes_at(placements: [Placement], site: Site) -> Int {
   placements.sum(at => if at.row == site.row and at.column == site.column { at.homes } else { 0 })
 }
 
-// Each site's homes are less than 1 from `homes * weight / whole`, with the weights as whole
-// numbers.
+// Each site's homes are less than 1 from its true share.
 pub spec fn are_fair(placements: [Placement], homes: Int, sites: [Site]) -> Bool {
-  scale = Scale.up_to(largest_of(sites.map(site => site.weight)))
-  whole = sites.sum(site => scale.whole(site.weight))
+  whole = sites.sum(site => site.weight.value())
   every site in sites {
-    -whole < homes_at(placements, site) * whole - homes * scale.whole(site.weight) < whole
+    is_near_share(homes_at(placements, site), homes, site.weight.value(), whole)
   }
 }
 
@@ -144,12 +143,8 @@ export fn distribute(
     are_fair(result.placements, homes, sites_of(cells, land_use, uses))
   }
 
-  // **Shared again** until no share is above its room. The first shares may stand if only the
-  // rounding of the weights put them above it.
-  claim if succeeds {
-    follow_rounds(result.placements, homes, lots)
-      or (all_nearly_fit(homes, lots) and are_fair(result.placements, homes, sites_in(lots)))
-  }
+  // **Shared again** until no share is above its room.
+  claim if succeeds { follow_rounds(result.placements, homes, lots) }
 
   // **Never above its room.**
   claim if succeeds {
@@ -201,7 +196,7 @@ export fn distribute(
     fails problem and is_fault_of_arguments(problem, district, homes, land_use, uses)
   } else if not has_suitable_cell(cells, land_use, uses) {
     fails :no_suitable_cell(_)
-  } else if any site in sites_of(cells, land_use, uses) { site.weight == F64.infinity() } {
+  } else if any site in sites_of(cells, land_use, uses) { site.weight.overflows() } {
     fails :overflow
   } else if not have_no_ceiling(uses) and total_room(lots) < homes {
     fails :too_little_room(room) and room == total_room(lots)
@@ -285,15 +280,16 @@ proof fn sites_ignore_ceilings(
 proof fn shares_that_fit_have_room(homes: Int, lots: [Lot]) {
   claim if all_fit(homes, lots) and not lots.is_empty() { homes <= total_room(lots) }
 
-  spec scale = scale_of(lots)
-  spec whole = total_weight(lots, scale)
+  spec whole = total_weight(lots)
   if all_fit(homes, lots) {
-    sum_le(lots, lot => homes * scale.whole(lot.site.weight), lot => lot.room * whole)
+    sum_le(lots, lot => homes * lot.site.weight.value(), lot => lot.room * whole)
     prove homes * whole <= total_room(lots) * whole
   }
 }
 
 proof fn sites_are_the_suitable_cells(cells: [CoveredCell], land_use: Grid, uses: [LandUse]) {
+  require are_good_uses(uses)
+
   spec sites = sites_of(cells, land_use, uses)
   claim sites.is_empty() == not has_suitable_cell(cells, land_use, uses)
   claim every site in sites {
@@ -332,8 +328,7 @@ proof fn no_limits_always_fit(homes: Int, lots: [Lot]) {
   require 0 <= homes <= no_limit, every lot in lots { lot.room == no_limit }
   claim all_fit(homes, lots)
 
-  spec scale = scale_of(lots)
-  prove every lot in lots { scale.whole(lot.site.weight) <= total_weight(lots, scale) }
+  prove every lot in lots { lot.site.weight.value() <= total_weight(lots) }
 }
 
 spec fn are_good_arguments(
@@ -418,8 +413,8 @@ fn Densities.get(self, code: F64) -> LandUse? {
   if F64(whole) == code and use.weight > 0.0 { use } else { none }
 }
 
-// A suitable cell. Its weight is its land use's times its cover.
-pub data Site { row: Index, column: Index, weight: F64 }
+// A suitable cell.
+pub data Site { row: Index, column: Index, weight: TrueWeight }
 
 // If there are ceilings, each site's room is at the same index. The areas are in billionths of a
 // cell.
@@ -479,7 +474,8 @@ inline fn Search.visit(edit self, run: Run, column: Index, land_use: Grid, densi
   @known += run.cover
   use = densities.get(code) else return
   @suitable += run.cover
-  @sites.push(Site { row: run.row, column, weight: use.weight * F64(run.cover) })
+  weight = TrueWeight { density: use.weight, cover: run.cover }
+  @sites.push(Site { row: run.row, column, weight })
   if densities.has_ceilings { @rooms.push(room_of(use.ceiling, run.cover)) }
 }
 
@@ -487,11 +483,7 @@ pub fn place(homes: Int, take sites: List<Site>) -> List<Placement> fails Proble
   require homes >= 0, not sites.is_empty()
   proved require sites.all_distinct(site => (site.row, site.column))
 
-  claim if any site in old sites { site.weight == F64.infinity() } {
-    fails :overflow
-  } else {
-    succeeds
-  }
+  claim if any site in old sites { site.weight.overflows() } { fails :overflow } else { succeeds }
 
   claim if succeeds { result.sum(placement => placement.homes) == homes }
   claim if succeeds {
@@ -503,24 +495,13 @@ pub fn place(homes: Int, take sites: List<Site>) -> List<Placement> fails Proble
   claim if succeeds { result.all_distinct(at => (at.row, at.column)) }
   claim if succeeds { are_fair(result, homes, old sites) }
 
-  var heaviest = 0.0
-  for done, site in sites {
-    invariant (heaviest == F64.infinity())
-      == any earlier in sites[..done] { earlier.weight == F64.infinity() }
-    invariant identical(heaviest, largest_of(sites[..done].map(earlier => earlier.weight)))
-
-    if site.weight > heaviest { heaviest = site.weight }
-  }
-
-  if not heaviest.is_finite() { fail :overflow }
-  scale = Scale.up_to(heaviest)
+  if sites.any(site => site.weight.overflows()) { fail :overflow }
 
   sites.sort_by_int(site => z_order(site.row, site.column))
-  shares = split(homes, sites.map(site => scale.whole(site.weight)))
-  placements = to_placements(sites, shares)
-  spec whole = (old sites).sum(site => scale.whole(site.weight))
+  placements = to_placements(sites, split(homes, sites.map(site => site.weight)))
+  spec whole = (old sites).sum(site => site.weight.value())
   prove every site in sites {
-    -whole < homes_at(placements, site) * whole - homes * scale.whole(site.weight) < whole
+    is_near_share(homes_at(placements, site), homes, site.weight.value(), whole)
   }
 
   placements

@@ -201,6 +201,18 @@ test "a ceiling that's exactly reached changes nothing, whatever the weights' un
   expect over_hectares(102, codes, limited) == over_hectares(102, codes, free)
 }
 
+test "decimal weights place homes as the whole ones that they stand for, ceilings and all" {
+  (light, heavy) = (each(1..=9), each(1..=9))
+  divisor = each(3.0, 10.0, 1000.0)
+  codes = each([houses, flats, houses], [houses, houses, flats])
+
+  // The houses' shares end in a half if `light` is odd, and the flats' share is whole.
+  homes = 25 * (light + heavy)
+  expected = over_hectares(homes, codes, weighted(F64(light), F64(2 * heavy)))
+  listed = weighted(F64(light) / divisor, F64(2 * heavy) / divisor, each(none, 25 * heavy))
+  expect over_hectares(homes, codes, listed).in_row() == expected.in_row()
+}
+
 // Houses and flats with these weights, and with no ceiling on houses.
 fn weighted(for_houses: F64, for_flats: F64, ceiling: Int? = none) -> List<LandUse> {
   [LandUse { code: 1, weight: for_houses }, LandUse { code: 2, weight: for_flats, ceiling }]
@@ -217,6 +229,16 @@ test "equal weights give a whole share exactly, between two half cells" {
   district = [Polygon { outer: box(0.5, 0.0, 2.5, 1.0), holes: [] }]
   found = distribute(district, 102, grid_of(3, codes), weighted(100.0 / 3.0, 100.0 / 3.0))
   expect found.in_row() == [26, 51, 25]
+}
+
+test "a whole share is exact with the most homes, and beside a far lighter cell" {
+  third = Int.max_value() / 3
+  listed = weighted(1.0 / 3.0, 2.0 / 3.0)
+  expect over_hectares(3 * third, [houses, flats, water], listed).in_row() == [third, 2 * third, 0]
+
+  // The flats' share is a hair below 2^62.
+  found = over_hectares(1 << 62, [houses, flats, houses], weighted(5e-324, 1e290)).in_row()
+  expect found == [0, 1 << 62, 0]
 }
 
 test "a share that's truly above its room is passed on, however little" {

@@ -1,8 +1,10 @@
 // Works out each cell's room, and which cells are filled to it.
 
+import big { Integer, exponents_add, power, power_of_two_is_shift }
+import ./amount { Amount }
 import ./coverage { Cover, whole_cell }
 import ./distribution { Site }
-import ./weight { Scale, largest_of }
+import ./true_weight { Unit }
 
 pub type Room = Int where it >= 0
 
@@ -28,17 +30,11 @@ pub fn room_of(ceiling: Int?, cover: Cover) -> Room {
 
 pub spec fn total_room(lots: [Lot]) -> Int { lots.sum(lot => lot.room) }
 
-pub spec fn scale_of(lots: [Lot]) -> Scale {
-  Scale.up_to(largest_of(lots.map(lot => lot.site.weight)))
-}
-
-pub spec fn total_weight(lots: [Lot], scale: Scale) -> Int {
-  lots.sum(lot => scale.whole(lot.site.weight))
-}
+pub spec fn total_weight(lots: [Lot]) -> Int { lots.sum(lot => lot.site.weight.value()) }
 
 // The lot's share of the homes is above its room, when they're shared among these lots.
 pub spec fn is_over(lot: Lot, homes: Int, lots: [Lot]) -> Bool {
-  homes * scale_of(lots).whole(lot.site.weight) > lot.room * total_weight(lots, scale_of(lots))
+  homes * lot.site.weight.value() > lot.room * total_weight(lots)
 }
 
 pub spec fn all_fit(homes: Int, lots: [Lot]) -> Bool {
@@ -64,75 +60,71 @@ pub spec fn last_round(full: [Lot], open: [Lot], left: Int) -> Round {
   last_round(full + over, other_lots(left, open), left - total_room(over))
 }
 
-// Homes that are shared among some lots. `whole` is the sum of their weights on this scale.
-type Sharing { homes: Int, scale: Scale, whole: i128 } where whole >= 0
+// Homes that are shared among some lots, whose weights add up to `whole` units. `leading` is that
+// without its last `dropped` bits.
+type Sharing { homes: Int, unit: Unit, whole: Amount, leading: i128, dropped: Size }
+  where homes >= 0 and 0 <= leading < 1 << 64
+  claim @leading * power(2, @dropped) <= @whole.value()
 
-fn sharing_of(homes: Int, lots: [Lot]) -> Sharing {
-  claim result.homes == homes and identical(result.scale, scale_of(lots))
-  claim result.whole == total_weight(lots, result.scale)
-  claim lots.size <= result.whole <= lots.size * (1 << 52)
-
-  var heaviest = 0.0
-  for done, lot in lots {
-    invariant identical(heaviest, largest_of(lots[..done].map(earlier => earlier.site.weight)))
-
-    if lot.site.weight > heaviest { heaviest = lot.site.weight }
-  }
-
-  scale = Scale.up_to(heaviest)
-  var whole: i128 = 0
-  for lot in lots { whole += scale.whole(lot.site.weight) }
-  Sharing { homes, scale, whole }
+spec fn Sharing.is_among(self, lots: [Lot]) -> Bool {
+  @whole.value() * @unit.value() == total_weight(lots)
+    and every lot in lots { @unit.measures(lot.site.weight) }
 }
 
-// The share `homes * weight / whole` is above the room.
-fn is_above(homes: Int, weight: Int, whole: i128, room: Room) -> Bool {
-  require whole >= 0
-  claim result == (homes * weight > room * whole)
+fn Sharing.new(homes: Int, unit: Unit, whole: Integer) -> Sharing {
+  proved require homes >= 0 and whole.value() >= 0
+  claim result.homes == homes and identical(result.unit, unit)
+  claim result.whole.value() == whole.value()
 
-  i128(room).checked_mul(whole) is some(most) and i128(homes) * weight > most
+  dropped = max(whole.magnitude.bit_length() - 64, 0)
+  proof leading_bits_fit(whole.value(), whole.magnitude.bit_length(), dropped)
+  shifted = whole.shr(dropped)
+  prove 0 <= shifted.value() < 1 << 64
+  leading = shifted.to_i128() else never
+  Sharing { homes, unit, whole: Amount.of(whole), leading, dropped }
+}
+
+proof fn leading_bits_fit(number: Int, length: Int, dropped: Int) {
+  require length >= 0, number < power(2, length), dropped == max(length - 64, 0)
+  claim number < (1 << 64) * power(2, dropped)
+
+  exponents_add(2, dropped, length - dropped)
+  power_of_two_is_shift(length - dropped)
 }
 
 fn Sharing.overfills(self, lot: Lot) -> Bool {
-  claim result == (@homes * @scale.whole(lot.site.weight) > lot.room * @whole)
+  proved require @unit.measures(lot.site.weight)
+  claim result == (@homes * lot.site.weight.value() > lot.room * (@whole.value() * @unit.value()))
 
-  is_above(@homes, @scale.whole(lot.site.weight), @whole, lot.room)
+  not @clearly_fits(lot)
+    and @unit.count(lot.site.weight).times(@homes).is_above(@whole.times(lot.room))
 }
 
-// A whole weight is less than this from the exact one, after its roundings to a double, of its
-// product with the cover, and to a whole number.
-const weight_error = 2
-
-// No share is above its room, if its own weight was rounded up and the others down by that much.
-pub spec fn all_nearly_fit(homes: Int, lots: [Lot]) -> Bool {
-  scale = scale_of(lots)
-  largest_whole = total_weight(lots, scale) + weight_error * lots.size
-  every lot in lots {
-    homes * (scale.whole(lot.site.weight) - weight_error) <= lot.room * largest_whole
+// Weights that are far apart take thousands of bits, and may need hundreds of rounds. This settles
+// most lots by the leading bits alone.
+fn Sharing.clearly_fits(self, lot: Lot) -> Bool {
+  claim if result {
+    @homes * lot.site.weight.value() <= lot.room * (@whole.value() * @unit.value())
   }
-}
 
-// Some share is above its room, but none by more than the rounding of the weights could explain.
-pub fn is_barely_over(homes: Int, lots: [Lot]) -> Bool {
-  proved require homes >= 0
-  claim result == (not all_fit(homes, lots) and all_nearly_fit(homes, lots))
+  weight = @unit.count_roughly(lot.site.weight, @dropped) else return false
+  if not 0 < weight < 1 << 64 or weight * @homes > @leading * lot.room { return false }
 
-  sharing = sharing_of(homes, lots)
-  largest_whole = sharing.whole + weight_error * lots.size
-  lots.any(lot => sharing.overfills(lot)) and not lots.any(lot => {
-    is_above(homes, sharing.scale.whole(lot.site.weight) - weight_error, largest_whole, lot.room)
-  })
+  spec step = power(2, @dropped) * @unit.value()
+  prove step > 0 and @leading * step <= @whole.value() * @unit.value()
+  prove @homes * lot.site.weight.value() <= @homes * (weight * step)
+  prove (weight * @homes) * step <= (@leading * lot.room) * step
+  prove lot.room * (@leading * step) <= lot.room * (@whole.value() * @unit.value())
+  true
 }
 
 // The full lots get exactly their room, and the open ones share the homes that are left.
 pub data Filling { full: List<Lot>, open: List<Lot>, left: Int }
 
-// Fills the lots whose shares are above their rooms, and repeats that until none is. Their weights
-// have to be finite.
+// Fills the lots whose shares are above their rooms, and repeats that until none is.
 //
-// Each round scales its own weights, or light lots would lose their ratios beside a heavy one
-// that's already full. There are few rounds, however many land uses there are, since each but the
-// last at least halves either the open weight or the homes that are above their rooms.
+// There are few rounds, however many land uses there are, since each but the last at least halves
+// either the open weight or the homes that are above their rooms.
 pub fn fill(homes: Int, take lots: List<Lot>) -> Filling {
   proved require 0 <= homes <= total_room(lots) and not lots.is_empty()
 
@@ -142,33 +134,57 @@ pub fn fill(homes: Int, take lots: List<Lot>) -> Filling {
   claim result.left >= 0 and result.left + total_room(result.full) == homes
   claim is_permutation(result.full + result.open, old lots) and not result.open.is_empty()
 
-  var full = List<Lot>(), open = lots, left = homes
+  weights = lots.map(lot => lot.site.weight)
+  unit = Unit.for_all(weights)
+  var full = List<Lot>()
+  var open = lots
+  var sharing = Sharing(homes, unit, unit.count_all(weights).to_big())
   loop {
-    invariant identical(last_round(full, open, left), last)
-    invariant 0 <= left <= total_room(open) and left + total_room(full) == homes
+    invariant identical(last_round(full, open, sharing.homes), last)
+    invariant sharing.homes <= total_room(open) and sharing.homes + total_room(full) == homes
+    invariant sharing.is_among(open) and identical(sharing.unit, unit)
     invariant is_permutation(full + open, old lots) and not open.is_empty()
     decreases open.size
 
-    proof one_round(left, open)
-    over = take_overfilled(left, edit open)
-    if over.is_empty() { return Filling { full, open, left } }
+    proof one_round(sharing.homes, open)
+    over = take_overfilled(sharing, edit open)
+    if over.is_empty() { return Filling { full, open, left: sharing.homes } }
 
-    left -= over.sum(lot => lot.room)
+    prove 0 <= total_room(over) < sharing.homes
+    filled = unit.count_all(over.map(lot => lot.site.weight))
+    prove filled.value() * unit.value() == total_weight(over)
+    prove (sharing.whole.value() - filled.value()) * unit.value() == total_weight(open)
+    prove total_weight(open) >= 0
+    prove sharing.whole.value() >= filled.value()
+    left = sharing.homes - over.sum(lot => lot.room)
+    sharing = Sharing(left, unit, sharing.whole.to_big().sub(filled.to_big()))
     full.append(over)
   }
 }
 
 // Removes the lots whose shares are above their rooms, and returns them.
-fn take_overfilled(homes: Int, edit lots: List<Lot>) -> List<Lot> {
-  proved require homes >= 0
+fn take_overfilled(sharing: Sharing, edit lots: List<Lot>) -> List<Lot> {
+  proved require sharing.is_among(lots)
 
-  claim identical(result[..], over_lots(homes, old lots))
-  claim identical(lots[..], other_lots(homes, old lots))
+  claim identical(result[..], over_lots(sharing.homes, old lots))
+  claim identical(lots[..], other_lots(sharing.homes, old lots))
 
-  sharing = sharing_of(homes, lots)
-  prove every lot in lots { sharing.overfills(lot) == is_over(lot, homes, lots) }
-  over = lots.filter(lot => sharing.overfills(lot))
-  lots.retain(lot => not sharing.overfills(lot))
+  spec all = old lots
+  var over = List<Lot>(), kept = 0
+  for i in 0..lots.size {
+    invariant 0 <= kept <= i and lots.size == all.size and identical(lots[i..], all[i..])
+    invariant identical(over[..], all[..i].filter(lot => is_over(lot, sharing.homes, all)))
+    invariant identical(lots[..kept], all[..i].filter(lot => not is_over(lot, sharing.homes, all)))
+
+    if sharing.overfills(lots[i]) {
+      over.push(lots[i])
+    } else {
+      lots[kept] = lots[i]
+      kept += 1
+    }
+  }
+
+  lots.truncate(kept)
   over
 }
 
@@ -180,20 +196,20 @@ proof fn one_round(homes: Int, lots: [Lot]) {
   spec others = other_lots(homes, lots)
   claim is_permutation(over + others, lots) and over.size + others.size == lots.size
   claim total_room(over) + total_room(others) == total_room(lots)
+  claim total_weight(over) + total_weight(others) == total_weight(lots)
   claim if over.is_empty() {
     all_fit(homes, lots) and identical(others, lots)
   } else {
     not all_fit(homes, lots) and 0 <= total_room(over) < homes
   }
 
-  spec scale = scale_of(lots)
-  spec whole = total_weight(lots, scale)
-  rooms_are_below_shares(over, homes, scale, whole)
-  prove 0 <= total_weight(over, scale) <= whole
-  prove homes * total_weight(over, scale) <= homes * whole
+  spec whole = total_weight(lots)
+  rooms_are_below_shares(over, homes, whole)
+  prove 0 <= total_weight(over) <= whole
+  prove homes * total_weight(over) <= homes * whole
 }
 
-proof fn rooms_are_below_shares(over: [Lot], homes: Int, scale: Scale, whole: Int) {
-  require every lot in over { homes * scale.whole(lot.site.weight) > lot.room * whole }
-  claim homes * total_weight(over, scale) >= total_room(over) * whole + over.size
+proof fn rooms_are_below_shares(over: [Lot], homes: Int, whole: Int) {
+  require every lot in over { homes * lot.site.weight.value() > lot.room * whole }
+  claim homes * total_weight(over) >= total_room(over) * whole + over.size
 }

@@ -1,3 +1,5 @@
+import ./true_weight { TrueWeight }
+
 const half_cell = whole_cell / 2
 
 expect room_of(25, whole_cell) == 25
@@ -12,7 +14,7 @@ expect room_of(none, 10) == Int.max_value()
 // were filled, and the homes that are left.
 fn fill_row(homes: Int, row: [(F64, Int)]) -> (List<Int>, Int) {
   lots = List.filled_by(row.size, column => Lot {
-    site: Site { row: 0, column, weight: row[column].0 },
+    site: Site { row: 0, column, weight: TrueWeight { density: row[column].0, cover: whole_cell } },
     room: row[column].1,
   })
 

@@ -1,34 +1,54 @@
 // Splits a whole number by weights.
 
-import ./weight { Weight }
+import ./amount { Amount }
+import ./true_weight { TrueWeight, Unit, total_of }
+
+// The share is less than 1 from `total * weight / whole`.
+pub spec fn is_near_share(share: Int, total: Int, weight: Int, whole: Int) -> Bool {
+  -whole < share * whole - total * weight < whole
+}
 
 // Gives each weight its exact share, rounded up or down. What one share gains or loses is carried
 // to the next, so the roundings are spread evenly along the list. Rounding up the largest
 // remainders instead would give 10 homes on 1,000 equal cells to the first 10.
-pub fn split(total: Int, weights: [Weight]) -> List<Int> {
+pub fn split(total: Int, weights: [TrueWeight]) -> List<Int> {
   require total >= 0, not weights.is_empty()
 
-  spec whole = weights.sum()
+  spec whole = total_of(weights)
   claim result.size == weights.size and result.sum() == total
   claim every share in result { share >= 0 }
+  claim every i in 0..weights.size { is_near_share(result[i], total, weights[i].value(), whole) }
 
-  // Each share is less than 1 away from the exact one.
-  claim every i in 0..weights.size { -whole < result[i] * whole - total * weights[i] < whole }
+  unit = Unit.for_all(weights)
+  sum = unit.count_all(weights)
+  start = first_carry(total, weights, sum)
 
-  var sum: i128 = 0
-  for weight in weights { sum += weight }
-
-  // Starting at a half rounds each running total to the nearest.
-  var shares = List<Int>(), carry = sum / 2
+  var shares = List<Int>(), carry = copy start
   for done, weight in weights {
-    invariant shares.size == done and 0 <= carry < sum
-    invariant shares.sum() * sum + carry == total * weights[..done].sum() + sum / 2
-    invariant every i in 0..done { -sum < shares[i] * sum - total * weights[i] < sum }
+    invariant shares.size == done and 0 <= carry.value() < sum.value()
+    invariant shares.sum() * whole + carry.value() * unit.value()
+      == total * total_of(weights[..done]) + start.value() * unit.value()
+    invariant every i in 0..done { is_near_share(shares[i], total, weights[i].value(), whole) }
 
-    due = i128(total) * weight + carry
-    shares.push(Int(due / sum))
-    carry = due % sum
+    count = unit.count(weight)
+    prove weight.value() <= whole
+    prove 0 < count.value() <= sum.value()
+    prove count.value() * total <= sum.value() * Int.max_value()
+    (share, rest) = count.times(total).plus(carry).divided_by(sum)
+    shares.push(share)
+    carry = rest
   }
 
   shares
+}
+
+// Starting at a half rounds each running total to the nearest, with a half going up. With weights
+// such as 0.1 and 0.3, a running total that's meant to be a half can be a hair below it. They start
+// that much higher, so that they're rounded as 1 and 3 would be. Any start from 0 to 1 is fair.
+fn first_carry(total: Int, weights: [TrueWeight], sum: Amount) -> Amount {
+  proved require total >= 0 and sum.value() > 0
+  claim 0 <= result.value() < sum.value()
+
+  hair = if weights.any(weight => weight.looks_rounded()) { min(total, 1 << 49) } else { 0 }
+  Amount.of(sum.to_big().mul_int((1 << 50) + hair).shr(51))
 }
