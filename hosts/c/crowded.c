@@ -2,6 +2,7 @@
 // a second or two at most, so the limit leaves room for a slow machine.
 #include <math.h>
 #include <signal.h>
+#include <string.h>
 #include <sys/time.h>
 #include <unistd.h>
 #include "check.h"
@@ -79,6 +80,87 @@ static void test_crowd(Crowd crowd) {
   if (crowd.long_radius >= 30) CHECK(inside > pow(crowd.spread + 4.0 / 3 * crowd.short_radius, 2));
 }
 
+// A polder is a square with a ditch of 5 m every 30 m, in both directions. It's on hectare cells.
+enum { MOST_DITCHES = 600, POLDER_CELLS = 600 };
+static const gridtotals_Frame hectares = {
+  .origin = {125000, 493000}, .step_x = 100, .step_y = -100, .columns = POLDER_CELLS, .rows = POLDER_CELLS,
+};
+
+// Makes a rectangle that's turned about the polder's corner. It lasts until the program ends.
+static gridtotals_PointSlice turned(double angle, double left, double bottom, double right, double top) {
+  static gridtotals_Point store[100000];
+  static size_t used;
+  CHECK(used + 4 <= COUNT(store));
+
+  const gridtotals_Point plain[] = {{left, bottom}, {right, bottom}, {right, top}, {left, top}};
+  for (int i = 0; i < 4; i++) {
+    store[used++] = (gridtotals_Point){
+      155000 + plain[i].x * cos(angle) - plain[i].y * sin(angle),
+      463000 + plain[i].x * sin(angle) + plain[i].y * cos(angle),
+    };
+  }
+  return (gridtotals_PointSlice){&store[used - 4], 4};
+}
+
+// Fills `rings` with the square and then its 2n ditches.
+static void make_polder(gridtotals_PointSlice *rings, int n, double angle, double width) {
+  rings[0] = turned(angle, 0, 0, 30 * n, 30 * n);
+  for (int i = 0; i < n; i++) {
+    rings[1 + 2 * i] = turned(angle, 30 * i, 0, 30 * i + width, 30 * n);
+    rings[2 + 2 * i] = turned(angle, 0, 30 * i, 30 * n, 30 * i + width);
+  }
+}
+
+typedef double Fractions[POLDER_CELLS * POLDER_CELLS];
+
+// Returns the zone's area.
+static double cover_hectares(gridtotals_PolygonSlice zone, Fractions fractions) {
+  gridtotals_CoverageOrProblem cover = gridtotals_cover(&hectares, zone);
+  CHECK(cover.kind == gridtotals_CoverageOrProblem_ok);
+
+  double area = 0;
+  memset(fractions, 0, sizeof(Fractions));
+  for (size_t i = 0; i < cover.ok.spans.size; i++) {
+    gridtotals_Span span = cover.ok.spans.data[i];
+    for (int64_t k = 0; k < span.count; k++) fractions[span.row * POLDER_CELLS + span.column + k] = span.fraction;
+    area += span.count * span.fraction;
+  }
+  gridtotals_drop_Coverage(&cover.ok);
+  return area;
+}
+
+static void check_same_ground(gridtotals_PolygonSlice zone, gridtotals_Polygon simple, double area) {
+  static Fractions found, expected;
+  CHECK(fabs(cover_hectares(zone, found) - area) < 0.001);
+  cover_hectares(zone_of(&simple), expected);
+  for (size_t i = 0; i < COUNT(found); i++) {
+    CHECK((found[i] > 0) == (expected[i] > 0) && fabs(found[i] - expected[i]) <= 2e-8);
+  }
+}
+
+static void check_as_parts(const gridtotals_PointSlice *rings, size_t count, gridtotals_PointSlice square, int n) {
+  static gridtotals_Polygon parts[1 + 2 * MOST_DITCHES];
+  for (size_t i = 0; i < count; i++) parts[i] = (gridtotals_Polygon){.outer = rings[i]};
+  check_same_ground((gridtotals_PolygonSlice){parts, count}, (gridtotals_Polygon){.outer = square}, 0.09 * n * n);
+}
+
+static void check_as_holes(const gridtotals_PointSlice *rings, size_t count, gridtotals_PointSlice square, int n) {
+  const gridtotals_Point all[] = {{125000, 433000}, {185000, 433000}, {185000, 493000}, {125000, 493000}};
+  check_same_ground(zone_of(&(gridtotals_Polygon){.outer = {all, 4}, .holes = {rings, count}}),
+    (gridtotals_Polygon){.outer = {all, 4}, .holes = {&square, 1}}, 360000 - 0.09 * n * n);
+}
+
+static void test_ditches(void) {
+  static gridtotals_PointSlice rings[1 + 2 * MOST_DITCHES];
+  begin("a district with its own 1,200 ditches as parts");
+  make_polder(rings, 600, 0.3, 5);
+  check_as_parts(rings, 1201, rings[0], 600);
+
+  begin("a square and its 800 ditches as holes");
+  make_polder(rings, 400, 0.3, 5);
+  check_as_holes(rings, 801, rings[0], 400);
+}
+
 // A grid of parcel numbers, each with its own weight, is how a job gives weights cell by cell.
 static void test_parcels(void) {
   enum { ACROSS = 1000, CELLS = ACROSS * ACROSS, PARCELS = 250000 };
@@ -105,5 +187,6 @@ static void test_parcels(void) {
 
 int main(void) {
   for (size_t i = 0; i < COUNT(crowds); i++) test_crowd(crowds[i]);
+  test_ditches();
   test_parcels();
 }
