@@ -161,6 +161,42 @@ static void test_ditches(void) {
   check_as_holes(rings, 801, rings[0], 400);
 }
 
+// However the parts cross and in whatever order they come, it mustn't take long to find a square.
+static void test_crossings(int seed) {
+  enum { N = 400, DITCHES = 2 * N };
+  static gridtotals_PointSlice rings[1 + DITCHES];
+  static gridtotals_Polygon parts[1 + DITCHES];
+
+  // Some are nearly level, where each ditch crosses hundreds of others within a hair's height.
+  double angle = seed % 2 == 0 ? 2 * M_PI * hash(seed, 0) : pow(10, -2 - 5 * hash(seed, 0));
+  gridtotals_PointSlice *ditches = rings + 1;
+
+  // Wide ditches overlap, and fill the square without its help. The last two are cut to fit it.
+  bool is_wide = seed % 3 == 0;
+  make_polder(rings, N, angle, is_wide ? 40 : 5);
+  if (is_wide) {
+    ditches[DITCHES - 2] = turned(angle, 30 * (N - 1), 0, 30 * N, 30 * N);
+    ditches[DITCHES - 1] = turned(angle, 0, 30 * (N - 1), 30 * N, 30 * N);
+  }
+
+  // A ring may begin at any corner, which changes the parts that are merged first.
+  for (int i = 0; i < DITCHES; i++) {
+    gridtotals_Point *points = (gridtotals_Point *)ditches[i].data, plain[4];
+    memcpy(plain, points, sizeof plain);
+    for (int corner = 0; corner < 4; corner++) points[corner] = plain[(corner + (int)(4 * hash(seed, 1 + i))) % 4];
+  }
+
+  printf("turned by %g: ", angle);
+  begin(is_wide ? "ditches that fill a square" : "ditches in a square");
+  check_as_parts(is_wide ? ditches : rings, is_wide ? DITCHES : 1 + DITCHES, rings[0], N);
+  check_as_holes(is_wide ? ditches : rings, is_wide ? DITCHES : 1 + DITCHES, rings[0], N);
+
+  // Here the ditches are cut out of the square, and then put back.
+  parts[0] = (gridtotals_Polygon){.outer = rings[0], .holes = {ditches, DITCHES}};
+  for (int i = 0; i < DITCHES; i++) parts[1 + i] = (gridtotals_Polygon){.outer = ditches[i]};
+  check_same_ground((gridtotals_PolygonSlice){parts, 1 + DITCHES}, (gridtotals_Polygon){.outer = rings[0]}, 0.09 * N * N);
+}
+
 // A grid of parcel numbers, each with its own weight, is how a job gives weights cell by cell.
 static void test_parcels(void) {
   enum { ACROSS = 1000, CELLS = ACROSS * ACROSS, PARCELS = 250000 };
@@ -188,5 +224,6 @@ static void test_parcels(void) {
 int main(void) {
   for (size_t i = 0; i < COUNT(crowds); i++) test_crowd(crowds[i]);
   test_ditches();
+  for (int seed = 1; seed <= 6; seed++) test_crossings(seed);
   test_parcels();
 }
