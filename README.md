@@ -113,7 +113,7 @@ The call first works out how many homes stand in each of the values' cells, and 
 The proofs take Stet's own library as given. They say nothing of how long a call takes, of running out of memory, or of a pointer, a size or a `kind` that C gets wrong.
 
 ## What's only tested
-- Covered fractions and the area off the grid, against a separate slow version. Fractions agree to 2·10⁻⁸ of a cell. That's tried on rings that cross, touch and overlap, and on frames in the Dutch grid, UTM and degrees, with rows and columns that run either way and edges that are hundreds of cells long. So it's only tested that holes don't count, that ground in several parts counts once, and that a cell that's just touched isn't in the zone.
+- Covered fractions and the area off the grid, against a separate slow version. Fractions agree to 2·10⁻⁸ of a cell. That's tried on rings that cross, touch, overlap and are nearly level, and on frames in the Dutch grid, UTM and degrees, with rows and columns that run either way and edges that are hundreds of cells long. So it's only tested that holes don't count, that ground in several parts counts once, and that a cell that's just touched isn't in the zone.
 - The arithmetic of weights, totals and means, for numbers and products from 10⁻²⁹⁰ to 10²⁹⁰, and turning billionths into cells.
 - That a percentile's scaling keeps each weight's ratio to the largest, to within 10⁻¹⁵, and that the weights' unit doesn't change a percentile.
 - That the roundings of homes are spread over the map. With ceilings, that's against an exact model.
@@ -123,10 +123,12 @@ The proofs take Stet's own library as given. They say nothing of how long a call
 - The messages, and the calls from C, also from several threads at once. That includes the calls that make a grid, and the compiler's warning for an array of another type.
 
 ## Speed
-[hosts/c/large.c](hosts/c/large.c) has 16 million cells, in 400 ragged districts of 4,000 points each. On one core, each of `cover`, `summarize` and `distribute` takes 2 to 6 seconds for all of them together. A summary with percentiles needs about 50 bytes for each cell of its zone.
+[hosts/c/large.c](hosts/c/large.c) has 16 million cells, in 400 ragged districts of 4,000 points each. On one core, each of `cover`, `summarize` and `distribute` takes at most a second or two for all of them together. A summary with percentiles needs about 50 bytes for each cell of its zone.
 
 [hosts/c/ceilings.c](hosts/c/ceilings.c) has one district of a million cells, and 5,000 land uses with ceilings. `distribute` takes about 0.2 seconds, or 1.5 if the weights are chosen to need hundreds of rounds, by spanning a `double`'s whole range. With or without ceilings, weights that are more than about a million times apart need longer numbers, and take two to four times as long as others.
 
 [hosts/c/city.c](hosts/c/city.c) has 40,000 hectares in 100 districts, with noise on 10 m cells. `count_by_band` takes about 2 seconds for all of them. Its work goes by the district's borders and the cells on which homes stand, and not by the size of either grid. It needs about 100 bytes for each of the values' cells that has homes, and 200 for each placement.
 
-Coverage takes time in proportion to a zone's points times the edges that one horizontal line meets. So one zone with 40,000 holes, or 100,000 buildings, takes some 3 seconds by itself, and an east-west border that zigzags through 20,000 points takes 6. Parts and holes that merge into a simple outline are quick: [4,000 buffers around addresses](hosts/c/crowded.c) take 0.1 seconds. But each place where a ring crosses itself costs as much as a point, and so does each corner that crossing parts or holes leave in the outline. So 400 long ditches that cross 400 others take 50 seconds.
+Coverage takes time in proportion to a zone's points and the places where its edges cross, at several million crossings a second. So one zone with 40,000 holes, or 100,000 buildings, takes half a second, and 400 long ditches that cross 400 others take 0.3. Parts and holes are merged a few at a time, which skips most crossings where they overlap widely. [hosts/c/crowded.c](hosts/c/crowded.c) has 4,000 buffers around addresses, which take 0.1 seconds, and a district with its own 1,200 ditches, which takes 0.2.
+
+Long, thin parts still cost their crossings, even if the outline is simple. So that district takes 9 seconds with 8,000 ditches, and 4 if its 1,200 are both cut out as holes and put back as parts. Each point also costs a little for each edge that one horizontal line meets, so an east-west border that zigzags through 100,000 points takes 0.6 seconds.

@@ -90,6 +90,7 @@ pub fn footprint(frame: Frame, zone: [Polygon]) -> Footprint fails Problem {
   borders = outline(frame, zone)
 
   var steps = List<Step>()
+  steps.reserve(4 * borders.size)
   for border in borders { add_border(edit steps, frame.rows, frame.columns, border) }
   runs = to_runs(steps, frame.rows, frame.columns)
   Footprint { off_grid: area_off_grid(frame.rows, frame.columns, borders, runs), runs }
@@ -160,6 +161,9 @@ fn Piece.height_up_to(self, x: Position) -> Int {
 
   claim 0 <= result <= @height
 
+  // Most pieces are within one cell, and dividing is slow.
+  if x == @left { return 0 }
+  if x == @right { return @height }
   Int(i128(@height) * (x - @left) / (@right - @left))
 }
 
@@ -203,16 +207,19 @@ fn push_run(edit runs: List<Run>, run: Run) {
 }
 
 fn area_off_grid(rows: Extent, columns: Extent, borders: [Border], runs: [Run]) -> F64 {
-  var doubled = ExactSum.new(), is_cut_off = false
-  for border in borders {
+  is_cut_off = borders.any(border => {
     (a, b) = (border.line.x_at(border.from), border.line.x_at(border.to))
-    doubled.add_product(F64(a + b), F64(border.crossing.sign * (border.from - border.to)))
-    if min(a, b) < 0 or max(a, b) > columns * side { is_cut_off = true }
-    if border.from < 0 or border.to > rows * side { is_cut_off = true }
-  }
+    min(a, b) < 0 or max(a, b) > columns * side or border.from < 0 or border.to > rows * side
+  })
 
   // The two areas are rounded differently, so their difference wouldn't be exactly 0.
   if not is_cut_off { return 0.0 }
+
+  var doubled = ExactSum.new()
+  for border in borders {
+    (a, b) = (border.line.x_at(border.from), border.line.x_at(border.to))
+    doubled.add_product(F64(a + b), F64(border.crossing.sign * (border.from - border.to)))
+  }
 
   var on_grid: i128 = 0
   for run in runs { on_grid += i128(run.count) * run.cover }

@@ -8,6 +8,7 @@
 // The sweep stops wherever two edges cross, and thousands of parts that overlap cross millions of
 // times. So they're merged a few at a time, which drops most edges before they've met many others.
 
+import ./edge { parts_per_sweep }
 import ./frame { Frame, GridPoint, Point, Position }
 import ./problem { PointIndex, Problem }
 import ./sweep { Part, Stretch, borders_of_union }
@@ -19,10 +20,14 @@ pub data Polygon { outer: [Point], holes: [[Point]] }
 // Its ends are in order of y, so two zones that share a line round it in the same way.
 pub data Line { top: GridPoint, bottom: GridPoint } where top.y < bottom.y
 
-pub fn Line.x_at(self, y: Position) -> Position {
+pub inline fn Line.x_at(self, y: Position) -> Position {
   require @top.y <= y <= @bottom.y
 
   claim min(@top.x, @bottom.x) <= result <= max(@top.x, @bottom.x)
+
+  // Most calls are for an end, and dividing is slow.
+  if y == @top.y or @top.x == @bottom.x { return @top.x }
+  if y == @bottom.y { return @bottom.x }
 
   run = i128(@bottom.x - @top.x) * (y - @top.y)
   @top.x + Int(run.floor_div(@bottom.y - @top.y))
@@ -102,6 +107,7 @@ fn locate_ring(frame: Frame, points: [Point], polygon: Int, ring: Int) -> List<G
   }
 
   var located = List<GridPoint>()
+  located.reserve(points.size)
   for index, point in points {
     place = frame.locate(point) else fail :bad_point(PointIndex { polygon, ring, point: index })
     located.push(place)
@@ -113,6 +119,7 @@ fn locate_ring(frame: Frame, points: [Point], polygon: Int, ring: Int) -> List<G
 fn to_stretches(points: [GridPoint]) -> List<Stretch> {
   var stretches = List<Stretch>()
   var previous = points.last() else return stretches
+  stretches.reserve(points.size)
   for point in points {
     if previous.y != point.y {
       (top, bottom) = if previous.y < point.y { (previous, point) } else { (point, previous) }
@@ -125,10 +132,10 @@ fn to_stretches(points: [GridPoint]) -> List<Stretch> {
   stretches
 }
 
-const parts_per_sweep = 8
-
 // Returns the same ground as a few parts. Merging never makes a part with holes.
 fn merge_to_few(take parts: List<Part>) -> List<Part> {
+  claim result.size <= parts_per_sweep
+
   // Neighbors from left to right make narrow groups, in which a row meets few edges.
   parts.sort_by_int(part => part.outer.first()?.line.top.x else 0)
 
@@ -138,6 +145,7 @@ fn merge_to_few(take parts: List<Part>) -> List<Part> {
     // The first groups are the small ones, so that the last and slowest sweeps are shared evenly.
     var groups = parts_per_sweep
     while groups * parts_per_sweep < parts.size { groups *= parts_per_sweep }
+    prove parts.size.ceil_div(groups) <= parts_per_sweep
     parts = parts.chunks(parts.size.ceil_div(groups)).map(group => merge(group))
   }
 
@@ -145,8 +153,12 @@ fn merge_to_few(take parts: List<Part>) -> List<Part> {
 }
 
 fn merge(parts: [Part]) -> Part {
+  require parts.size <= parts_per_sweep
+
+  borders = borders_of_union(parts)
   var outer = List<Stretch>()
-  for Border { line, from, to, .. } in borders_of_union(parts) {
+  outer.reserve(borders.size)
+  for Border { line, from, to, .. } in borders {
     if from < to { outer.push(Stretch { line, from, to }) }
   }
 

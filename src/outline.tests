@@ -33,6 +33,12 @@ test "where two parts overlap, only their outer edges are borders" {
   expect borders_of(zone) == [(0, 0, 2, 1), (1, 2, 3, 1), (2, 0, 1, -1), (3, 1, 3, -1)]
 }
 
+test "parts that lie side by side leave no border between them" {
+  boxes = List.filled_by(4, i => box(F64(i), 0.0, F64(i + 1), 1.0))
+  zone = boxes.map(outer => Polygon { outer, holes: [] })
+  expect borders_of(zone) == [(0, 0, 1, 1), (4, 0, 1, -1)]
+}
+
 test "edges that cross change sides" {
   outer = ring([(0.0, 0.0), (4.0, 0.0), (0.0, 4.0), (4.0, 4.0)])
   expect borders_of([Polygon { outer, holes: [] }])

@@ -119,6 +119,27 @@ test "a dozen parts, or a dozen holes, cover what the plain version says" (seed:
   }
 }
 
+// Such an edge passes many others between two ys that the sweep can stop at.
+test "edges that are within a few billionths of level cover what the plain version says" (
+  seed: u64,
+) {
+  var rng = random.new(seed)
+  var rings = List.filled_by(1 + rng.below(4), _ => random_ring(edit rng, 997))
+  for edit ring in rings {
+    for edit point in ring {
+      if rng.below(3) > 0 { point.y = 1.5 + F64(rng.below(8)) * 1e-9 }
+    }
+  }
+
+  zone = rings.map(ring => Polygon { outer: ring, holes: [] })
+  runs = footprint(unit_frame(3, 3), zone).runs
+  for column in 0..3 {
+    run = runs.first_where(r => r.row == 1 and r.column <= column < r.column + r.count)
+    plain = plain_area(zone, F64(column), 1.0, F64(column + 1), 2.0)
+    expect in_cells(run?.cover else 0).is_near(plain, 2e-8)
+  }
+}
+
 // These are in the Dutch national grid, UTM and degrees. Their rows run either way, as do their
 // columns, and floats can't hold all of their steps.
 pub const real_frames: List<Frame> = [

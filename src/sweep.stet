@@ -1,6 +1,11 @@
 // Goes down the rows, and keeps the stretches of each edge that have the zone on just one side.
+//
+// The sweep stops wherever an edge begins or ends, and wherever two cross. Long parts can cross
+// millions of times, so a stop only looks at the edges that it's about, and their neighbors.
 
+import ./edge { Edge, Ring, parts_per_sweep }
 import ./frame { Position, max_position }
+import ./front { Front }
 import ./outline { Border, Crossing, Line }
 
 pub data Stretch { line: Line, from: Position, to: Position }
@@ -9,238 +14,341 @@ pub data Stretch { line: Line, from: Position, to: Position }
 // A polygon on the grid, or several that were merged. Each list of stretches encloses the ground
 // that has an odd number of them to its left.
 pub data Part { outer: List<Stretch>, holes: List<List<Stretch>> = [] }
+  where holes.size <= parts_per_sweep
 
 pub fn borders_of_union(parts: [Part]) -> List<Border> {
-  var edges = List<Edge>(), walker = Walker {}
-  for part in parts {
-    invariant are_new(edges, walker.rings.size)
+  require parts.size <= parts_per_sweep
 
-    outer = walker.add_polygon(part.holes.size)
-    add_edges(edit edges, part.outer, outer)
-    for hole, stretches in part.holes {
-      invariant are_new(edges, outer + 1 + hole)
-
-      add_edges(edit edges, stretches, outer + 1 + hole)
+  var edges = List<Edge>()
+  edges.reserve(parts.sum(part => part.outer.size))
+  for part, Part { outer, holes } in parts {
+    add_edges(edit edges, outer, Ring { part: u8(part), bit: outer_bit })
+    for hole, stretches in holes {
+      add_edges(edit edges, stretches, Ring { part: u8(part), bit: outer_bit << (1 + hole) })
     }
   }
 
-  sweep(edges, walker)
+  edges.sort_by_int(edge => edge.to)
+  sweep(edges)
 }
 
-// `crossing` is what the edge has been since y = `since`, and is none while it isn't a border. The
-// edge ends at y = `until`.
-type Edge { line: Line, ring: Size, since: Position, until: Position, crossing: Crossing? = none }
-  where line.top.y <= since <= until <= line.bottom.y
-
-// No edge has been swept to its end, and each belongs to one of the rings.
-spec fn are_new(edges: [Edge], ring_count: Int) -> Bool {
-  every edge in edges { edge.ring < ring_count and edge.since < edge.until }
+fn add_edges(edit edges: List<Edge>, stretches: [Stretch], ring: Ring) {
+  for Stretch { line, from, to } in stretches { edges.push(Edge { line, from, to, ring }) }
 }
 
-fn add_edges(edit edges: List<Edge>, stretches: [Stretch], ring: Size) {
-  claim if are_new(old edges, ring) { are_new(edges, ring + 1) }
+// For each part, the bits of the rings that a place is inside.
+type Inside = [u16; parts_per_sweep]
 
-  for Stretch { line, from, to } in stretches {
-    edges.push(Edge { line, ring, since: from, until: to })
+const outside_all: Inside = [0; parts_per_sweep]
+const outer_bit: u16 = 1
+
+// Returns what happens to someone who goes from one place to the other, if anything does.
+fn crossing_between(left: Inside, right: Inside) -> Crossing? {
+  match (left.has(outer_bit), right.has(outer_bit)) {
+    (false, true) => :enters
+    (true, false) => :leaves
+    else => none
   }
 }
 
-// Ends the edge's present stretch at y, and begins another.
-fn Edge.change(edit self, y: Position, next: Crossing?, edit borders: List<Border>) {
-  require @since <= y <= @until
+// What the sweep knows of one edge.
+type Track {
+  // What the edge has been since y = `since`, which is none while it isn't a border.
+  crossing: Crossing? = none,
+  since: Position,
+  // The ground just right of it.
+  inside: Inside = outside_all,
+  // It stays left of the edge `neighbor` until y = `due`.
+  neighbor: Size = 0,
+  due: Position = -max_position,
+}
 
-  if @crossing is some(crossing) {
-    borders.push(Border { line: @line, from: @since, to: y, crossing })
+// An edge that passes its right neighbor at y, unless it has got another by then.
+data Meeting { y: Position, edge: Size }
+
+fn is_earlier(a: Meeting, b: Meeting) -> Bool { a.y < b.y }
+
+// An edge that begins at y. `slot` is then set to that of the edge which it goes before.
+data Arrival { y: Position, edge: Size, slot: Size = 0 }
+
+// Each edge's track is at the same index.
+type Sweep {
+  edges: [Edge],
+  tracks: List<Track>,
+  front: Front,
+  y: Int = -max_position - 1,
+  meetings: Heap<Meeting> = Heap(),
+  borders: List<Border> = [],
+}
+  claim @tracks.size == @edges.size and @front.slots.size == @edges.size
+  claim every i, edge in @edges { edge.from <= @tracks[i].since }
+  claim every i in @front.order { @edges[i].spans(@y) }
+  claim every meeting in @meetings.items() { meeting.y > @y and meeting.edge < @edges.size }
+  claim is_heap(@meetings.items(), is_earlier)
+
+// The edges are in the order that they end.
+fn sweep(edges: [Edge]) -> List<Border> {
+  proved require every j, edge in edges {
+    every i in 0..j { edges[i].to <= edge.to }
   }
 
-  @since = y
-  @crossing = next
-}
+  var arrivals = List.filled_by(edges.size, edge => Arrival { y: edges[edge].from, edge })
+  arrivals.sort_by_int(arrival => arrival.y)
 
-type Ring { polygon: Size, is_hole: Bool, is_inside: Bool = false }
+  tracks = edges.map(edge => Track { since: edge.from })
+  var state = Sweep { edges, tracks, front: Front(edges.size) }, ended = 0, begun = 0
+  state.borders.reserve(edges.size)
+  while ended < edges.size {
+    invariant identical(state.edges, edges) and 0 <= ended and 0 <= begun <= arrivals.size
+    invariant every i, edge in edges { (i < ended) == (edge.to <= state.y) }
+    invariant every i in state.front.order { i >= ended }
+    invariant are_waiting(arrivals[begun..], edges, state.y)
+    decreases max_position - state.y
 
-// Someone who walks from left to right, and knows whether they're in the zone. A whole walk crosses
-// each ring an even number of times, so it leaves them ready for the next.
-type Walker {
-  rings: List<Ring> = [],
-  // For each polygon, the holes that they're in, plus 1 if they're outside its outer ring.
-  exclusions: List<Int> = [],
-  polygons_entered: Int = 0,
-}
-  claim every ring in @rings { ring.polygon < @exclusions.size }
-  claim every polygon, count in @exclusions {
-    count == @rings.count(ring => excludes(ring, polygon))
+    var y = edges[ended].to
+    if arrivals.get(begun) is some(arrival) { y = min(y, arrival.y) }
+    if state.meetings.peek() is some(meeting) { y = min(y, meeting.y) }
+
+    var past = ended, arrived = begun
+    while past < edges.size and edges[past].to == y { past += 1 }
+    while arrived < arrivals.size and arrivals[arrived].y == y { arrived += 1 }
+
+    state.advance(y)
+    state.exchange(ended, past, edit arrivals[begun..arrived])
+    (ended, begun) = (past, arrived)
   }
-  claim @polygons_entered == @exclusions.count(count => count == 0)
 
-spec fn excludes(ring: Ring, polygon: Int) -> Bool {
-  ring.polygon == polygon and ring.is_inside == ring.is_hole
+  take state.borders
 }
 
-// Returns the index of the polygon's outer ring, which its holes follow.
-fn Walker.add_polygon(edit self, hole_count: Size) -> Size {
-  claim result == old @rings.size and @rings.size == result + 1 + hole_count
-
-  (outer, polygon) = (@rings.size, @exclusions.size)
-  @rings.push(Ring { polygon, is_hole: false })
-  @rings.grow_by(hole_count, Ring { polygon, is_hole: true })
-  @exclusions.push(1)
-  outer
-}
-
-// Returns none if the walker is as much in or out of the zone as before.
-fn Walker.cross(edit self, ring_index: Size) -> Crossing? {
-  require ring_index < @rings.size
-
-  claim @rings.size == old @rings.size
-
-  edit ring = @rings[ring_index]
-  ring.is_inside = not ring.is_inside
-
-  edit exclusions = @exclusions[ring.polygon]
-  if ring.is_inside == ring.is_hole {
-    exclusions += 1
-    if exclusions > 1 { return none }
-    @polygons_entered -= 1
-    if @polygons_entered == 0 { :leaves } else { none }
-  } else {
-    exclusions -= 1
-    if exclusions > 0 { return none }
-    @polygons_entered += 1
-    if @polygons_entered == 1 { :enters } else { none }
+// The arrivals are of different edges that begin below y, in the order that they do.
+spec fn are_waiting(arrivals: [Arrival], edges: [Edge], y: Int) -> Bool {
+  arrivals.all_distinct(arrival => arrival.edge) and every j, arrival in arrivals {
+    arrival.edge < edges.size
+      and y < arrival.y
+      and arrival.y == edges[arrival.edge].from
+      and every i in 0..j { arrivals[i].y <= arrival.y }
   }
 }
 
-// Goes down in bands in which no edge begins, ends or crosses another, and walks across each.
-fn sweep(take waiting: List<Edge>, take walker: Walker) -> List<Border> {
-  proved require are_new(waiting, walker.rings.size)
+// Moves down to y, and lets the edges that meet there pass each other.
+fn Sweep.advance(edit self, y: Position) {
+  proved require every i in @front.order { @edges[i].spans(y) }
+  claim @y == y and is_permutation(@front.order, old @front.order)
 
-  waiting.sort_by_int(edge => -edge.since)
+  var slots = List<Size>()
+  while @meetings.peek() is some(meeting) and meeting.y <= y {
+    invariant is_heap(@meetings.items(), is_earlier)
+    invariant every waiting in @meetings.items() { waiting.edge < @edges.size }
+    invariant every slot in slots { slot < @front.order.size }
+    decreases @meetings.size
 
-  var borders = List<Border>(), active = List<Edge>()
-  var y = waiting.last()?.since else return borders
-  while not (waiting.is_empty() and active.is_empty()) {
-    invariant are_waiting(waiting, y) and are_new(waiting, walker.rings.size)
-    invariant are_active(active, y, walker.rings.size)
-    decreases max_position - y
+    edge = meeting.edge
+    if @tracks[edge].due == y and @front.slot_of(edge) is some(slot) { slots.push(slot) }
+    @meetings.pop(is_earlier)
+  }
 
-    while waiting.last() is some(edge) and edge.since == y {
-      invariant are_waiting(waiting, y) and are_new(waiting, walker.rings.size)
-      invariant are_active(active, y, walker.rings.size)
+  @y = y
+  if slots.size > 1 { slots.sort() }
+  for slot in slots {
+    invariant @y == y and is_permutation(@front.order, old @front.order)
 
-      active.push(edge)
-      _ = waiting.pop()
+    @mend(slot, slot + 1)
+  }
+}
+
+// Takes the edges from index `ended` to before `past` out of the front, and puts the arrivals in.
+fn Sweep.exchange(edit self, ended: Size, past: Size, edit arrivals: [Arrival]) {
+  proved require ended <= past <= @edges.size and every i in ended..past { @edges[i].to == @y }
+  proved require every i in @front.order { i >= ended and @edges[i].from < @y }
+  proved require arrivals.all_distinct(arrival => arrival.edge)
+  proved require every arrival in arrivals {
+    past <= arrival.edge < @edges.size and @edges[arrival.edge].from == @y
+  }
+
+  claim every i in @front.order { i >= past }
+
+  spec arriving = arrivals.map(arrival => arrival.edge)
+
+  // Only the slots from `from` to before `to` change.
+  var from = @front.order.size, to = 0
+  for edge in ended..past {
+    invariant 0 <= from <= @front.order.size and 0 <= to <= @front.order.size
+    invariant every slot, i in @front.order {
+      if i < edge { from <= slot < to }
     }
 
-    bottom = next_vertex(waiting, active)
-
-    // No edge that begins at y is still waiting, so the band isn't empty and the sweep moves on.
-    prove y < bottom
-    end = order_band(edit active, y, bottom)
-    walk_band(edit active, y, end, edit walker, edit borders)
-    active.retain(edge => edge.until > end)
-    y = end
+    @change(edge, none)
+    if @front.slot_of(edge) is some(slot) { (from, to) = (min(from, slot), max(to, slot + 1)) }
   }
 
-  borders
+  // At most corners, one edge just takes another's place.
+  if to == from + 1 and arrivals is [only] {
+    @front.put(from, only.edge)
+    @mend(from, to)
+    return
+  }
+
+  for done, edit arrival in arrivals {
+    invariant 0 <= from <= @front.order.size and 0 <= to <= @front.order.size
+    invariant every slot, i in @front.order {
+      if i < past { from <= slot < to }
+    }
+
+    invariant every earlier in arrivals[..done] { earlier.slot <= to }
+    invariant arrivals.map(other => other.edge) == arriving
+    invariant done == 0 or from <= to
+
+    edge = @edges[arrival.edge]
+    arrival.slot = @front.order.partition_point(i => not edge.is_left_of(@edges[i], @y))
+    (from, to) = (min(from, arrival.slot), max(to, arrival.slot))
+  }
+
+  if from > to { return }
+  if arrivals.size > 1 {
+    arrivals.sort_by(arrival => (arrival.slot, @edges[arrival.edge].rank()))
+  }
+
+  prove is_permutation(arrivals.map(arrival => arrival.edge), arriving)
+  var window = with_arrivals(@front.order, from, to, arrivals)
+  proof can_replace(@front.order, from, to, arriving, window, past)
+  window.retain(i => i >= past)
+  end = from + window.size
+  @front.replace(from, to, window)
+  @mend(from, end)
 }
 
-// Crosses the edges from left to right, in the band from `top` to `bottom`.
-fn walk_band(
-  edit edges: [Edge],
-  top: Position,
-  bottom: Position,
-  edit walker: Walker,
-  edit borders: List<Border>,
+proof fn can_replace(
+  order: [Size],
+  from: Size,
+  to: Size,
+  added: [Size],
+  window: [Size],
+  past: Size,
 ) {
-  proved require top < bottom and are_active(edges, top, walker.rings.size)
-  claim walker.rings.size == old walker.rings.size
-  claim every edge in edges { edge.ring < walker.rings.size and edge.since <= bottom }
+  require from <= to <= order.size and is_permutation(window, order[from..to] + added)
+  require order.all_distinct(i => i) and added.all_distinct(i => i)
+  require every i in added { not order.has(i) }
 
-  for edit edge in edges {
-    crossing = walker.cross(edge.ring)
-    if crossing != edge.crossing { edge.change(top, crossing, edit borders) }
-    if edge.until == bottom { edge.change(bottom, none, edit borders) }
+  spec kept = window.filter(i => i >= past)
+  claim (order[..from] + kept + order[to..]).all_distinct(i => i)
+  claim every i in kept { order.has(i) or added.has(i) }
+
+  prove (order[from..to] + added).all_distinct(i => i)
+  prove window.all_distinct(i => i) and kept.all_distinct(i => i)
+  prove every i in kept { order[from..to].has(i) or added.has(i) }
+}
+
+// Returns the edges from slot `from` to before `to`, with each arrival before its own slot.
+fn with_arrivals(order: [Size], from: Size, to: Size, arrivals: [Arrival]) -> List<Size> {
+  proved require from <= to <= order.size and every arrival in arrivals { arrival.slot <= to }
+  claim is_permutation(result, order[from..to] + arrivals.map(arrival => arrival.edge))
+
+  var edges = List<Size>(), slot = from
+  edges.reserve(to - from + arrivals.size)
+  for done, arrival in arrivals {
+    invariant from <= slot <= to
+    invariant is_permutation(
+      edges,
+      order[from..slot] + arrivals[..done].map(earlier => earlier.edge),
+    )
+
+    if arrival.slot > slot {
+      edges.extend(order[slot..arrival.slot])
+      slot = arrival.slot
+    }
+
+    edges.push(arrival.edge)
+  }
+
+  edges.extend(order[slot..to])
+  edges
+}
+
+// Brings the slots from `from` to before `to` up to date. An edge there may have passed others
+// beyond them, so the range grows until the edges on both sides of it are in order.
+fn Sweep.mend(edit self, from: Size, to: Size) {
+  proved require from <= to <= @front.order.size
+  claim is_permutation(@front.order, old @front.order)
+
+  var first = from, past = to, slot = from
+  while slot <= past and slot < @front.order.size {
+    invariant is_permutation(@front.order, old @front.order)
+    invariant 0 <= slot and 0 <= first <= past <= @front.order.size
+    decreases @front.order.size - slot
+
+    var at = slot
+    while at > 0 and @is_out_of_order(at - 1) {
+      invariant 0 <= at <= slot and is_permutation(@front.order, old @front.order)
+
+      at -= 1
+      @front.swap(at)
+    }
+
+    if at < slot { (first, past) = (min(first, at), max(past, slot + 1)) }
+    slot += 1
+  }
+
+  @walk(first, past)
+  for left in max(first - 1, 0)..min(past, @front.order.size - 1) { @watch(left) }
+}
+
+// The edge in this slot is known to be left of the next, and any meeting of theirs is in the heap.
+inline fn Sweep.is_watched(self, slot: Size) -> Bool {
+  proved require slot + 1 < @front.order.size
+
+  track = @tracks[@front.order[slot]]
+  track.neighbor == @front.order[slot + 1] and @y < track.due
+}
+
+fn Sweep.is_out_of_order(self, slot: Size) -> Bool {
+  proved require slot + 1 < @front.order.size
+
+  not @is_watched(slot)
+    and @edges[@front.order[slot + 1]].is_left_of(@edges[@front.order[slot]], @y)
+}
+
+// Looks out for the edge in this slot passing the next. The first edges to cross are always
+// neighbors.
+fn Sweep.watch(edit self, slot: Size) {
+  proved require slot + 1 < @front.order.size
+
+  if @is_watched(slot) { return }
+
+  (left, right) = (@front.order[slot], @front.order[slot + 1])
+  meeting = @edges[left].meeting(@edges[right], @y)
+  @tracks[left].neighbor = right
+  @tracks[left].due = meeting else max_position
+  if meeting is some(y) { @meetings.push(Meeting { y, edge: left }, is_earlier) }
+}
+
+// Crosses the edges from slot `from` to before `to`, and notes which are borders now. A ring's
+// edges begin and end in pairs, so the ground beyond the slots that changed is inside what it was.
+fn Sweep.walk(edit self, from: Size, to: Size) {
+  proved require from <= to <= @front.order.size
+
+  var left = if from > 0 { @tracks[@front.order[from - 1]].inside } else { outside_all }
+  for slot in from..to {
+    edge = @front.order[slot]
+    var right = left
+    right[@edges[edge].ring.part] ^= @edges[edge].ring.bit
+    @tracks[edge].inside = right
+
+    crossing = crossing_between(left, right)
+    if crossing != @tracks[edge].crossing { @change(edge, crossing) }
+    left = right
   }
 }
 
-// The edges begin at or below y, and the first to begin is last in the list.
-spec fn are_waiting(edges: [Edge], y: Int) -> Bool {
-  every j, edge in edges {
-    y <= edge.since and every i in 0..j { edge.since <= edges[i].since }
-  }
-}
+// Ends the edge's present stretch, and begins another.
+fn Sweep.change(edit self, edge: Size, next: Crossing?) {
+  proved require edge < @edges.size and @edges[edge].spans(@y)
 
-spec fn are_active(edges: [Edge], y: Int, ring_count: Int) -> Bool {
-  every edge in edges { edge.ring < ring_count and edge.since <= y < edge.until }
-}
-
-// Returns the next y at which an edge begins or ends.
-fn next_vertex(waiting: [Edge], active: [Edge]) -> Position {
-  require not (waiting.is_empty() and active.is_empty())
-
-  claim every edge in active { result <= edge.until }
-  claim if waiting.last() is some(next) { result <= next.since }
-  claim waiting.last()?.since == result or any edge in active { result == edge.until }
-
-  var y = waiting.last()?.since else active[0].until
-  for edge in active { y = min(y, edge.until) }
-  y
-}
-
-// Sorts the edges from left to right just below `top`, and returns how far down towards `bottom`
-// that order holds. The first two edges to cross are always neighbors.
-fn order_band(edit edges: [Edge], top: Position, bottom: Position) -> Position {
-  proved require top < bottom and every edge in edges { spans(edge.line, top, bottom) }
-  claim top < result <= bottom and is_permutation(edges, old edges)
-
-  prove is_strict_weak_order(edges, (a, b) => is_left_of(a.line, b.line, top, bottom))
-  edges.sort_with((a, b) => is_left_of(a.line, b.line, top, bottom))
-  prove every edge in edges { spans(edge.line, top, bottom) }
-  prove every i in 1..edges.size { edges[i - 1].line.x_at(top) <= edges[i].line.x_at(top) }
-
-  var end = bottom
-  for i in 1..edges.size {
-    end = min(end, meeting(edges[i - 1].line, edges[i].line, top, bottom))
+  edit track = @tracks[edge]
+  if track.crossing is some(crossing) and track.since < @y {
+    @borders.push(Border { line: @edges[edge].line, from: track.since, to: @y, crossing })
   }
 
-  end
-}
-
-fn is_left_of(a: Line, b: Line, top: Position, bottom: Position) -> Bool {
-  require spans(a, top, bottom), spans(b, top, bottom)
-  claim never panics
-  claim result
-    == (a.x_at(top) < b.x_at(top)
-      or (a.x_at(top) == b.x_at(top) and a.x_at(bottom) < b.x_at(bottom)))
-
-  if is_wholly_left_of(b, a) { return false }
-  if is_wholly_left_of(a, b) { return true }
-
-  gap = b.x_at(top) - a.x_at(top)
-  if gap != 0 { gap > 0 } else { a.x_at(bottom) < b.x_at(bottom) }
-}
-
-// Returns the y at which `left` crosses `right`, or `bottom` if it doesn't. That's always below
-// `top`, so that the sweep moves on.
-fn meeting(left: Line, right: Line, top: Position, bottom: Position) -> Position {
-  require spans(left, top, bottom), spans(right, top, bottom)
-  proved require left.x_at(top) <= right.x_at(top)
-  claim top < result <= bottom
-
-  if is_wholly_left_of(left, right) { return bottom }
-
-  overshoot = left.x_at(bottom) - right.x_at(bottom)
-  if overshoot <= 0 { return bottom }
-
-  gap = right.x_at(top) - left.x_at(top)
-  top + max(1, Int(i128(bottom - top) * gap / (gap + overshoot)))
-}
-
-fn spans(line: Line, from: Position, to: Position) -> Bool {
-  line.top.y <= from < to <= line.bottom.y
-}
-
-fn is_wholly_left_of(line: Line, other: Line) -> Bool {
-  max(line.top.x, line.bottom.x) < min(other.top.x, other.bottom.x)
+  track.since = @y
+  track.crossing = next
 }

@@ -1,0 +1,59 @@
+// The edges that a sweep goes down, and where they lie beside each other.
+
+import ./frame { Position }
+import ./outline { Line }
+
+// One sweep takes up to this many parts, each with up to this many holes.
+pub const parts_per_sweep = 8
+
+type PartIndex = u8 where it < parts_per_sweep
+
+// Each of a part's rings has its own bit.
+pub data Ring { part: PartIndex, bit: u16 }
+
+// The stretch of one of a ring's lines from y = `from` to y = `to`.
+pub data Edge { line: Line, from: Position, to: Position, ring: Ring }
+  where line.top.y <= from < to <= line.bottom.y
+
+pub spec fn Edge.spans(self, y: Int) -> Bool { @from <= y <= @to }
+
+fn Edge.is_wholly_left_of(self, other: Edge) -> Bool {
+  max(@line.top.x, @line.bottom.x) < min(other.line.top.x, other.line.bottom.x)
+}
+
+// The edge is left of the other at y, or they part there and it goes to the left.
+pub inline fn Edge.is_left_of(self, other: Edge, y: Position) -> Bool {
+  proved require @spans(y) and other.spans(y)
+
+  if other.is_wholly_left_of(self) { return false }
+  if @is_wholly_left_of(other) { return true }
+
+  gap = other.line.x_at(y) - @line.x_at(y)
+  end = min(@to, other.to)
+  if gap != 0 { gap > 0 } else { @line.x_at(end) < other.line.x_at(end) }
+}
+
+// Orders edges that begin together from left to right. Where two parts share an edge, the later
+// part is usually on the right. Entering it before leaving the other drops the edge between them.
+pub inline fn Edge.rank(self) -> (Position, F64, Int) {
+  Line { top, bottom } = @line
+  (@line.x_at(@from), F64(bottom.x - top.x) / F64(bottom.y - top.y), -Int(@ring.part))
+}
+
+// Returns the y at which the edge has passed its right neighbor, if it does. That's always below
+// `y`, so that the sweep moves on.
+pub fn Edge.meeting(self, right: Edge, y: Position) -> Position? {
+  proved require @spans(y) and right.spans(y)
+  claim if result is some(later) { y < later }
+
+  end = min(@to, right.to)
+  if end == y or @is_wholly_left_of(right) { return none }
+
+  overshoot = @line.x_at(end) - right.line.x_at(end)
+  if overshoot <= 0 { return none }
+
+  // Rounding can leave two edges that nearly coincide the wrong way round.
+  gap = right.line.x_at(y) - @line.x_at(y)
+  if gap <= 0 { return y + 1 }
+  end - Int(i128(end - y) * overshoot / (gap + overshoot))
+}
