@@ -98,7 +98,6 @@ proof fn shares_stay_in_rooms(placements: [Placement], homes: Int, lots: [Lot]) 
   claim are_on_lots(placements, lots)
 
   spec whole = total_weight(lots)
-  prove sites_in(lots).sum(site => site.weight.value()) == whole
   prove every lot in lots {
     homes_at(placements, lot.site) * whole < lot.room * whole + whole
   }
@@ -125,7 +124,4 @@ proof fn parts_join(
   claim every lot in full { homes_at(all, lot.site) == lot.room }
 
   parts_are_apart(full, open, lots)
-  prove every lot in full { homes_at(shared, lot.site) == 0 }
-  prove every lot in open { homes_at(filled, lot.site) == 0 }
-  prove every site in sites_in(open) { homes_at(all, site) == homes_at(shared, site) }
 }

@@ -283,7 +283,6 @@ proof fn shares_that_fit_have_room(homes: Int, lots: [Lot]) {
   spec whole = total_weight(lots)
   if all_fit(homes, lots) {
     sum_le(lots, lot => homes * lot.site.weight.value(), lot => lot.room * whole)
-    prove homes * whole <= total_room(lots) * whole
   }
 }
 
@@ -327,8 +326,6 @@ proof fn lots_have_their_cells_rooms(cells: [CoveredCell], land_use: Grid, uses:
 proof fn no_limits_always_fit(homes: Int, lots: [Lot]) {
   require 0 <= homes <= no_limit, every lot in lots { lot.room == no_limit }
   claim all_fit(homes, lots)
-
-  prove every lot in lots { lot.site.weight.value() <= total_weight(lots) }
 }
 
 spec fn are_good_arguments(

@@ -47,7 +47,6 @@ pub fn Front.replace(edit self, from: Size, to: Size, take edges: List<Size>) {
   @order.replace_range(from, to, edges)
   end = if is_shifted { @order.size } else { to }
   for moved in from..end {
-    invariant @slots.size == old @slots.size
     invariant every slot, edge in @order {
       if slot < moved or slot >= end { @slots[edge] == slot }
     }

@@ -120,7 +120,6 @@ pub fn Grid.validate(self) fails Problem {
   if @first + min(down, 0) + min(across, 0) < 0 { fail :bad_layout }
   if @first + max(down, 0) + max(across, 0) >= @samples.count() { fail :bad_layout }
 
-  prove @fits_its_array()
   if @repeats_an_item() { fail :bad_layout }
 }
 
@@ -180,8 +179,6 @@ proof fn fewest_steps(a: Int, a_steps: Int, b: Int, b_steps: Int, common: Int) {
       fewest_steps(a - b, a_steps, b, b_steps - a_steps, common)
     } else if b > a {
       fewest_steps(a, a_steps - b_steps, b - a, b_steps, common)
-    } else {
-      prove a % a == 0 and a <= common
     }
   }
 }

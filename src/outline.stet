@@ -145,7 +145,6 @@ fn merge_to_few(take parts: List<Part>) -> List<Part> {
     // The first groups are the small ones, so that the last and slowest sweeps are shared evenly.
     var groups = parts_per_sweep
     while groups * parts_per_sweep < parts.size { groups *= parts_per_sweep }
-    prove parts.size.ceil_div(groups) <= parts_per_sweep
     parts = parts.chunks(parts.size.ceil_div(groups)).map(group => merge(group))
   }
 

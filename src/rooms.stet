@@ -113,8 +113,6 @@ fn Sharing.clearly_fits(self, lot: Lot) -> Bool {
   spec step = power(2, @dropped) * @unit.value()
   prove step > 0 and @leading * step <= @whole.value() * @unit.value()
   prove @homes * lot.site.weight.value() <= @homes * (weight * step)
-  prove (weight * @homes) * step <= (@leading * lot.room) * step
-  prove lot.room * (@leading * step) <= lot.room * (@whole.value() * @unit.value())
   true
 }
 

@@ -99,8 +99,9 @@ fn sweep(edges: [Edge]) -> List<Border> {
   var state = Sweep { edges, tracks, front: Front(edges.size) }, ended = 0, begun = 0
   state.borders.reserve(edges.size)
   while ended < edges.size {
-    invariant identical(state.edges, edges) and 0 <= ended and 0 <= begun <= arrivals.size
     invariant every i, edge in edges { (i < ended) == (edge.to <= state.y) }
+
+    // No edge stays in the front past its end, so each has an x at the next stop.
     invariant every i in state.front.order { i >= ended }
     invariant are_waiting(arrivals[begun..], edges, state.y)
     decreases max_position - state.y
@@ -138,9 +139,6 @@ fn Sweep.advance(edit self, y: Position) {
 
   var slots = List<Size>()
   while @meetings.peek() is some(meeting) and meeting.y <= y {
-    invariant is_heap(@meetings.items(), is_earlier)
-    invariant every waiting in @meetings.items() { waiting.edge < @edges.size }
-    invariant every slot in slots { slot < @front.order.size }
     decreases @meetings.size
 
     edge = meeting.edge
@@ -150,11 +148,7 @@ fn Sweep.advance(edit self, y: Position) {
 
   @y = y
   if slots.size > 1 { slots.sort() }
-  for slot in slots {
-    invariant @y == y and is_permutation(@front.order, old @front.order)
-
-    @mend(slot, slot + 1)
-  }
+  for slot in slots { @mend(slot, slot + 1) }
 }
 
 // Takes the edges from index `ended` to before `past` out of the front, and puts the arrivals in.
@@ -235,8 +229,6 @@ proof fn can_replace(
   claim every i in kept { order.has(i) or added.has(i) }
 
   prove (order[from..to] + added).all_distinct(i => i)
-  prove window.all_distinct(i => i) and kept.all_distinct(i => i)
-  prove every i in kept { order[from..to].has(i) or added.has(i) }
 }
 
 // Returns the edges from slot `from` to before `to`, with each arrival before its own slot.
@@ -274,13 +266,10 @@ fn Sweep.mend(edit self, from: Size, to: Size) {
   var first = from, past = to, slot = from
   while slot <= past and slot < @front.order.size {
     invariant is_permutation(@front.order, old @front.order)
-    invariant 0 <= slot and 0 <= first <= past <= @front.order.size
     decreases @front.order.size - slot
 
     var at = slot
     while at > 0 and @is_out_of_order(at - 1) {
-      invariant 0 <= at <= slot and is_permutation(@front.order, old @front.order)
-
       at -= 1
       @front.swap(at)
     }

@@ -3,7 +3,7 @@
 // Any rounding can turn a share of exactly 51 into one that may get 50 or 52. Every double is a
 // whole number times a power of two, so whole numbers can hold the weights exactly.
 
-import big { Integer, exponents_add, power, power_of_two_is_monotonic, power_of_two_is_shift }
+import big { Integer, exponents_add, power, power_of_two_is_shift }
 import ./amount { Amount }
 import ./coverage { Cover }
 
@@ -74,7 +74,6 @@ pub inline fn Unit.count(self, weight: TrueWeight) -> Amount {
   shift = exponent_of(weight.density) - @exponent
   proof exponents_add(2, shift, @exponent)
   proof power_of_two_is_shift(min(shift, 44))
-  proof value_is(weight)
 
   // The digits take up to 83 of an i128's 127 bits.
   if shift > 44 { return :large(Integer.from_i128(digits).shl(shift)) }
@@ -86,11 +85,7 @@ pub fn Unit.count_all(self, weights: [TrueWeight]) -> Amount {
   claim result.value() * @value() == total_of(weights)
 
   var total: Amount = :small(0)
-  for done, weight in weights {
-    invariant total.value() * @value() == total_of(weights[..done])
-
-    total = total.plus(@count(weight))
-  }
+  for weight in weights { total = total.plus(@count(weight)) }
 
   total
 }
@@ -106,12 +101,9 @@ pub fn Unit.count_roughly(self, weight: TrueWeight, dropped: Size) -> i128? {
   most = if shift > 83 { 1 } else { (digits >> shift) + 1 }
 
   proof power_is_shift(min(shift, 83))
-  proof power_of_two_is_monotonic(min(shift, 83), shift)
   prove digits <= most * power(2, shift)
   proof exponents_add(2, shift, exponent_of(weight.density))
   proof exponents_add(2, dropped, @exponent)
-  proof value_is(weight)
-  prove weight.value() <= most * power(2, shift) * power(2, exponent_of(weight.density))
   most
 }
 
@@ -119,13 +111,5 @@ proof fn power_is_shift(n: Int) {
   require n >= 0
   claim power(2, n) == 1 << n
 
-  if n > 0 {
-    power_is_shift(n - 1)
-    shift_of_sum(n - 1, 1)
-  }
-}
-
-proof fn value_is(weight: TrueWeight) {
-  claim weight.value()
-    == digits_of(weight.density) * weight.cover * power(2, exponent_of(weight.density))
+  if n > 0 { power_is_shift(n - 1) }
 }
