@@ -55,7 +55,7 @@ spec fn suitable_area(cells: [CoveredCell], land_use: Grid, uses: [LandUse]) -> 
 spec fn cell_sites(cell: CoveredCell, land_use: Grid, uses: [LandUse]) -> [Site] {
   code = land_use.value(cell.row, cell.column) else return []
   use = uses.first_where(use => F64(use.code) == code and use.weight > 0.0) else return []
-  if use.weight == F64.infinity() { return [] }
+  if use.weight == F64.infinity() { return [] }  // Such a land use is refused.
   weight = TrueWeight { density: use.weight, cover: cell.cover }
   [Site { row: cell.row, column: cell.column, weight }]
 }

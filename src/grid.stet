@@ -137,9 +137,11 @@ fn Grid.repeats_an_item(self) -> Bool {
 
   if rows == 1 or columns == 1 { return false }
 
-  // These are the fewest rows and columns that move by the same number of items.
+  // Both strides stay inside the array, so neither is too large to negate.
   prove @is_in_array(0, 0) and @is_in_array(1, 0) and @is_in_array(0, 1)
   (down, across) = (@row_stride.abs(), @column_stride.abs())
+
+  // Find the fewest rows and columns that move by the same number of items.
   common = down.gcd(across)
   (rows_apart, columns_apart) = (across / common, down / common)
   prove rows_apart * down == columns_apart * across

@@ -198,7 +198,8 @@ fn Sweep.exchange(edit self, ended: Size, past: Size, edit arrivals: [Arrival]) 
     (from, to) = (min(from, arrival.slot), max(to, arrival.slot))
   }
 
-  if from > to { return }
+  if from > to { return }  // No edge begins or ends here.
+
   if arrivals.size > 1 {
     arrivals.sort_by(arrival => (arrival.slot, @edges[arrival.edge].rank()))
   }
@@ -212,6 +213,7 @@ fn Sweep.exchange(edit self, ended: Size, past: Size, edit arrivals: [Arrival]) 
   @mend(from, end)
 }
 
+// No edge gets into the front twice.
 proof fn can_replace(
   order: [Size],
   from: Size,

@@ -13,7 +13,7 @@ test "the size of the weights doesn't matter" {
 
 expect Scale.up_to(1e300).whole(1e-300) == 1
 
-// The claims about percentiles and shares take the whole weights as given.
+// The claims about percentiles take the whole weights as given.
 test "a weight's ratio to the largest is kept to 15 places, at any size" (seed: u64) {
   var rng = random.new(seed)
   largest = (1.0 + rng.float()).ldexp(rng.below(2097) - 1074)
