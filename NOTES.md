@@ -6,33 +6,29 @@ None.
 ## Rules that must always hold
 1. A district's homes are whole numbers that add up exactly to its total.
 2. No home lands on water, on another excluded cell, or on a cell that its district doesn't reach.
-3. A district with no suitable cell is reported, and one that has a suitable cell never is.
-4. A missing value is never counted as zero, or as any other number.
-5. A cell counts for as much of it as the zone covers, and holes don't count.
-6. A percentile is a value from the zone, with the asked share of the weight at or below it.
-7. Bad shapes, grids and numbers get an error. They never crash the job, or cause a read outside its arrays.
-8. A district's counts for the bands, missing and off the grid are whole numbers that add up exactly to the homes given.
-9. Each of those counts is less than 1 from its share, so a band in which no home stands gets none.
-10. A missing value never adds to a band's share, or to a statistic.
-11. Placements that the library made for a district and a frame are never refused as bad for them.
-12. No cell gets more homes than its room.
-13. If no cell's share is above its room, the placements are the same as without ceilings, whatever the weights.
-14. A district with more homes than its suitable cells have room for is refused with `too_little_room`, which gives the room that it has.
-15. No accepted grid reads one item for two of its cells.
-16. Each cell's homes are less than 1 from its true share, so a share that's a whole number is met exactly. Under ceilings, that's its last share.
+3. A district with no suitable cell is reported, even if it has no homes. One that has a suitable cell never is.
+4. Each cell's homes are less than 1 from its share, so a share that's a whole number is met exactly. Shares are exact for any number of homes, by the fractions in billionths and the weights as the `double`s that were given. Under ceilings, it's the cell's last share that counts.
+5. No cell gets more homes than its room. A district with more homes than its suitable cells have room for is refused with `too_little_room`, which gives the room that it has.
+6. If no cell's share is above its room, the placements are the same as without ceilings, whatever the weights.
+7. Placements that the library made for a district and a frame are never refused as bad for them.
+8. A district's counts for the bands, missing and off the grid are whole numbers that add up exactly to the homes given. Each is less than 1 from its share, so a band in which no home stands gets none.
+9. A missing value is never counted as zero or as any other number, so it adds to no band's share and to no statistic.
+10. A cell counts for as much of it as the zone covers, and holes don't count.
+11. A percentile is the smallest of the zone's values that has at least the asked share of the weight at or below it. It's never interpolated.
+12. No accepted grid reads one item for two cells of its frame, whichever cells the zone covers. Such a grid is a `bad_layout`.
+13. Bad shapes, grids and numbers get an error. They never crash the job, or cause a read outside its arrays.
 
 ## Other rules
 - The job lists the land-use codes that can hold homes, each with a weight. Every other code is excluded.
 - If part of a district is off the grid, or its land use is missing, all of its homes go to the cells that are known to be suitable. The unknown area is reported.
 - Any cover of 10⁻⁸ of a cell or more counts. So a district that's all water, but whose border strays 1 mm onto a hectare of houses, puts all its homes there and isn't reported. Only a tiny `suitable` area shows it.
 - A summary weighs each cell by its covered fraction, times a second grid if the job passes one.
-- A percentile is the smallest value with at least that share of the weight at or below it. It's never interpolated.
 - Points are rounded to a billionth of a cell, and so are fractions. A cover below 10⁻⁸ of a cell (1 cm² of a hectare) counts as none, so a cell that a zone only touches isn't in it.
 - A point that's on a cell's wall to within the rounding of a `double` (3 nanometers in UTM) is put exactly on it. Slanted edges aren't mended like that, so with cells of a few centimeters in UTM, two rings that follow one line by different points can leave a sliver that counts.
 - `off_grid` is exactly 0 if no ring leaves the frame. A spike that leaves it, and encloses nothing, can give about 10⁻⁸.
 - A frame has 1 to 10⁹ rows and columns, and a point has to be within 10⁹ cells of its origin.
 - A ring that crosses itself encloses the ground that it goes round an odd number of times. One with fewer than three points encloses nothing.
-- A grid is a `bad_layout` if any two cells of its frame would read the same item, whichever cells the zone covers. Rows may interleave without meeting, and a single row or column may have any stride in that direction.
+- A grid's rows may interleave without meeting, and a single row or column may have any stride in that direction.
 - For a `float` grid, `nodata` is rounded to a float before it's compared.
 - A grid of weights has exactly the same frame as the values. A weight is taken to be spread evenly over its cell, so a border cell's homes count towards each zone by its fraction.
 - A summary refuses an infinite value, or a negative or infinite weight, if it's in a cell of the zone that isn't missing. An infinite land use is just a code that isn't listed.
@@ -40,10 +36,9 @@ None.
 - A total that's too small for a `double` is 0, and the zone still gets its mean.
 - A zone with no cell that counts has no statistics, and not a total of 0.
 - Percentages are rounded to six decimal places, so 200/3 of three equal cells gives the third. 0 gives the minimum, and 100 the maximum. A share that's short by no more than 10⁻¹² counts as reached, so that the rounding of weights doesn't decide a tie. The rounding of fractions still can: a zone that covers 1/3, 1/3 and 2/3 of cells with 50, 50 and 70 has a median of 70.
-- A cell's share of the homes goes by its covered fraction times its land use's weight. Shares are exact, by the fractions in billionths and the weights as the `double`s that were given, for any number of homes.
+- A cell's share of the homes goes by its covered fraction times its land use's weight.
 - Roundings are spread over the map, and don't go to the largest remainders. So a home can go to a far lighter cell, and pass over the heavy ones: on cells that weigh 1, 0.001 and 1, a district's only home goes to the middle one. The same input always gives the same homes.
-- Weights such as 0.1 and 0.3 aren't exactly 1 to 3 as `double`s. So that this doesn't tip a rounding, their shares are rounded as those of 1 and 3 would be, as far as rule 16 allows. A ceiling that such a share is meant to reach then changes no cell's homes, though it may change the placements' order.
-- A district with no suitable cell is reported even if it has no homes.
+- Weights such as 0.1 and 0.3 aren't exactly 1 to 3 as `double`s. So that this doesn't tip a rounding, their shares are rounded as those of 1 and 3 would be, as far as rule 4 allows. A ceiling that such a share is meant to reach then changes no cell's homes, though it may change the placements' order.
 - A land-use code may be listed only once.
 
 ### Ceilings
