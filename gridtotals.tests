@@ -6,7 +6,7 @@ import ./src/exposure { count_by_band }
 import ./src/frame { Point }
 import ./src/grid { Grid }
 import ./src/problem { Areas, Cell, PointIndex }
-import ./src/shapes { box, grid_of, unit_frame }
+import ./src/shapes { box, grid_of, hectare_frame, unit_frame }
 import ./src/summary { summarize }
 
 const size = 4
@@ -37,6 +37,24 @@ fn add_up(term: fn(Int) -> F64) -> F64 {
   var total = 0.0
   for i in 0..size * size { total += term(i) }
   total
+}
+
+test "a district's homes are spread under a ceiling, and then counted by noise band" {
+  district = [Polygon { outer: box(0.0, 0.0, 300.0, 100.0), holes: [] }]
+  codes = [1.0, 2.0, 1.0]
+  land_use = Grid { ..grid_of(3, codes), frame: hectare_frame(3) }
+  uses = [LandUse { code: 1, weight: 1.0 }, LandUse { code: 2, weight: 4.0, ceiling: 50 }]
+  placements = distribute(district, 120, land_use, uses).placements
+  expect placements.map(at => (at.column, at.homes)) == [(0, 35), (2, 35), (1, 50)]
+
+  levels = [50.0, 54.0, 56.0, 64.0, 66.0, F64.nan()]
+  noise = Grid { ..grid_of(6, levels), frame: Frame { ..hectare_frame(6), step_x: 50.0 } }
+  found = count_by_band(district, placements, land_use.frame, noise, [55.0, 65.0], [50.0])
+  expect found.bands == [35, 50, 18] and found.missing == 17 and found.off_grid == 0
+
+  stats = found.statistics else panic("some homes have a value")
+  expect stats.mean.to_fixed(4) == "58.2927" and stats.energy_mean.to_fixed(4) == "61.6119"
+  expect stats.percentiles == [56.0]
 }
 
 test "a summary agrees with plain sums over the coverage" (seed: u64) {

@@ -1,6 +1,6 @@
 import random
 import ./frame { Point, max_cells }
-import ./shapes { box, ring, unit_frame }
+import ./shapes { box, hectare_frame, ring, unit_frame }
 
 // Returns each cell's cover, row by row.
 fn covers(frame: Frame, zone: [Polygon]) -> List<Int> {
@@ -33,6 +33,16 @@ test "a hole isn't covered, but an island in it is" {
   land = Polygon { outer: box(0.0, 0.0, 4.0, 1.0), holes: [box(0.5, 0.0, 3.0, 1.0)] }
   island = Polygon { outer: box(2.25, 0.25, 2.75, 0.75), holes: [] }
   expect percents(unit_frame(4, 1), [land, island]) == [50.0, 0.0, 25.0, 100.0]
+}
+
+test "a ring encloses the ground that it goes round an odd number of times" {
+  frame = hectare_frame(3)
+  once = box(0.0, 0.0, 100.0, 100.0)
+  (twice, thrice) = (once + once, once + once + once)
+  expect covers(frame, [Polygon { outer: twice, holes: [] }]) == [0, 0, 0]
+  expect covers(frame, [Polygon { outer: thrice, holes: [] }]) == [whole_cell, 0, 0]
+  expect covers(frame, [Polygon { outer: box(0.0, 0.0, 300.0, 100.0), holes: [twice] }])
+    == List.filled(3, whole_cell)
 }
 
 test "row 0 is the northernmost if step_y is negative" {

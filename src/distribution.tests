@@ -1,5 +1,5 @@
 import ./frame { Frame, Index, Point }
-import ./shapes { box, grid_of }
+import ./shapes { box, grid_of, hectare_frame }
 
 const water = 0.0
 const houses = 1.0
@@ -100,12 +100,16 @@ fn zoning(for_houses: Int? = none, for_flats: Int? = 50) -> List<LandUse> {
   ]
 }
 
-// Distributes homes over three hectares, from x = 0 to `right`.
-fn over_hectares(homes: Int, codes: [F64], listed: [LandUse], right: F64 = 300.0) -> Distribution {
-  origin = Point { x: 0.0, y: 100.0 }
-  frame = Frame { origin, step_x: 100.0, step_y: -100.0, columns: 3, rows: 1 }
-  district = [Polygon { outer: box(0.0, 100.0, right, 0.0), holes: [] }]
-  distribute(district, homes, Grid { ..grid_of(3, codes), frame }, listed)
+// Distributes homes over a row of hectares, from x = `left` to `right`.
+fn over_hectares(
+  homes: Int,
+  codes: [F64],
+  listed: [LandUse],
+  right: F64 = 300.0,
+  left: F64 = 0.0,
+) -> Distribution {
+  land_use = Grid { ..grid_of(codes.size, codes), frame: hectare_frame(codes.size) }
+  distribute([Polygon { outer: box(left, 100.0, right, 0.0), holes: [] }], homes, land_use, listed)
 }
 
 fn Distribution.in_row(self) -> List<Int> {
@@ -246,4 +250,23 @@ test "a share that's truly above its room is passed on, however little" {
   limited = [free[0], LandUse { ..free[1], ceiling: 51 }]
   expect over_hectares(102, [houses, houses, flats], free).in_row() == [25, 26, 51]
   expect over_hectares(102, [houses, houses, flats], limited).in_row() == [26, 25, 51]
+}
+
+test "two districts that share a cell each have their own room in it" {
+  (codes, listed) = ([flats, houses, houses], zoning(for_flats: 25))
+  (left, right) = each((0.0, 50.0), (50.0, 100.0))
+  expect over_hectares(13, codes, listed, right, left).in_row() == [13, 0, 0]
+  expect over_hectares(26, codes, listed, right: 100.0) fails :too_little_room(25)
+}
+
+test "a home can go to a far lighter cell, and pass over the heavy ones" {
+  (codes, listed) = ([houses, flats, houses], weighted(1.0, 0.001))
+  expect over_hectares(1, codes, listed).in_row() == [0, 1, 0]
+  expect over_hectares(2, codes, listed).in_row() == [1, 0, 1]
+}
+
+test "an infinite land use is a code that isn't listed, and isn't missing" {
+  found = over_hectares(10, [F64.infinity(), houses, -F64.infinity()], uses)
+  expect found.in_row() == [0, 10, 0]
+  expect found.areas == Areas { known: 3.0, missing: 0.0, off_grid: 0.0 } and found.suitable == 1.0
 }

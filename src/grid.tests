@@ -1,4 +1,6 @@
-import ./shapes { grid_of, unit_frame }
+import ./outline { Polygon }
+import ./shapes { box, grid_of, hectare_frame, unit_frame }
+import ./summary { summarize }
 
 const numbers: List<F64> = List.filled_by(12, i => F64(i))
 
@@ -44,6 +46,19 @@ test "a huge stride doesn't wrap around" {
 
 test "a single row needs no row stride" {
   Grid { ..grid_of(12, numbers), row_stride: 0 }.validate()
+}
+
+test "a grid that was made in one step can be given another layout" {
+  items: [i16; 6] = [1, 2, 3, 10, 20, 30]
+  made = int16_grid(hectare_frame(3, 2), items, F64.nan())
+  (grid, total) = each(
+    (made, 6.0),
+    (Grid { ..made, first: 3, row_stride: -3 }, 60.0),
+    (Grid { ..made, row_stride: 1, column_stride: 2 }, 24.0),
+  )
+
+  first_row = [Polygon { outer: box(0.0, 0.0, 300.0, 100.0), holes: [] }]
+  expect summarize(first_row, grid, none, []).statistics?.total == total
 }
 
 fn pair(samples: Samples, nodata: F64?) -> (F64?, F64?) {

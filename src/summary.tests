@@ -1,5 +1,6 @@
 import random
-import ./shapes { box, grid_of, unit_frame }
+import ./frame { Frame, Point }
+import ./shapes { box, grid_of, hectare_frame, ring, unit_frame }
 
 // Summarizes a row of cells from x = 0 to `right`. -1 marks a missing value or weight.
 fn summary_of_row(right: F64, values: [F64], weights: [F64]? = none) -> Summary {
@@ -78,6 +79,16 @@ test "numbers that have no total are refused, but only inside the zone" {
   expect summary_of_row(1.0, [1.0, F64.infinity()], [1.0, -2.0]).statistics?.total == 1.0
 }
 
+test "an infinite value is missing if its weight is, and is refused if its weight is 0" {
+  values = [50.0, F64.infinity(), 70.0]
+  summary = summary_of_row(3.0, values, [1.0, F64.nan(), 1.0])
+  expect summary.statistics?.mean == 60.0
+  expect summary.areas == Areas { known: 2.0, missing: 1.0, off_grid: 0.0 }
+
+  second = Cell { row: 0, column: 1 }
+  expect summary_of_row(3.0, values, [1.0, 0.0, 1.0]) fails :infinite_value(second)
+}
+
 test "both grids are validated, and have to line up" {
   numbers = [1.0, 2.0]
   good = grid_of(2, numbers)
@@ -124,6 +135,25 @@ test "the median is the lower value when exactly half of the weight is at or bel
   (values, weights) = ([50.0, 55.0, 70.0], [1.0 / 3.0, 1.0 / 3.0, 2.0 / 3.0])
   summary = summarize(zone, grid_of(3, values), grid_of(3, weights), [50.0])
   expect summary.statistics?.percentiles == [55.0]
+}
+
+test "a percentage is rounded to six places" {
+  values = [50.0, 60.0, 70.0]
+  grid = Grid { ..grid_of(3, values), frame: hectare_frame(3) }
+  zone = [Polygon { outer: box(0.0, 0.0, 300.0, 100.0), holes: [] }]
+  summary = summarize(zone, grid, none, [200.0 / 3.0, 66.666_666])
+  expect summary.statistics?.percentiles == [70.0, 60.0]
+}
+
+// The zone covers 1/3, 1/3 and 2/3 of the cells. In billionths, the last is more than half of it.
+test "the rounding of fractions can decide a percentile's tie" {
+  values = [50.0, 50.0, 70.0]
+  origin = Point { x: 0.0, y: 30.0 }
+  frame = Frame { origin, step_x: 30.0, step_y: -30.0, columns: 3, rows: 1 }
+  outer = ring([(0.0, 0.0), (90.0, 0.0), (90.0, 20.0), (60.0, 20.0), (60.0, 10.0), (0.0, 10.0)])
+  zone = [Polygon { outer, holes: [] }]
+  summary = summarize(zone, Grid { ..grid_of(3, values), frame }, none, [50.0])
+  expect summary.statistics?.percentiles == [70.0]
 }
 
 // A few homes in each cell make many shares that are reached exactly. The claims can't see those,
