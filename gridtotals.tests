@@ -1,10 +1,11 @@
 // Tests the exports together, on generated input.
 
 import random
-import ./src/distribution { LandUse, Placement, distribute }
+import ./src/distribution { Placement, distribute }
 import ./src/exposure { count_by_band }
 import ./src/frame { Point }
 import ./src/grid { Grid }
+import ./src/land_uses { LandUse }
 import ./src/problem { Areas, Cell, PointIndex }
 import ./src/shapes { box, grid_of, hectare_frame, unit_frame }
 import ./src/summary { summarize }

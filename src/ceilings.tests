@@ -3,8 +3,9 @@
 import big { Integer }
 import random
 import ../gridtotals { cover }
-import ./distribution { LandUse, distribute }
+import ./distribution { distribute }
 import ./frame { Point }
+import ./land_uses { LandUse }
 import ./outline { Polygon }
 import ./shapes { box, grid_of, unit_frame }
 

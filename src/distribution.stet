@@ -7,17 +7,16 @@ import ./coverage {
 }
 import ./frame { Index, max_cells }
 import ./grid { Grid, is_fault_of_grid }
+import ./land_uses {
+  LandUse, LandUseIndex, are_good_uses, has_good_numbers, have_no_ceiling, is_bad_use,
+}
 import ./outline { Polygon, is_in_reach }
 import ./plots { are_good_placements, cells_are_in_runs }
 import ./problem { Areas, Problem }
 import ./rooms { Lot, Room, all_fit, no_limit, room_of, total_room, total_weight }
 import ./split { is_near_share, split }
 import ./true_weight { TrueWeight }
-
-// A land-use code, and how densely homes stand on it compared with the others. A weight of 0
-// excludes it, as does leaving it out of the list. `ceiling` is the most homes on one whole cell of
-// it, and is at least 1. Without one there's no limit.
-pub data LandUse { code: i32, weight: F64, ceiling: Int? = none }
+import ./z_order { z_order }
 
 pub data Placement { row: Int, column: Int, homes: Int }
 
@@ -85,10 +84,6 @@ spec fn has_room_for(homes: Int, cell: CoveredCell, land_use: Grid, uses: [LandU
       homes <= ceiling and homes * whole_cell <= ceiling * cell.cover + whole_cell / 2
     }
   }
-}
-
-spec fn have_no_ceiling(uses: [LandUse]) -> Bool {
-  every use in uses { use.ceiling is none }
 }
 
 pub spec fn homes_at(placements: [Placement], site: Site) -> Int {
@@ -207,11 +202,11 @@ export fn distribute(
   claim terminates
 
   if homes < 0 { fail :negative_homes }
-  densities = to_densities(uses)
+  listed = LandUseIndex(uses)
   land_use.validate()
 
   found = footprint(land_use.frame, district)
-  Search { sites, rooms, known, missing, suitable } = find_sites(found.runs, land_use, densities)
+  Search { sites, rooms, known, missing, suitable } = find_sites(found.runs, land_use, listed)
   areas = Areas { known: in_cells(known), missing: in_cells(missing), off_grid: found.off_grid }
   proof sites_are_the_suitable_cells(cells_of(found.runs), land_use, uses)
   if sites.is_empty() { fail :no_suitable_cell(areas) }
@@ -223,7 +218,7 @@ export fn distribute(
   proof lots_are_the_sites(cells_of(found.runs), land_use, uses)
   proof lots_have_their_cells_rooms(cells_of(found.runs), land_use, uses)
 
-  placements = if not densities.has_ceilings {
+  placements = if not listed.has_ceilings {
     proof no_limits_always_fit(homes, lots)
     place(homes, sites)
   } else {
@@ -355,61 +350,6 @@ spec fn is_fault_of_arguments(
   }
 }
 
-spec fn are_good_uses(uses: [LandUse]) -> Bool {
-  uses.all(use => has_good_numbers(use)) and uses.all_distinct(use => use.code)
-}
-
-spec fn has_good_numbers(use: LandUse) -> Bool {
-  0.0 <= use.weight < F64.infinity()
-    and if use.ceiling is some(ceiling) { ceiling >= 1 } else { true }
-}
-
-spec fn is_bad_use(uses: [LandUse], index: Int) -> Bool {
-  use = uses.get(index) else return false
-  not has_good_numbers(use) or any i in 0..index { uses[i].code == use.code }
-}
-
-// The land uses, and their indexes by code, since a job may list one for each of its parcels.
-type Densities { uses: [LandUse], by_code: Map<Int, Int>, has_ceilings: Bool }
-
-spec fn Densities.is_valid(self) -> Bool {
-  are_good_uses(@uses) and is_index_of(@by_code, @uses) and @has_ceilings != have_no_ceiling(@uses)
-}
-
-spec fn is_index_of(by_code: Map<Int, Int>, uses: [LandUse]) -> Bool {
-  (every index, use in uses { by_code.get(Int(use.code)) == index }) and every code, _ in by_code {
-    any use in uses { use.code == code }
-  }
-}
-
-fn to_densities(uses: [LandUse]) -> Densities fails Problem {
-  claim succeeds == are_good_uses(uses)
-  claim if succeeds { result.is_valid() and identical(result.uses, uses) }
-  claim if fails problem { problem is :bad_land_use(index) and is_bad_use(uses, index) }
-
-  var by_code = Map<Int, Int>()
-  for index, use in uses {
-    invariant are_good_uses(uses[..index]) and is_index_of(by_code, uses[..index])
-
-    if not (use.weight.is_finite() and use.weight >= 0.0) { fail :bad_land_use(index) }
-    if use.ceiling is some(ceiling) and ceiling < 1 { fail :bad_land_use(index) }
-    if by_code.has(Int(use.code)) { fail :bad_land_use(index) }
-    by_code[Int(use.code)] = index
-  }
-
-  Densities { uses, by_code, has_ceilings: uses.any(use => use.ceiling is not none) }
-}
-
-// Returns none unless the code is listed with a weight above 0.
-fn Densities.get(self, code: F64) -> LandUse? {
-  proved require @is_valid()
-  claim identical(result, @uses.first_where(use => F64(use.code) == code and use.weight > 0.0))
-
-  whole = try code.to_int(-(1 << 31), (1 << 31) - 1)
-  use = @uses[try @by_code.get(whole)]
-  if F64(whole) == code and use.weight > 0.0 { use } else { none }
-}
-
 // A suitable cell.
 pub data Site { row: Index, column: Index, weight: TrueWeight }
 
@@ -436,9 +376,9 @@ spec fn Search.fits_in(self, cell_count: Int) -> Bool {
   0 <= @suitable <= @known and 0 <= @missing and @known + @missing <= cell_count * whole_cell
 }
 
-fn find_sites(runs: [Run], land_use: Grid, densities: Densities) -> Search {
-  spec uses = densities.uses
-  proved require densities.is_valid()
+fn find_sites(runs: [Run], land_use: Grid, listed: LandUseIndex) -> Search {
+  spec uses = listed.uses
+  proved require listed.is_valid()
   proved require land_use.is_valid()
     and are_inside(runs, land_use.frame.rows, land_use.frame.columns)
   claim result.is_of(cells_of(runs), land_use, uses)
@@ -452,15 +392,15 @@ fn find_sites(runs: [Run], land_use: Grid, densities: Densities) -> Search {
       invariant search.is_of(cells_of(runs[..done]) + cells_before(run, column), land_use, uses)
       invariant search.fits_in(done * max_cells + column)
 
-      search.visit(run, column, land_use, densities)
+      search.visit(run, column, land_use, listed)
     }
   }
 
   search
 }
 
-inline fn Search.visit(edit self, run: Run, column: Index, land_use: Grid, densities: Densities) {
-  proved require densities.is_valid()
+inline fn Search.visit(edit self, run: Run, column: Index, land_use: Grid, listed: LandUseIndex) {
+  proved require listed.is_valid()
   proved require land_use.is_valid() and land_use.frame.has_cell(run.row, column)
 
   code = land_use.get(run.row, column) else {
@@ -469,11 +409,11 @@ inline fn Search.visit(edit self, run: Run, column: Index, land_use: Grid, densi
   }
 
   @known += run.cover
-  use = densities.get(code) else return
+  use = listed.get(code) else return
   @suitable += run.cover
   weight = TrueWeight { density: use.weight, cover: run.cover }
   @sites.push(Site { row: run.row, column, weight })
-  if densities.has_ceilings { @rooms.push(room_of(use.ceiling, run.cover)) }
+  if listed.has_ceilings { @rooms.push(room_of(use.ceiling, run.cover)) }
 }
 
 pub fn place(homes: Int, take sites: List<Site>) -> List<Placement> fails Problem {
@@ -532,17 +472,4 @@ pub fn to_placements(sites: [Site], shares: [Int]) -> List<Placement> {
   }
 
   placements
-}
-
-// In this order, each aligned block of 2 by 2 cells, 4 by 4 and so on comes all together, so it
-// gets its exact share to within a home. Row by row, sparse homes would line up in stripes.
-fn z_order(row: Index, column: Index) -> Int { (spread_bits(row) << 1) | spread_bits(column) }
-
-// Moves bit n of a row or a column to bit 2n.
-fn spread_bits(index: Index) -> Int {
-  var bits = (index | (index << 16)) & 0x0000_ffff_0000_ffff
-  bits = (bits | (bits << 8)) & 0x00ff_00ff_00ff_00ff
-  bits = (bits | (bits << 4)) & 0x0f0f_0f0f_0f0f_0f0f
-  bits = (bits | (bits << 2)) & 0x3333_3333_3333_3333
-  (bits | (bits << 1)) & 0x5555_5555_5555_5555
 }

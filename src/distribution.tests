@@ -1,4 +1,4 @@
-import ./frame { Frame, Index, Point }
+import ./frame { Frame, Point }
 import ./shapes { box, grid_of, hectare_frame }
 
 const water = 0.0
@@ -78,15 +78,6 @@ test "sparse homes are spread over the whole district" {
   district = [Polygon { outer: box(0.0, 0.0, 16.0, 16.0), holes: [] }]
   placements = distribute(district, 16, grid_of(16, codes), uses).placements
   expect Set.of(placements.map(placement => (placement.row / 4, placement.column / 4))).size == 16
-}
-
-test "the z order interleaves the bits" (row: Index, column: Index) {
-  var expected = 0
-  for bit in reverse 0..30 {
-    expected = expected * 4 + (row >> bit) % 2 * 2 + (column >> bit) % 2
-  }
-
-  expect z_order(row, column) == expected
 }
 
 const terraces = 3.0

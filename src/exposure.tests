@@ -1,7 +1,8 @@
 import random
-import ./distribution { LandUse, distribute }
+import ./distribution { distribute }
 import ./frame { Point }
 import ./grid { Samples }
+import ./land_uses { LandUse }
 import ./problem { Cell, PointIndex }
 import ./shapes { box, grid_of }
 
