@@ -1,11 +1,12 @@
 // Tests the exports together, on generated input.
 
 import random
-import ./src/distribution { Placement, distribute }
+import ./src/distribution { distribute }
 import ./src/exposure { count_by_band }
 import ./src/frame { Point }
 import ./src/grid { Grid }
 import ./src/land_uses { LandUse }
+import ./src/placement { Placement }
 import ./src/problem { Areas, Cell, PointIndex }
 import ./src/shapes { box, grid_of, hectare_frame, unit_frame }
 import ./src/summary { summarize }

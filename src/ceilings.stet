@@ -1,8 +1,9 @@
 // Places a district's homes when some of its cells have a ceiling.
 
-import ./distribution { Placement, Site, are_fair, homes_at, place, to_placements }
+import ./placement { Placement, are_fair, homes_at, place, to_placements }
 import ./problem { Problem }
 import ./rooms { Filling, Lot, all_fit, fill, last_round, total_room, total_weight }
+import ./site { Site }
 
 pub spec fn sites_in(lots: [Lot]) -> [Site] { lots.map(lot => lot.site) }
 

@@ -11,14 +11,12 @@ import ./land_uses {
   LandUse, LandUseIndex, are_good_uses, has_good_numbers, have_no_ceiling, is_bad_use,
 }
 import ./outline { Polygon, is_in_reach }
+import ./placement { Placement, are_fair, place }
 import ./plots { are_good_placements, cells_are_in_runs }
 import ./problem { Areas, Problem }
 import ./rooms { Lot, Room, all_fit, no_limit, room_of, total_room, total_weight }
-import ./split { is_near_share, split }
+import ./site { Site }
 import ./true_weight { TrueWeight }
-import ./z_order { z_order }
-
-pub data Placement { row: Int, column: Int, homes: Int }
 
 // There's a placement for each cell that gets at least one home, in no useful order. `suitable` is
 // the part of the known area on which homes can stand.
@@ -83,18 +81,6 @@ spec fn has_room_for(homes: Int, cell: CoveredCell, land_use: Grid, uses: [LandU
     if land_use.value(cell.row, cell.column) == F64(use.code) and use.ceiling is some(ceiling) {
       homes <= ceiling and homes * whole_cell <= ceiling * cell.cover + whole_cell / 2
     }
-  }
-}
-
-pub spec fn homes_at(placements: [Placement], site: Site) -> Int {
-  placements.sum(at => if at.row == site.row and at.column == site.column { at.homes } else { 0 })
-}
-
-// Each site's homes are less than 1 from its true share.
-pub spec fn are_fair(placements: [Placement], homes: Int, sites: [Site]) -> Bool {
-  whole = sites.sum(site => site.weight.value())
-  every site in sites {
-    is_near_share(homes_at(placements, site), homes, site.weight.value(), whole)
   }
 }
 
@@ -350,9 +336,6 @@ spec fn is_fault_of_arguments(
   }
 }
 
-// A suitable cell.
-pub data Site { row: Index, column: Index, weight: TrueWeight }
-
 // If there are ceilings, each site's room is at the same index. The areas are in billionths of a
 // cell.
 type Search {
@@ -414,62 +397,4 @@ inline fn Search.visit(edit self, run: Run, column: Index, land_use: Grid, liste
   weight = TrueWeight { density: use.weight, cover: run.cover }
   @sites.push(Site { row: run.row, column, weight })
   if listed.has_ceilings { @rooms.push(room_of(use.ceiling, run.cover)) }
-}
-
-pub fn place(homes: Int, take sites: List<Site>) -> List<Placement> fails Problem {
-  require homes >= 0, not sites.is_empty()
-  proved require sites.all_distinct(site => (site.row, site.column))
-
-  claim if any site in old sites { site.weight.overflows() } { fails :overflow } else { succeeds }
-
-  claim if succeeds { result.sum(placement => placement.homes) == homes }
-  claim if succeeds {
-    every at in result {
-      at.homes > 0 and any site in old sites { site.row == at.row and site.column == at.column }
-    }
-  }
-
-  claim if succeeds { result.all_distinct(at => (at.row, at.column)) }
-  claim if succeeds { are_fair(result, homes, old sites) }
-
-  if sites.any(site => site.weight.overflows()) { fail :overflow }
-
-  sites.sort_by_int(site => z_order(site.row, site.column))
-  placements = to_placements(sites, split(homes, sites.map(site => site.weight)))
-  spec whole = (old sites).sum(site => site.weight.value())
-  prove every site in sites {
-    is_near_share(homes_at(placements, site), homes, site.weight.value(), whole)
-  }
-
-  placements
-}
-
-// Gives each site the share at the same index, and leaves out those that get none.
-pub fn to_placements(sites: [Site], shares: [Int]) -> List<Placement> {
-  require shares.size == sites.size
-  proved require every share in shares { share >= 0 }
-  proved require sites.all_distinct(site => (site.row, site.column))
-
-  claim result.sum(placement => placement.homes) == shares.sum()
-  claim every at in result {
-    at.homes > 0 and any site in sites { site.row == at.row and site.column == at.column }
-  }
-
-  claim result.all_distinct(at => (at.row, at.column))
-  claim every i, site in sites { homes_at(result, site) == shares[i] }
-
-  var placements = List<Placement>()
-  for i, site in sites {
-    invariant every j, other in sites {
-      homes_at(placements, other) == if j < i { shares[j] } else { 0 }
-    }
-
-    invariant placements.sum(placement => placement.homes) == shares[..i].sum()
-
-    if shares[i] > 0 {
-      placements.push(Placement { row: site.row, column: site.column, homes: shares[i] })
-    }
-  }
-
-  placements
 }

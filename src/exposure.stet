@@ -2,11 +2,11 @@
 
 import math { ExactSum }
 import ./coverage { footprint, is_fault_of_zone, whole_cell }
-import ./distribution { Placement }
 import ./frame { Frame }
 import ./grid { Grid, is_fault_of_grid }
 import ./outline { Polygon, is_in_reach, validate_reach }
 import ./percentile { Rank, is_percentile, rank_of }
+import ./placement { Placement }
 import ./plots { are_good_placements, is_bad_placement, to_plots, total_homes }
 import ./portions { Portion, are_on_frame, portions_of }
 import ./problem { Problem }

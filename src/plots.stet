@@ -1,8 +1,8 @@
 // Checks a caller's placements, and finds the cells on which homes stand.
 
 import ./coverage { Run, are_in_order, cells_of }
-import ./distribution { Placement }
 import ./frame { Frame, Index }
+import ./placement { Placement }
 import ./problem { Problem }
 
 // A placement that has homes.

@@ -3,7 +3,7 @@
 import big { Integer, exponents_add, power, power_of_two_is_shift }
 import ./amount { Amount }
 import ./coverage { Cover, whole_cell }
-import ./distribution { Site }
+import ./site { Site }
 import ./true_weight { Unit }
 
 pub type Room = Int where it >= 0
