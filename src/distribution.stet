@@ -1,6 +1,6 @@
 // Spreads a district's homes over the cells where homes can stand.
 
-import ./ceilings { follow_rounds, place_within, sites_in }
+import ./ceilings { follow_rounds, place_within }
 import ./coverage {
   CoveredCell, Run, are_inside, cells_before, cells_of, footprint, in_cells, is_fault_of_zone,
   no_cell_twice, whole_cell,
@@ -11,11 +11,11 @@ import ./land_uses {
   LandUse, LandUseIndex, are_good_uses, has_good_numbers, have_no_ceiling, is_bad_use,
 }
 import ./outline { Polygon, is_in_reach }
-import ./placement { Placement, are_fair, place }
+import ./placement { Placement, are_fair, place, rooms_are_ignored }
 import ./plots { are_good_placements, cells_are_in_runs }
 import ./problem { Areas, Problem }
-import ./rooms { Lot, Room, all_fit, no_limit, room_of, total_room, total_weight }
-import ./site { Site }
+import ./rooms { all_fit, room_of }
+import ./site { Site, are_apart, no_limit, total_room, total_weight, without_limits }
 import ./true_weight { TrueWeight }
 
 // There's a placement for each cell that gets at least one home, in no useful order. `suitable` is
@@ -52,27 +52,14 @@ spec fn suitable_area(cells: [CoveredCell], land_use: Grid, uses: [LandUse]) -> 
 spec fn cell_sites(cell: CoveredCell, land_use: Grid, uses: [LandUse]) -> [Site] {
   code = land_use.value(cell.row, cell.column) else return []
   use = uses.first_where(use => F64(use.code) == code and use.weight > 0.0) else return []
-  if use.weight == F64.infinity() { return [] }  // Such a land use is refused.
+  if not has_good_numbers(use) { return [] }  // Such a land use is refused.
   weight = TrueWeight { density: use.weight, cover: cell.cover }
-  [Site { row: cell.row, column: cell.column, weight }]
+  room = room_of(use.ceiling, cell.cover)
+  [Site { row: u32(cell.row), column: u32(cell.column), weight, room }]
 }
 
 spec fn sites_of(cells: [CoveredCell], land_use: Grid, uses: [LandUse]) -> [Site] {
   cells.flat_map(cell => cell_sites(cell, land_use, uses))
-}
-
-// The same sites, each with its room.
-spec fn cell_lots(cell: CoveredCell, land_use: Grid, uses: [LandUse]) -> [Lot] {
-  code = land_use.value(cell.row, cell.column) else return []
-  use = uses.first_where(use => F64(use.code) == code and use.weight > 0.0) else return []
-  if not has_good_numbers(use) { return [] }
-  weight = TrueWeight { density: use.weight, cover: cell.cover }
-  site = Site { row: cell.row, column: cell.column, weight }
-  [Lot { site, room: room_of(use.ceiling, cell.cover) }]
-}
-
-spec fn lots_of(cells: [CoveredCell], land_use: Grid, uses: [LandUse]) -> [Lot] {
-  cells.flat_map(cell => cell_lots(cell, land_use, uses))
 }
 
 // The homes are at most the cell's ceiling, and at most a half above its fraction of that.
@@ -99,7 +86,7 @@ export fn distribute(
 ) -> Distribution fails Problem {
   spec covered = footprint(land_use.frame, district)
   spec cells = cells_of(covered.runs)
-  spec lots = lots_of(cells, land_use, uses)
+  spec sites = sites_of(cells, land_use, uses)
   spec true_areas = Areas {
     known: in_cells(known_area(cells, land_use)),
     missing: in_cells(missing_area(cells, land_use)),
@@ -120,12 +107,12 @@ export fn distribute(
 
   // **Each cell once, with its own share.**
   claim if succeeds { result.placements.all_distinct(at => (at.row, at.column)) }
-  claim if succeeds and (have_no_ceiling(uses) or all_fit(homes, lots)) {
-    are_fair(result.placements, homes, sites_of(cells, land_use, uses))
+  claim if succeeds and (have_no_ceiling(uses) or all_fit(homes, sites)) {
+    are_fair(result.placements, homes, sites)
   }
 
   // **Shared again** until no share is above its room.
-  claim if succeeds { follow_rounds(result.placements, homes, lots) }
+  claim if succeeds { follow_rounds(result.placements, homes, sites) }
 
   // **Never above its room.**
   claim if succeeds {
@@ -139,9 +126,9 @@ export fn distribute(
   }
 
   // **Placed by the weights alone** if no share is above its room.
-  claim if fails :too_little_room(_) { not all_fit(homes, lots) }
-  claim if succeeds and (have_no_ceiling(uses) or all_fit(homes, lots)) {
-    result.placements == place(homes, sites_of(cells, land_use, uses))
+  claim if fails :too_little_room(_) { not all_fit(homes, sites) }
+  claim if succeeds and (have_no_ceiling(uses) or all_fit(homes, sites)) {
+    result.placements == place(homes, sites)
   }
 
   // **Never refused as bad** by count_by_band, for this district and frame.
@@ -177,10 +164,10 @@ export fn distribute(
     fails problem and is_fault_of_arguments(problem, district, homes, land_use, uses)
   } else if not has_suitable_cell(cells, land_use, uses) {
     fails :no_suitable_cell(_)
-  } else if any site in sites_of(cells, land_use, uses) { site.weight.overflows() } {
+  } else if any site in sites { site.weight.overflows() } {
     fails :overflow
-  } else if not have_no_ceiling(uses) and total_room(lots) < homes {
-    fails :too_little_room(room) and room == total_room(lots)
+  } else if not have_no_ceiling(uses) and total_room(sites) < homes {
+    fails :too_little_room(room) and room == total_room(sites)
   } else {
     succeeds
   }
@@ -192,29 +179,30 @@ export fn distribute(
   land_use.validate()
 
   found = footprint(land_use.frame, district)
-  Search { sites, rooms, known, missing, suitable } = find_sites(found.runs, land_use, listed)
-  areas = Areas { known: in_cells(known), missing: in_cells(missing), off_grid: found.off_grid }
-  proof sites_are_the_suitable_cells(cells_of(found.runs), land_use, uses)
-  if sites.is_empty() { fail :no_suitable_cell(areas) }
+  search = find_sites(found.runs, land_use, listed)
+  areas = Areas {
+    known: in_cells(search.known),
+    missing: in_cells(search.missing),
+    off_grid: found.off_grid,
+  }
+
+  proof sites_are_the_suitable_cells(cells, land_use, uses)
+  if search.sites.is_empty() { fail :no_suitable_cell(areas) }
 
   proof cells_are_in_runs(found.runs)
   proof no_cell_twice(found.runs)
-  proof no_site_twice(cells_of(found.runs), land_use, uses)
+  proof no_site_twice(cells, land_use, uses)
+  proof sites_have_their_cells_rooms(cells, land_use, uses)
 
-  proof lots_are_the_sites(cells_of(found.runs), land_use, uses)
-  proof lots_have_their_cells_rooms(cells_of(found.runs), land_use, uses)
-
-  placements = if not listed.has_ceilings {
-    proof no_limits_always_fit(homes, lots)
-    place(homes, sites)
+  placements = if listed.has_ceilings {
+    proof shares_that_fit_have_room(homes, sites)
+    place_within(homes, take search.sites)
   } else {
-    with_rooms = List.filled_by(sites.size, i => Lot { site: sites[i], room: rooms[i] })
-    prove identical(with_rooms[..], lots)
-    proof shares_that_fit_have_room(homes, lots)
-    place_within(homes, with_rooms)
+    proof no_limits_always_fit(homes, sites)
+    place(homes, take search.sites)
   }
 
-  Distribution { placements, areas, suitable: in_cells(suitable) }
+  Distribution { placements, areas, suitable: in_cells(search.suitable) }
 }
 
 // **The same as without ceilings,** if no cell's share is above its room.
@@ -229,14 +217,17 @@ pub proof fn ceilings_that_fit_change_nothing(
   require footprint(land_use.frame, district) succeeds
 
   spec cells = cells_of(footprint(land_use.frame, district).runs)
-  spec lots = lots_of(cells, land_use, uses)
-  claim if all_fit(homes, lots) and distribute(district, homes, land_use, free) returns plain {
+  spec sites = sites_of(cells, land_use, uses)
+  claim if all_fit(homes, sites) and distribute(district, homes, land_use, free) returns plain {
     if distribute(district, homes, land_use, uses) returns limited {
       limited.placements == plain.placements
     }
   }
 
-  sites_ignore_ceilings(cells, land_use, uses, free)
+  ceilings_only_set_rooms(cells, land_use, uses, free)
+  no_cell_twice(footprint(land_use.frame, district).runs)
+  no_site_twice(cells, land_use, uses)
+  if not sites.is_empty() { rooms_are_ignored(homes, sites) }
 }
 
 spec fn lack_only_ceilings(free: [LandUse], uses: [LandUse]) -> Bool {
@@ -244,26 +235,30 @@ spec fn lack_only_ceilings(free: [LandUse], uses: [LandUse]) -> Bool {
     and every i, use in uses { identical(free[i], LandUse { ..use, ceiling: none }) }
 }
 
-proof fn sites_ignore_ceilings(
+proof fn ceilings_only_set_rooms(
   cells: [CoveredCell],
   land_use: Grid,
   uses: [LandUse],
   free: [LandUse],
 ) {
-  require lack_only_ceilings(free, uses)
-  claim identical(sites_of(cells, land_use, uses), sites_of(cells, land_use, free))
+  require are_good_uses(uses), lack_only_ceilings(free, uses)
+  claim identical(without_limits(sites_of(cells, land_use, uses)), sites_of(cells, land_use, free))
 
   prove every cell in cells {
-    identical(cell_sites(cell, land_use, uses), cell_sites(cell, land_use, free))
+    identical(without_limits(cell_sites(cell, land_use, uses)), cell_sites(cell, land_use, free))
+  }
+
+  if not cells.is_empty() {
+    ceilings_only_set_rooms(cells[..cells.size - 1], land_use, uses, free)
   }
 }
 
-proof fn shares_that_fit_have_room(homes: Int, lots: [Lot]) {
-  claim if all_fit(homes, lots) and not lots.is_empty() { homes <= total_room(lots) }
+proof fn shares_that_fit_have_room(homes: Int, sites: [Site]) {
+  claim if all_fit(homes, sites) and not sites.is_empty() { homes <= total_room(sites) }
 
-  spec whole = total_weight(lots)
-  if all_fit(homes, lots) {
-    sum_le(lots, lot => homes * lot.site.weight.value(), lot => lot.room * whole)
+  spec whole = total_weight(sites)
+  if all_fit(homes, sites) {
+    sum_le(sites, site => homes * site.weight.value(), site => site.room * whole)
   }
 }
 
@@ -279,34 +274,29 @@ proof fn sites_are_the_suitable_cells(cells: [CoveredCell], land_use: Grid, uses
 
 proof fn no_site_twice(cells: [CoveredCell], land_use: Grid, uses: [LandUse]) {
   require cells.all_distinct(cell => (cell.row, cell.column))
-  claim sites_of(cells, land_use, uses).all_distinct(site => (site.row, site.column))
+  claim are_apart(sites_of(cells, land_use, uses))
 }
 
-proof fn lots_are_the_sites(cells: [CoveredCell], land_use: Grid, uses: [LandUse]) {
-  require are_good_uses(uses)
-  claim identical(sites_in(lots_of(cells, land_use, uses)), sites_of(cells, land_use, uses))
-}
-
-proof fn lots_have_their_cells_rooms(cells: [CoveredCell], land_use: Grid, uses: [LandUse]) {
+proof fn sites_have_their_cells_rooms(cells: [CoveredCell], land_use: Grid, uses: [LandUse]) {
   require are_good_uses(uses)
 
-  spec lots = lots_of(cells, land_use, uses)
+  spec sites = sites_of(cells, land_use, uses)
   claim if have_no_ceiling(uses) {
-    every lot in lots { lot.room == no_limit }
+    every site in sites { site.room == no_limit }
   }
 
-  claim every lot in lots {
+  claim every site in sites {
     any cell in cells {
-      cell.row == lot.site.row
-        and cell.column == lot.site.column
-        and has_room_for(lot.room, cell, land_use, uses)
+      cell.row == site.row
+        and cell.column == site.column
+        and has_room_for(site.room, cell, land_use, uses)
     }
   }
 }
 
-proof fn no_limits_always_fit(homes: Int, lots: [Lot]) {
-  require 0 <= homes <= no_limit, every lot in lots { lot.room == no_limit }
-  claim all_fit(homes, lots)
+proof fn no_limits_always_fit(homes: Int, sites: [Site]) {
+  require 0 <= homes <= no_limit, every site in sites { site.room == no_limit }
+  claim all_fit(homes, sites)
 }
 
 spec fn are_good_arguments(
@@ -336,19 +326,11 @@ spec fn is_fault_of_arguments(
   }
 }
 
-// If there are ceilings, each site's room is at the same index. The areas are in billionths of a
-// cell.
-type Search {
-  sites: List<Site> = [],
-  rooms: List<Room> = [],
-  known: i128 = 0,
-  missing: i128 = 0,
-  suitable: i128 = 0,
-}
+// The areas are in billionths of a cell.
+type Search { sites: List<Site> = [], known: i128 = 0, missing: i128 = 0, suitable: i128 = 0 }
 
 spec fn Search.is_of(self, cells: [CoveredCell], land_use: Grid, uses: [LandUse]) -> Bool {
   identical(@sites, sites_of(cells, land_use, uses))
-    and (have_no_ceiling(uses) or @rooms == lots_of(cells, land_use, uses).map(lot => lot.room))
     and @known == known_area(cells, land_use)
     and @missing == missing_area(cells, land_use)
     and @suitable == suitable_area(cells, land_use, uses)
@@ -395,6 +377,6 @@ inline fn Search.visit(edit self, run: Run, column: Index, land_use: Grid, liste
   use = listed.get(code) else return
   @suitable += run.cover
   weight = TrueWeight { density: use.weight, cover: run.cover }
-  @sites.push(Site { row: run.row, column, weight })
-  if listed.has_ceilings { @rooms.push(room_of(use.ceiling, run.cover)) }
+  room = room_of(use.ceiling, run.cover)
+  @sites.push(Site { row: u32(run.row), column: u32(column), weight, room })
 }

@@ -10,30 +10,32 @@ expect room_of(Int.max_value(), whole_cell) == Int.max_value()
 expect room_of(Int.max_value(), half_cell) == 1 << 62
 expect room_of(none, 10) == Int.max_value()
 
-// Fills a row of lots, each a weight and a room. Returns the full columns, in the order that they
+// Fills a row of sites, each a weight and a room. Returns the full columns, in the order that they
 // were filled, and the homes that are left.
 fn fill_row(homes: Int, row: [(F64, Int)]) -> (List<Int>, Int) {
-  lots = List.filled_by(row.size, column => Lot {
-    site: Site { row: 0, column, weight: TrueWeight { density: row[column].0, cover: whole_cell } },
+  sites = List.filled_by(row.size, column => Site {
+    row: 0,
+    column: u32(column),
+    weight: TrueWeight { density: row[column].0, cover: whole_cell },
     room: row[column].1,
   })
 
-  filling = fill(homes, lots)
+  filling = fill(homes, sites)
   expect filling.full.size + filling.open.size == row.size
-  (filling.full.map(lot => lot.site.column), filling.left)
+  (filling.full.map(site => Int(site.column)), filling.left)
 }
 
-test "a lot is filled only if its share is above its room" {
+test "a site is filled only if its share is above its room" {
   row = [(1.0, no_limit), (4.0, 40)]
   expect fill_row(50, row) == ([], 50)
   expect fill_row(51, row) == ([1], 11)
 }
 
-test "the homes that one lot can't hold may fill another" {
+test "the homes that one site can't hold may fill another" {
   expect fill_row(140, [(1.0, 60), (2.0, 42), (4.0, 50)]) == ([2, 1], 48)
 }
 
-test "light lots keep their ratio once a far heavier one is full" {
+test "light sites keep their ratio once a far heavier one is full" {
   expect fill_row(40, [(1e-300, 20), (2e-300, 19), (1e290, 10)]) == ([2, 1], 11)
 }
 

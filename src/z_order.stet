@@ -14,3 +14,9 @@ fn spread_bits(index: Index) -> Int {
   bits = (bits | (bits << 2)) & 0x3333_3333_3333_3333
   (bits | (bits << 1)) & 0x5555_5555_5555_5555
 }
+
+pub proof fn z_order_has_no_ties(row: Index, column: Index, other_row: Index, other_column: Index) {
+  claim if z_order(row, column) == z_order(other_row, other_column) {
+    row == other_row and column == other_column
+  } by bits
+}
