@@ -1,75 +1,29 @@
 // Spreads a district's homes over the cells where homes can stand.
+//
+// search.stet finds those cells, which are called sites. placement.stet shares the homes among them
+// by weight, and ceilings.stet does so when some of them have a limited room.
 
 import ./ceilings { follow_rounds, place_within }
-import ./coverage {
-  CoveredCell, Run, are_inside, cells_before, cells_of, footprint, in_cells, is_fault_of_zone,
-  no_cell_twice, whole_cell,
-}
-import ./frame { Index, max_cells }
+import ./coverage { cells_of, footprint, in_cells, is_fault_of_zone, no_cell_twice }
 import ./grid { Grid, is_fault_of_grid }
 import ./land_uses {
-  LandUse, LandUseIndex, are_good_uses, has_good_numbers, have_no_ceiling, is_bad_use,
+  LandUse, LandUseIndex, are_good_uses, have_no_ceiling, is_bad_use, lack_only_ceilings,
 }
 import ./outline { Polygon, is_in_reach }
 import ./placement { Placement, are_fair, place, rooms_are_ignored }
 import ./plots { are_good_placements, cells_are_in_runs }
 import ./problem { Areas, Problem }
-import ./rooms { all_fit, room_of }
-import ./site { Site, are_apart, no_limit, total_room, total_weight, without_limits }
-import ./true_weight { TrueWeight }
+import ./rooms { all_fit, no_limits_always_fit, shares_that_fit_have_room }
+import ./search {
+  Search, ceilings_only_set_rooms, find_sites, has_room_for, has_suitable_cell, is_covered,
+  is_suitable, known_area, missing_area, no_site_twice, sites_are_the_suitable_cells,
+  sites_have_their_cells_rooms, sites_of, suitable_area,
+}
+import ./site { total_room }
 
 // There's a placement for each cell that gets at least one home, in no useful order. `suitable` is
 // the part of the known area on which homes can stand.
 pub data Distribution { placements: List<Placement>, areas: Areas, suitable: F64 }
-
-// The cell has a land use, and that's listed with a weight above 0.
-spec fn is_suitable(land_use: Grid, uses: [LandUse], row: Int, column: Int) -> Bool {
-  land_use.value(row, column) is some(code)
-    and any use in uses { F64(use.code) == code and use.weight > 0.0 }
-}
-
-spec fn has_suitable_cell(cells: [CoveredCell], land_use: Grid, uses: [LandUse]) -> Bool {
-  any cell in cells { is_suitable(land_use, uses, cell.row, cell.column) }
-}
-
-spec fn is_covered(cells: [CoveredCell], row: Int, column: Int) -> Bool {
-  any cell in cells { cell.row == row and cell.column == column }
-}
-
-spec fn known_area(cells: [CoveredCell], land_use: Grid) -> Int {
-  cells.sum(cell => if land_use.value(cell.row, cell.column) is none { 0 } else { cell.cover })
-}
-
-spec fn missing_area(cells: [CoveredCell], land_use: Grid) -> Int {
-  cells.sum(cell => if land_use.value(cell.row, cell.column) is none { cell.cover } else { 0 })
-}
-
-spec fn suitable_area(cells: [CoveredCell], land_use: Grid, uses: [LandUse]) -> Int {
-  cells.sum(cell => if is_suitable(land_use, uses, cell.row, cell.column) { cell.cover } else { 0 })
-}
-
-// A suitable cell is a site, and any other isn't.
-spec fn cell_sites(cell: CoveredCell, land_use: Grid, uses: [LandUse]) -> [Site] {
-  code = land_use.value(cell.row, cell.column) else return []
-  use = uses.first_where(use => F64(use.code) == code and use.weight > 0.0) else return []
-  if not has_good_numbers(use) { return [] }  // Such a land use is refused.
-  weight = TrueWeight { density: use.weight, cover: cell.cover }
-  room = room_of(use.ceiling, cell.cover)
-  [Site { row: u32(cell.row), column: u32(cell.column), weight, room }]
-}
-
-spec fn sites_of(cells: [CoveredCell], land_use: Grid, uses: [LandUse]) -> [Site] {
-  cells.flat_map(cell => cell_sites(cell, land_use, uses))
-}
-
-// The homes are at most the cell's ceiling, and at most a half above its fraction of that.
-spec fn has_room_for(homes: Int, cell: CoveredCell, land_use: Grid, uses: [LandUse]) -> Bool {
-  every use in uses {
-    if land_use.value(cell.row, cell.column) == F64(use.code) and use.ceiling is some(ceiling) {
-      homes <= ceiling and homes * whole_cell <= ceiling * cell.cover + whole_cell / 2
-    }
-  }
-}
 
 // Spreads a district's homes over its suitable cells, by each one's covered fraction times the
 // weight of its land use. A cell whose code isn't in `uses`, or is missing, gets none. Fails with
@@ -179,15 +133,10 @@ export fn distribute(
   land_use.validate()
 
   found = footprint(land_use.frame, district)
-  search = find_sites(found.runs, land_use, listed)
-  areas = Areas {
-    known: in_cells(search.known),
-    missing: in_cells(search.missing),
-    off_grid: found.off_grid,
-  }
-
+  Search { sites: found_sites, known, missing, suitable } = find_sites(found.runs, land_use, listed)
+  areas = Areas { known: in_cells(known), missing: in_cells(missing), off_grid: found.off_grid }
   proof sites_are_the_suitable_cells(cells, land_use, uses)
-  if search.sites.is_empty() { fail :no_suitable_cell(areas) }
+  if found_sites.is_empty() { fail :no_suitable_cell(areas) }
 
   proof cells_are_in_runs(found.runs)
   proof no_cell_twice(found.runs)
@@ -196,107 +145,13 @@ export fn distribute(
 
   placements = if listed.has_ceilings {
     proof shares_that_fit_have_room(homes, sites)
-    place_within(homes, take search.sites)
+    place_within(homes, found_sites)
   } else {
     proof no_limits_always_fit(homes, sites)
-    place(homes, take search.sites)
+    place(homes, found_sites)
   }
 
-  Distribution { placements, areas, suitable: in_cells(search.suitable) }
-}
-
-// **The same as without ceilings,** if no cell's share is above its room.
-pub proof fn ceilings_that_fit_change_nothing(
-  district: [Polygon],
-  homes: Int,
-  land_use: Grid,
-  uses: [LandUse],
-  free: [LandUse],
-) {
-  require are_good_arguments(district, homes, land_use, uses), lack_only_ceilings(free, uses)
-  require footprint(land_use.frame, district) succeeds
-
-  spec cells = cells_of(footprint(land_use.frame, district).runs)
-  spec sites = sites_of(cells, land_use, uses)
-  claim if all_fit(homes, sites) and distribute(district, homes, land_use, free) returns plain {
-    if distribute(district, homes, land_use, uses) returns limited {
-      limited.placements == plain.placements
-    }
-  }
-
-  ceilings_only_set_rooms(cells, land_use, uses, free)
-  no_cell_twice(footprint(land_use.frame, district).runs)
-  no_site_twice(cells, land_use, uses)
-  if not sites.is_empty() { rooms_are_ignored(homes, sites) }
-}
-
-spec fn lack_only_ceilings(free: [LandUse], uses: [LandUse]) -> Bool {
-  free.size == uses.size
-    and every i, use in uses { identical(free[i], LandUse { ..use, ceiling: none }) }
-}
-
-proof fn ceilings_only_set_rooms(
-  cells: [CoveredCell],
-  land_use: Grid,
-  uses: [LandUse],
-  free: [LandUse],
-) {
-  require are_good_uses(uses), lack_only_ceilings(free, uses)
-  claim identical(without_limits(sites_of(cells, land_use, uses)), sites_of(cells, land_use, free))
-
-  prove every cell in cells {
-    identical(without_limits(cell_sites(cell, land_use, uses)), cell_sites(cell, land_use, free))
-  }
-
-  if not cells.is_empty() {
-    ceilings_only_set_rooms(cells[..cells.size - 1], land_use, uses, free)
-  }
-}
-
-proof fn shares_that_fit_have_room(homes: Int, sites: [Site]) {
-  claim if all_fit(homes, sites) and not sites.is_empty() { homes <= total_room(sites) }
-
-  spec whole = total_weight(sites)
-  if all_fit(homes, sites) {
-    sum_le(sites, site => homes * site.weight.value(), site => site.room * whole)
-  }
-}
-
-proof fn sites_are_the_suitable_cells(cells: [CoveredCell], land_use: Grid, uses: [LandUse]) {
-  require are_good_uses(uses)
-
-  spec sites = sites_of(cells, land_use, uses)
-  claim sites.is_empty() == not has_suitable_cell(cells, land_use, uses)
-  claim every site in sites {
-    is_suitable(land_use, uses, site.row, site.column) and is_covered(cells, site.row, site.column)
-  }
-}
-
-proof fn no_site_twice(cells: [CoveredCell], land_use: Grid, uses: [LandUse]) {
-  require cells.all_distinct(cell => (cell.row, cell.column))
-  claim are_apart(sites_of(cells, land_use, uses))
-}
-
-proof fn sites_have_their_cells_rooms(cells: [CoveredCell], land_use: Grid, uses: [LandUse]) {
-  require are_good_uses(uses)
-
-  spec sites = sites_of(cells, land_use, uses)
-  claim if have_no_ceiling(uses) {
-    every site in sites { site.room == no_limit }
-  }
-
-  claim every site in sites {
-    any cell in cells {
-      cell.row == site.row
-        and cell.column == site.column
-        and has_room_for(site.room, cell, land_use, uses)
-    }
-  }
-}
-
-proof fn no_limits_always_fit(homes: Int, sites: [Site]) {
-  require 0 <= homes <= no_limit, every site in sites { site.room == no_limit }
-  claim all_fit(homes, sites)
+  Distribution { placements, areas, suitable: in_cells(suitable) }
 }
 
 spec fn are_good_arguments(
@@ -326,57 +181,27 @@ spec fn is_fault_of_arguments(
   }
 }
 
-// The areas are in billionths of a cell.
-type Search { sites: List<Site> = [], known: i128 = 0, missing: i128 = 0, suitable: i128 = 0 }
+// **The same as without ceilings,** if no cell's share is above its room.
+pub proof fn ceilings_that_fit_change_nothing(
+  district: [Polygon],
+  homes: Int,
+  land_use: Grid,
+  uses: [LandUse],
+  free: [LandUse],
+) {
+  require are_good_arguments(district, homes, land_use, uses), lack_only_ceilings(free, uses)
+  require footprint(land_use.frame, district) succeeds
 
-spec fn Search.is_of(self, cells: [CoveredCell], land_use: Grid, uses: [LandUse]) -> Bool {
-  identical(@sites, sites_of(cells, land_use, uses))
-    and @known == known_area(cells, land_use)
-    and @missing == missing_area(cells, land_use)
-    and @suitable == suitable_area(cells, land_use, uses)
-}
-
-// This is why the areas can't overflow.
-spec fn Search.fits_in(self, cell_count: Int) -> Bool {
-  0 <= @suitable <= @known and 0 <= @missing and @known + @missing <= cell_count * whole_cell
-}
-
-fn find_sites(runs: [Run], land_use: Grid, listed: LandUseIndex) -> Search {
-  spec uses = listed.uses
-  proved require listed.is_valid()
-  proved require land_use.is_valid()
-    and are_inside(runs, land_use.frame.rows, land_use.frame.columns)
-  claim result.is_of(cells_of(runs), land_use, uses)
-
-  var search = Search {}
-  for done, run in runs {
-    invariant search.is_of(cells_of(runs[..done]), land_use, uses)
-    invariant search.fits_in(done * max_cells)
-
-    for column in run.column..run.column + run.count {
-      invariant search.is_of(cells_of(runs[..done]) + cells_before(run, column), land_use, uses)
-      invariant search.fits_in(done * max_cells + column)
-
-      search.visit(run, column, land_use, listed)
+  spec cells = cells_of(footprint(land_use.frame, district).runs)
+  spec sites = sites_of(cells, land_use, uses)
+  claim if all_fit(homes, sites) and distribute(district, homes, land_use, free) returns plain {
+    if distribute(district, homes, land_use, uses) returns limited {
+      limited.placements == plain.placements
     }
   }
 
-  search
-}
-
-inline fn Search.visit(edit self, run: Run, column: Index, land_use: Grid, listed: LandUseIndex) {
-  proved require listed.is_valid()
-  proved require land_use.is_valid() and land_use.frame.has_cell(run.row, column)
-
-  code = land_use.get(run.row, column) else {
-    @missing += run.cover
-    return
-  }
-
-  @known += run.cover
-  use = listed.get(code) else return
-  @suitable += run.cover
-  weight = TrueWeight { density: use.weight, cover: run.cover }
-  room = room_of(use.ceiling, run.cover)
-  @sites.push(Site { row: u32(run.row), column: u32(column), weight, room })
+  ceilings_only_set_rooms(cells, land_use, uses, free)
+  no_cell_twice(footprint(land_use.frame, district).runs)
+  no_site_twice(cells, land_use, uses)
+  if not sites.is_empty() { rooms_are_ignored(homes, sites) }
 }

@@ -25,6 +25,12 @@ pub spec fn have_no_ceiling(uses: [LandUse]) -> Bool {
   every use in uses { use.ceiling is none }
 }
 
+// `free` is the same list as `uses`, with no ceilings.
+pub spec fn lack_only_ceilings(free: [LandUse], uses: [LandUse]) -> Bool {
+  free.size == uses.size
+    and every i, use in uses { identical(free[i], LandUse { ..use, ceiling: none }) }
+}
+
 // The land uses, and their indexes by code, since a job may list one for each of its parcels.
 pub type LandUseIndex {
   pub readonly uses: [LandUse],

@@ -202,3 +202,17 @@ proof fn rooms_are_below_shares(over: [Site], homes: Int, whole: Int) {
   require every site in over { homes * site.weight.value() > site.room * whole }
   claim homes * total_weight(over) >= total_room(over) * whole + over.size
 }
+
+pub proof fn shares_that_fit_have_room(homes: Int, sites: [Site]) {
+  claim if all_fit(homes, sites) and not sites.is_empty() { homes <= total_room(sites) }
+
+  spec whole = total_weight(sites)
+  if all_fit(homes, sites) {
+    sum_le(sites, site => homes * site.weight.value(), site => site.room * whole)
+  }
+}
+
+pub proof fn no_limits_always_fit(homes: Int, sites: [Site]) {
+  require 0 <= homes <= no_limit, every site in sites { site.room == no_limit }
+  claim all_fit(homes, sites)
+}
