@@ -6,7 +6,8 @@
 
 import math { ExactSum }
 import ./frame { Extent, Frame, Index, Position, max_cells, side }
-import ./outline { Border, Crossing, Polygon, is_bad_point, is_in_reach, outline }
+import ./line { Border, Crossing, Stretch }
+import ./outline { Polygon, is_bad_point, is_in_reach, outline }
 import ./problem { Problem }
 
 // Covered areas are whole billionths of a cell.
@@ -112,12 +113,13 @@ const doubled_area_per_cover = 2 * side * side / whole_cell
 fn add_border(edit steps: List<Step>, rows: Extent, columns: Extent, border: Border) {
   claim if are_on_grid(old steps, rows, columns) { are_on_grid(steps, rows, columns) }
 
-  var y = max(border.from, 0)
-  end = min(border.to, rows * side)
+  Stretch { line, from, to } = border.stretch
+  var y = max(from, 0)
+  end = min(to, rows * side)
   while y < end {
     row = y / side
     next = min((row + 1) * side, end)
-    (a, b) = (border.line.x_at(y), border.line.x_at(next))
+    (a, b) = (line.x_at(y), line.x_at(next))
     piece = Piece { row, left: min(a, b), right: max(a, b), height: next - y }
     add_piece(edit steps, columns, piece, border.crossing)
     y = next
@@ -208,8 +210,9 @@ fn push_run(edit runs: List<Run>, run: Run) {
 
 fn area_off_grid(rows: Extent, columns: Extent, borders: [Border], runs: [Run]) -> F64 {
   is_cut_off = borders.any(border => {
-    (a, b) = (border.line.x_at(border.from), border.line.x_at(border.to))
-    min(a, b) < 0 or max(a, b) > columns * side or border.from < 0 or border.to > rows * side
+    Stretch { line, from, to } = border.stretch
+    (a, b) = (line.x_at(from), line.x_at(to))
+    min(a, b) < 0 or max(a, b) > columns * side or from < 0 or to > rows * side
   })
 
   // The two areas are rounded differently, so their difference wouldn't be exactly 0.
@@ -217,8 +220,9 @@ fn area_off_grid(rows: Extent, columns: Extent, borders: [Border], runs: [Run]) 
 
   var doubled = ExactSum.new()
   for border in borders {
-    (a, b) = (border.line.x_at(border.from), border.line.x_at(border.to))
-    doubled.add_product(F64(a + b), F64(border.crossing.sign * (border.from - border.to)))
+    Stretch { line, from, to } = border.stretch
+    (a, b) = (line.x_at(from), line.x_at(to))
+    doubled.add_product(F64(a + b), F64(border.crossing.sign * (from - to)))
   }
 
   var on_grid: i128 = 0

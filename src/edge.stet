@@ -1,7 +1,7 @@
-// The edges that a sweep goes down, and where they lie beside each other.
+// Edges, which are stretches that know their rings, and how two of them lie beside each other.
 
 import ./frame { Position }
-import ./outline { Line }
+import ./line { Line, Stretch }
 
 // One sweep takes up to this many parts, each with up to this many holes.
 pub const parts_per_sweep = 8
@@ -11,14 +11,19 @@ type PartIndex = u8 where it < parts_per_sweep
 // Each of a part's rings has its own bit.
 pub data Ring { part: PartIndex, bit: u16 }
 
-// The stretch of one of a ring's lines from y = `from` to y = `to`.
-pub data Edge { line: Line, from: Position, to: Position, ring: Ring }
-  where line.top.y <= from < to <= line.bottom.y
+pub data Edge { stretch: Stretch, ring: Ring }
 
-pub spec fn Edge.spans(self, y: Int) -> Bool { @from <= y <= @to }
+pub spec fn Edge.spans(self, y: Int) -> Bool { @stretch.from <= y <= @stretch.to }
+
+inline fn Edge.x_at(self, y: Position) -> Position {
+  proved require @spans(y)
+
+  @stretch.line.x_at(y)
+}
 
 fn Edge.is_wholly_left_of(self, other: Edge) -> Bool {
-  max(@line.top.x, @line.bottom.x) < min(other.line.top.x, other.line.bottom.x)
+  (own, its) = (@stretch.line, other.stretch.line)
+  max(own.top.x, own.bottom.x) < min(its.top.x, its.bottom.x)
 }
 
 // The edge is left of the other at y, or they part there and it goes to the left.
@@ -28,16 +33,16 @@ pub inline fn Edge.is_left_of(self, other: Edge, y: Position) -> Bool {
   if other.is_wholly_left_of(self) { return false }
   if @is_wholly_left_of(other) { return true }
 
-  gap = other.line.x_at(y) - @line.x_at(y)
-  end = min(@to, other.to)
-  if gap != 0 { gap > 0 } else { @line.x_at(end) < other.line.x_at(end) }
+  gap = other.x_at(y) - @x_at(y)
+  end = min(@stretch.to, other.stretch.to)
+  if gap != 0 { gap > 0 } else { @x_at(end) < other.x_at(end) }
 }
 
 // Orders edges that begin together from left to right. Where two parts share an edge, the later
 // part is usually on the right. Entering it before leaving the other drops the edge between them.
 pub inline fn Edge.rank(self) -> (Position, F64, Int) {
-  Line { top, bottom } = @line
-  (@line.x_at(@from), F64(bottom.x - top.x) / F64(bottom.y - top.y), -Int(@ring.part))
+  Line { top, bottom } = @stretch.line
+  (@x_at(@stretch.from), F64(bottom.x - top.x) / F64(bottom.y - top.y), -Int(@ring.part))
 }
 
 // Returns the y at which the edge has passed its right neighbor, if it does. That's always below
@@ -46,14 +51,14 @@ pub fn Edge.meeting(self, right: Edge, y: Position) -> Position? {
   proved require @spans(y) and right.spans(y)
   claim if result is some(later) { y < later }
 
-  end = min(@to, right.to)
+  end = min(@stretch.to, right.stretch.to)
   if end == y or @is_wholly_left_of(right) { return none }
 
-  overshoot = @line.x_at(end) - right.line.x_at(end)
+  overshoot = @x_at(end) - right.x_at(end)
   if overshoot <= 0 { return none }
 
   // Rounding can leave two edges that nearly coincide the wrong way round.
-  gap = right.line.x_at(y) - @line.x_at(y)
+  gap = right.x_at(y) - @x_at(y)
   if gap <= 0 { return y + 1 }
   end - Int(i128(end - y) * overshoot / (gap + overshoot))
 }

@@ -1,47 +1,24 @@
-// Finds the lines that separate a zone's inside from its outside.
+// Turns a zone's polygons into its borders, which separate its inside from its outside.
 //
-// A ring's edges would do if every polygon were valid. But real ones have parts that overlap, holes
-// that stick out and rings that cross themselves, and adding up their edges would count ground
-// twice or less than never. So a sweep goes down the rows, and keeps the stretches of each edge
-// that have the zone on just one side.
+// A ring's own lines would do if every polygon were valid. But real ones have parts that overlap,
+// holes that stick out and rings that cross themselves, and adding up their lines would count
+// ground twice or less than never. So this checks the points, puts them on the grid, and has
+// sweep.stet merge the parts.
 //
-// The sweep stops wherever two edges cross, and thousands of parts that overlap cross millions of
-// times. So they're merged a few at a time, which drops most edges before they've met many others.
+// Thousands of parts that overlap cross millions of times. So they're merged a few at a time, which
+// drops most lines before they've met many others.
+//
+// Each of these modules builds only on those before it: line, edge, front, sweep and outline.
 
 import ./edge { parts_per_sweep }
-import ./frame { Frame, GridPoint, Point, Position }
+import ./frame { Frame, GridPoint, Point }
+import ./line { Border, Line, Stretch }
 import ./problem { PointIndex, Problem }
-import ./sweep { Part, Stretch, borders_of_union }
+import ./sweep { Part, borders_of_union }
 
 // The ground that's inside `outer`, and inside none of the holes. A ring may run either way round,
 // and may repeat its first point or not. A zone is all the ground of a list of polygons.
 pub data Polygon { outer: [Point], holes: [[Point]] }
-
-// Its ends are in order of y, so two zones that share a line round it in the same way.
-pub data Line { top: GridPoint, bottom: GridPoint } where top.y < bottom.y
-
-pub inline fn Line.x_at(self, y: Position) -> Position {
-  require @top.y <= y <= @bottom.y
-
-  claim min(@top.x, @bottom.x) <= result <= max(@top.x, @bottom.x)
-
-  // Most calls are for an end, and dividing is slow.
-  if y == @top.y or @top.x == @bottom.x { return @top.x }
-  if y == @bottom.y { return @bottom.x }
-
-  run = i128(@bottom.x - @top.x) * (y - @top.y)
-  @top.x + Int(run.floor_div(@bottom.y - @top.y))
-}
-
-// What happens to someone who crosses a line from left to right.
-pub table Crossing | sign: Int {
-  enters           | 1
-  leaves           | -1
-}
-
-// The stretch of a line from y = `from` to y = `to`.
-pub data Border { line: Line, from: Position, to: Position, crossing: Crossing }
-  where line.top.y <= from <= to <= line.bottom.y
 
 pub spec fn is_in_reach(frame: Frame, zone: [Polygon]) -> Bool {
   every shape in zone {
@@ -154,12 +131,5 @@ fn merge_to_few(take parts: List<Part>) -> List<Part> {
 fn merge(parts: [Part]) -> Part {
   require parts.size <= parts_per_sweep
 
-  borders = borders_of_union(parts)
-  var outer = List<Stretch>()
-  outer.reserve(borders.size)
-  for Border { line, from, to, .. } in borders {
-    if from < to { outer.push(Stretch { line, from, to }) }
-  }
-
-  Part { outer }
+  Part { outer: borders_of_union(parts).map(border => border.stretch) }
 }

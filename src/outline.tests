@@ -4,7 +4,10 @@ import ./shapes { box, ring, unit_frame }
 // Lists each border as its first x, its y range and its sign, in whole cells.
 fn borders_of(zone: [Polygon]) -> List<(Int, Int, Int, Int)> {
   outline(unit_frame(9, 9), zone)
-    .map(b => (b.line.x_at(b.from) / side, b.from / side, b.to / side, b.crossing.sign))
+    .map(border => {
+      Stretch { line, from, to } = border.stretch
+      (line.x_at(from) / side, from / side, to / side, border.crossing.sign)
+    })
     .sorted()
 }
 

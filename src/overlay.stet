@@ -6,7 +6,7 @@
 // district's homes may be just a few of those.
 
 import ./frame { Position, max_position }
-import ./outline { Border }
+import ./line { Border, Stretch }
 import ./plots { Plot }
 import ./problem { Cell }
 import ./ruler { Interval, Ruler }
@@ -65,12 +65,13 @@ type Step { y: Position, x: Position, height: Int, shortfall: i128 }
   where 0 <= y < max_position and 0 <= x
 
 fn Overlay.add_border(self, edit steps: List<Step>, border: Border) {
-  var y = max(border.from, 0)
-  end = min(border.to, @y.end())
+  Stretch { line, from, to } = border.stretch
+  var y = max(from, 0)
+  end = min(to, @y.end())
   while y < end {
     down = @y.interval_at(y)
     next = min(down.to, end)
-    (a, b) = (border.line.x_at(y), border.line.x_at(next))
+    (a, b) = (line.x_at(y), line.x_at(next))
     piece = Piece { left: min(a, b), right: max(a, b), height: border.crossing.sign * (next - y) }
     @add_piece(edit steps, down.from, piece)
     y = next

@@ -1,7 +1,8 @@
 // Works out how many of a district's homes stand in each of the values' cells.
 
 import ./frame { Frame }
-import ./outline { Border, Polygon, is_in_reach, outline }
+import ./line { Border }
+import ./outline { Polygon, is_in_reach, outline }
 import ./overlay { Overlay, Patch }
 import ./plots { Plot }
 import ./problem { Cell, Problem }

@@ -1,4 +1,5 @@
-// Goes down the rows, and keeps the stretches of each edge that have the zone on just one side.
+// Merges a few parts into one. A sweep goes down the rows, and keeps the stretches of each edge
+// that have the zone on just one side.
 //
 // The sweep stops wherever an edge begins or ends, and wherever two cross. Long parts can cross
 // millions of times, so a stop only looks at the edges that it's about, and their neighbors.
@@ -6,10 +7,7 @@
 import ./edge { Edge, Ring, parts_per_sweep }
 import ./frame { Position, max_position }
 import ./front { Front }
-import ./outline { Border, Crossing, Line }
-
-pub data Stretch { line: Line, from: Position, to: Position }
-  where line.top.y <= from < to <= line.bottom.y
+import ./line { Border, Crossing, Stretch }
 
 // A polygon on the grid, or several that were merged. Each list of stretches encloses the ground
 // that has an odd number of them to its left.
@@ -28,12 +26,12 @@ pub fn borders_of_union(parts: [Part]) -> List<Border> {
     }
   }
 
-  edges.sort_by_int(edge => edge.to)
+  edges.sort_by_int(edge => edge.stretch.to)
   sweep(edges)
 }
 
 fn add_edges(edit edges: List<Edge>, stretches: [Stretch], ring: Ring) {
-  for Stretch { line, from, to } in stretches { edges.push(Edge { line, from, to, ring }) }
+  for stretch in stretches { edges.push(Edge { stretch, ring }) }
 }
 
 // For each part, the bits of the rings that a place is inside.
@@ -81,7 +79,7 @@ type Sweep {
   borders: List<Border> = [],
 }
   claim @tracks.size == @edges.size and @front.slots.size == @edges.size
-  claim every i, edge in @edges { edge.from <= @tracks[i].since }
+  claim every i, edge in @edges { edge.stretch.from <= @tracks[i].since }
   claim every i in @front.order { @edges[i].spans(@y) }
   claim every meeting in @meetings.items() { meeting.y > @y and meeting.edge < @edges.size }
   claim is_heap(@meetings.items(), is_earlier)
@@ -89,29 +87,29 @@ type Sweep {
 // The edges are in the order that they end.
 fn sweep(edges: [Edge]) -> List<Border> {
   proved require every j, edge in edges {
-    every i in 0..j { edges[i].to <= edge.to }
+    every i in 0..j { edges[i].stretch.to <= edge.stretch.to }
   }
 
-  var arrivals = List.filled_by(edges.size, edge => Arrival { y: edges[edge].from, edge })
+  var arrivals = List.filled_by(edges.size, edge => Arrival { y: edges[edge].stretch.from, edge })
   arrivals.sort_by_int(arrival => arrival.y)
 
-  tracks = edges.map(edge => Track { since: edge.from })
+  tracks = edges.map(edge => Track { since: edge.stretch.from })
   var state = Sweep { edges, tracks, front: Front(edges.size) }, ended = 0, begun = 0
   state.borders.reserve(edges.size)
   while ended < edges.size {
-    invariant every i, edge in edges { (i < ended) == (edge.to <= state.y) }
+    invariant every i, edge in edges { (i < ended) == (edge.stretch.to <= state.y) }
 
     // No edge stays in the front past its end, so each has an x at the next stop.
     invariant every i in state.front.order { i >= ended }
     invariant are_waiting(arrivals[begun..], edges, state.y)
     decreases max_position - state.y
 
-    var y = edges[ended].to
+    var y = edges[ended].stretch.to
     if arrivals.get(begun) is some(arrival) { y = min(y, arrival.y) }
     if state.meetings.peek() is some(meeting) { y = min(y, meeting.y) }
 
     var past = ended, arrived = begun
-    while past < edges.size and edges[past].to == y { past += 1 }
+    while past < edges.size and edges[past].stretch.to == y { past += 1 }
     while arrived < arrivals.size and arrivals[arrived].y == y { arrived += 1 }
 
     state.advance(y)
@@ -127,7 +125,7 @@ spec fn are_waiting(arrivals: [Arrival], edges: [Edge], y: Int) -> Bool {
   arrivals.all_distinct(arrival => arrival.edge) and every j, arrival in arrivals {
     arrival.edge < edges.size
       and y < arrival.y
-      and arrival.y == edges[arrival.edge].from
+      and arrival.y == edges[arrival.edge].stretch.from
       and every i in 0..j { arrivals[i].y <= arrival.y }
   }
 }
@@ -153,11 +151,12 @@ fn Sweep.advance(edit self, y: Position) {
 
 // Takes the edges from index `ended` to before `past` out of the front, and puts the arrivals in.
 fn Sweep.exchange(edit self, ended: Size, past: Size, edit arrivals: [Arrival]) {
-  proved require ended <= past <= @edges.size and every i in ended..past { @edges[i].to == @y }
-  proved require every i in @front.order { i >= ended and @edges[i].from < @y }
+  proved require ended <= past <= @edges.size
+    and every i in ended..past { @edges[i].stretch.to == @y }
+  proved require every i in @front.order { i >= ended and @edges[i].stretch.from < @y }
   proved require arrivals.all_distinct(arrival => arrival.edge)
   proved require every arrival in arrivals {
-    past <= arrival.edge < @edges.size and @edges[arrival.edge].from == @y
+    past <= arrival.edge < @edges.size and @edges[arrival.edge].stretch.from == @y
   }
 
   claim every i in @front.order { i >= past }
@@ -337,7 +336,8 @@ fn Sweep.change(edit self, edge: Size, next: Crossing?) {
 
   edit track = @tracks[edge]
   if track.crossing is some(crossing) and track.since < @y {
-    @borders.push(Border { line: @edges[edge].line, from: track.since, to: @y, crossing })
+    stretch = Stretch { line: @edges[edge].stretch.line, from: track.since, to: @y }
+    @borders.push(Border { stretch, crossing })
   }
 
   track.since = @y
