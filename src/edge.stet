@@ -4,6 +4,11 @@ import ./frame { Position }
 import ./line { Line, Stretch }
 
 // One sweep takes up to this many parts, each with up to this many holes.
+//
+// A part's outer ring and each of its holes have a bit of one u16, so this can't be above 15. Even
+// below that, more would cost time. Each step across an edge copies a u16 for every part, which is
+// now 16 bytes, and more edges would cross before any were dropped. It would also change how
+// crossings are rounded, and so move some fractions by a few billionths.
 pub const parts_per_sweep = 8
 
 type PartIndex = u8 where it < parts_per_sweep
@@ -34,8 +39,8 @@ pub inline fn Edge.is_left_of(self, other: Edge, y: Position) -> Bool {
   if @is_wholly_left_of(other) { return true }
 
   gap = other.x_at(y) - @x_at(y)
-  end = min(@stretch.to, other.stretch.to)
-  if gap != 0 { gap > 0 } else { @x_at(end) < other.x_at(end) }
+  to = min(@stretch.to, other.stretch.to)
+  if gap != 0 { gap > 0 } else { @x_at(to) < other.x_at(to) }
 }
 
 // Orders edges that begin together from left to right. Where two parts share an edge, the later
@@ -51,14 +56,14 @@ pub fn Edge.meeting(self, right: Edge, y: Position) -> Position? {
   proved require @spans(y) and right.spans(y)
   claim if result is some(later) { y < later }
 
-  end = min(@stretch.to, right.stretch.to)
-  if end == y or @is_wholly_left_of(right) { return none }
+  to = min(@stretch.to, right.stretch.to)
+  if to == y or @is_wholly_left_of(right) { return none }
 
-  overshoot = @x_at(end) - right.x_at(end)
+  overshoot = @x_at(to) - right.x_at(to)
   if overshoot <= 0 { return none }
 
   // Rounding can leave two edges that nearly coincide the wrong way round.
   gap = right.x_at(y) - @x_at(y)
   if gap <= 0 { return y + 1 }
-  end - Int(i128(end - y) * overshoot / (gap + overshoot))
+  to - Int(i128(to - y) * overshoot / (gap + overshoot))
 }

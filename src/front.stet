@@ -36,19 +36,19 @@ pub fn Front.put(edit self, slot: Size, edge: Size) {
   @slots[edge] = slot
 }
 
-// Puts `edges` in place of those from slot `from` to before `to`.
-pub fn Front.replace(edit self, from: Size, to: Size, take edges: List<Size>) {
-  proved require from <= to <= @order.size and every edge in edges { edge < @slots.size }
-  proved require (@order[..from] + edges + @order[to..]).all_distinct(edge => edge)
-  claim @order == (old @order)[..from] + old edges + (old @order)[to..]
+// Puts `edges` in place of those from slot `start` to before `end`.
+pub fn Front.replace(edit self, start: Size, end: Size, take edges: List<Size>) {
+  proved require start <= end <= @order.size and every edge in edges { edge < @slots.size }
+  proved require (@order[..start] + edges + @order[end..]).all_distinct(edge => edge)
+  claim @order == (old @order)[..start] + old edges + (old @order)[end..]
   claim @slots.size == old @slots.size
 
-  is_shifted = edges.size != to - from
-  @order.replace_range(from, to, edges)
-  end = if is_shifted { @order.size } else { to }
-  for moved in from..end {
+  is_shifted = edges.size != end - start
+  @order.replace_range(start, end, edges)
+  moved_end = if is_shifted { @order.size } else { end }
+  for moved in start..moved_end {
     invariant every slot, edge in @order {
-      if slot < moved or slot >= end { @slots[edge] == slot }
+      if slot < moved or slot >= moved_end { @slots[edge] == slot }
     }
 
     @slots[@order[moved]] = moved

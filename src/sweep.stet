@@ -3,6 +3,8 @@
 //
 // The sweep stops wherever an edge begins or ends, and wherever two cross. Long parts can cross
 // millions of times, so a stop only looks at the edges that it's about, and their neighbors.
+//
+// `from` and `to` are always heights. `start` and `end` are slots of the front, from left to right.
 
 import ./edge { Edge, Ring, parts_per_sweep }
 import ./frame { Position, max_position }
@@ -41,6 +43,10 @@ const outside_all: Inside = [0; parts_per_sweep]
 const outer_bit: u16 = 1
 
 // Returns what happens to someone who goes from one place to the other, if anything does.
+//
+// A place is in the zone if it's inside some part's outer ring and none of that part's holes. That
+// part's bits are then exactly outer_bit. So `has`, which compares whole items, is the right test,
+// and a test of just that one bit would fill the holes.
 fn crossing_between(left: Inside, right: Inside) -> Crossing? {
   match (left.has(outer_bit), right.has(outer_bit)) {
     (false, true) => :enters
@@ -108,13 +114,13 @@ fn sweep(edges: [Edge]) -> List<Border> {
     if arrivals.get(begun) is some(arrival) { y = min(y, arrival.y) }
     if state.meetings.peek() is some(meeting) { y = min(y, meeting.y) }
 
-    var past = ended, arrived = begun
-    while past < edges.size and edges[past].stretch.to == y { past += 1 }
+    var live = ended, arrived = begun
+    while live < edges.size and edges[live].stretch.to == y { live += 1 }
     while arrived < arrivals.size and arrivals[arrived].y == y { arrived += 1 }
 
     state.advance(y)
-    state.exchange(ended, past, edit arrivals[begun..arrived])
-    (ended, begun) = (past, arrived)
+    state.exchange(ended, live, edit arrivals[begun..arrived])
+    (ended, begun) = (live, arrived)
   }
 
   take state.borders
@@ -149,102 +155,153 @@ fn Sweep.advance(edit self, y: Position) {
   for slot in slots { @mend(slot, slot + 1) }
 }
 
-// Takes the edges from index `ended` to before `past` out of the front, and puts the arrivals in.
-fn Sweep.exchange(edit self, ended: Size, past: Size, edit arrivals: [Arrival]) {
-  proved require ended <= past <= @edges.size
-    and every i in ended..past { @edges[i].stretch.to == @y }
+// The front's slots from `start` to before `end`. It's empty if they're equal, but still marks a
+// place between two slots. If `start` is beyond `end`, it doesn't even do that.
+data Window { start: Size, end: Size }
+
+// The window is within the front, and has the slot of each edge there whose index is below `live`.
+spec fn Window.has_ended_edges(self, order: [Size], live: Int) -> Bool {
+  @start <= order.size and @end <= order.size and every slot, i in order {
+    if i < live { @start <= slot < @end }
+  }
+}
+
+// The arrivals are of different edges from index `live` on, which all begin at y.
+spec fn are_arriving(arrivals: [Arrival], edges: [Edge], live: Int, y: Int) -> Bool {
+  arrivals.all_distinct(arrival => arrival.edge) and every arrival in arrivals {
+    live <= arrival.edge < edges.size and edges[arrival.edge].stretch.from == y
+  }
+}
+
+// Takes the edges from index `ended` to before `live` out of the front, and puts the arrivals in.
+fn Sweep.exchange(edit self, ended: Size, live: Size, edit arrivals: [Arrival]) {
+  proved require ended <= live <= @edges.size
+  proved require every i in ended..live { @edges[i].stretch.to == @y }
   proved require every i in @front.order { i >= ended and @edges[i].stretch.from < @y }
-  proved require arrivals.all_distinct(arrival => arrival.edge)
-  proved require every arrival in arrivals {
-    past <= arrival.edge < @edges.size and @edges[arrival.edge].stretch.from == @y
-  }
+  proved require are_arriving(arrivals, @edges, live, @y)
+  claim every i in @front.order { i >= live }
 
-  claim every i in @front.order { i >= past }
-
-  spec arriving = arrivals.map(arrival => arrival.edge)
-
-  // Only the slots from `from` to before `to` change.
-  var from = @front.order.size, to = 0
-  for edge in ended..past {
-    invariant 0 <= from <= @front.order.size and 0 <= to <= @front.order.size
-    invariant every slot, i in @front.order {
-      if i < edge { from <= slot < to }
-    }
-
-    @change(edge, none)
-    if @front.slot_of(edge) is some(slot) { (from, to) = (min(from, slot), max(to, slot + 1)) }
-  }
+  vacated = @end_edges(ended, live)
 
   // At most corners, one edge just takes another's place.
-  if to == from + 1 and arrivals is [only] {
-    @front.put(from, only.edge)
-    @mend(from, to)
+  if vacated.end == vacated.start + 1 and arrivals is [only] {
+    @front.put(vacated.start, only.edge)
+    @mend(vacated.start, vacated.end)
     return
   }
 
-  for done, edit arrival in arrivals {
-    invariant 0 <= from <= @front.order.size and 0 <= to <= @front.order.size
-    invariant every slot, i in @front.order {
-      if i < past { from <= slot < to }
-    }
+  changed = @find_slots(edit arrivals, vacated)
+  if changed.start > changed.end { return }  // No edge begins or ends here.
 
-    invariant every earlier in arrivals[..done] { earlier.slot <= to }
-    invariant arrivals.map(other => other.edge) == arriving
-    invariant done == 0 or from <= to
+  sort_left_to_right(edit arrivals, @edges)
+  @splice(changed, arrivals, live)
+}
+
+// Ends the borders of the edges from index `ended` to before `live`, and returns where they are.
+inline fn Sweep.end_edges(edit self, ended: Size, live: Size) -> Window {
+  proved require ended <= live <= @edges.size
+  proved require every i in ended..live { @edges[i].stretch.to == @y }
+  proved require every i in @front.order { i >= ended }
+  claim result.has_ended_edges(@front.order, live)
+
+  var window = Window { start: @front.order.size, end: 0 }
+  for edge in ended..live {
+    invariant window.has_ended_edges(@front.order, edge)
+
+    @change(edge, none)
+    if @front.slot_of(edge) is some(slot) {
+      window = Window { start: min(window.start, slot), end: max(window.end, slot + 1) }
+    }
+  }
+
+  window
+}
+
+// Sets each arrival's slot, and returns the window widened to reach them all.
+inline fn Sweep.find_slots(self, edit arrivals: [Arrival], vacated: Window) -> Window {
+  proved require vacated.end <= @front.order.size
+  proved require every arrival in arrivals {
+    arrival.edge < @edges.size and @edges[arrival.edge].spans(@y)
+  }
+
+  claim edges_of(arrivals) == edges_of(old arrivals)
+  claim result.start <= vacated.start and vacated.end <= result.end <= @front.order.size
+  claim every arrival in arrivals { result.start <= arrival.slot <= result.end }
+
+  var window = vacated
+  for done, edit arrival in arrivals {
+    invariant edges_of(arrivals) == edges_of(old arrivals)
+    invariant window.start <= vacated.start and vacated.end <= window.end <= @front.order.size
+    invariant every earlier in arrivals[..done] { window.start <= earlier.slot <= window.end }
 
     edge = @edges[arrival.edge]
     arrival.slot = @front.order.partition_point(i => not edge.is_left_of(@edges[i], @y))
-    (from, to) = (min(from, arrival.slot), max(to, arrival.slot))
+    window = Window { start: min(window.start, arrival.slot), end: max(window.end, arrival.slot) }
   }
 
-  if from > to { return }  // No edge begins or ends here.
+  window
+}
+
+spec fn edges_of(arrivals: [Arrival]) -> [Size] { arrivals.map(arrival => arrival.edge) }
+
+inline fn sort_left_to_right(edit arrivals: [Arrival], edges: [Edge]) {
+  proved require every arrival in arrivals { arrival.edge < edges.size }
+  claim is_permutation(arrivals, old arrivals)
 
   if arrivals.size > 1 {
-    arrivals.sort_by(arrival => (arrival.slot, @edges[arrival.edge].rank()))
+    arrivals.sort_by(arrival => (arrival.slot, edges[arrival.edge].rank()))
+  }
+}
+
+// Puts the arrivals into the window, and drops the edges there whose index is below `live`.
+inline fn Sweep.splice(edit self, window: Window, arrivals: [Arrival], live: Size) {
+  proved require window.start <= window.end and window.has_ended_edges(@front.order, live)
+  proved require are_arriving(arrivals, @edges, live, @y)
+  proved require every arrival in arrivals {
+    arrival.slot <= window.end and not @front.order.has(arrival.edge)
   }
 
-  prove is_permutation(arrivals.map(arrival => arrival.edge), arriving)
-  var window = with_arrivals(@front.order, from, to, arrivals)
-  proof can_replace(@front.order, from, to, arriving, window, past)
-  window.retain(i => i >= past)
-  end = from + window.size
-  @front.replace(from, to, window)
-  @mend(from, end)
+  claim every i in @front.order { i >= live }
+
+  Window { start, end } = window
+  var merged = with_arrivals(@front.order, start, end, arrivals)
+  proof can_replace(@front.order, start, end, edges_of(arrivals), merged, live)
+  merged.retain(i => i >= live)
+  new_end = start + merged.size
+  @front.replace(start, end, merged)
+  @mend(start, new_end)
 }
 
 // No edge gets into the front twice.
 proof fn can_replace(
   order: [Size],
-  from: Size,
-  to: Size,
+  start: Size,
+  end: Size,
   added: [Size],
-  window: [Size],
-  past: Size,
+  merged: [Size],
+  live: Size,
 ) {
-  require from <= to <= order.size and is_permutation(window, order[from..to] + added)
+  require start <= end <= order.size and is_permutation(merged, order[start..end] + added)
   require order.all_distinct(i => i) and added.all_distinct(i => i)
   require every i in added { not order.has(i) }
 
-  spec kept = window.filter(i => i >= past)
-  claim (order[..from] + kept + order[to..]).all_distinct(i => i)
+  spec kept = merged.filter(i => i >= live)
+  claim (order[..start] + kept + order[end..]).all_distinct(i => i)
   claim every i in kept { order.has(i) or added.has(i) }
 
-  prove (order[from..to] + added).all_distinct(i => i)
+  prove (order[start..end] + added).all_distinct(i => i)
 }
 
-// Returns the edges from slot `from` to before `to`, with each arrival before its own slot.
-fn with_arrivals(order: [Size], from: Size, to: Size, arrivals: [Arrival]) -> List<Size> {
-  proved require from <= to <= order.size and every arrival in arrivals { arrival.slot <= to }
-  claim is_permutation(result, order[from..to] + arrivals.map(arrival => arrival.edge))
+// Returns the edges from slot `start` to before `end`, with each arrival before its own slot.
+fn with_arrivals(order: [Size], start: Size, end: Size, arrivals: [Arrival]) -> List<Size> {
+  proved require start <= end <= order.size and every arrival in arrivals { arrival.slot <= end }
+  claim is_permutation(result, order[start..end] + edges_of(arrivals))
 
-  var edges = List<Size>(), slot = from
-  edges.reserve(to - from + arrivals.size)
+  var edges = List<Size>(), slot = start
+  edges.reserve(end - start + arrivals.size)
   for done, arrival in arrivals {
-    invariant from <= slot <= to
-    invariant is_permutation(
-      edges,
-      order[from..slot] + arrivals[..done].map(earlier => earlier.edge),
-    )
+    invariant start <= slot <= end
+    invariant is_permutation(edges, order[start..slot] + edges_of(arrivals[..done]))
 
     if arrival.slot > slot {
       edges.extend(order[slot..arrival.slot])
@@ -254,18 +311,18 @@ fn with_arrivals(order: [Size], from: Size, to: Size, arrivals: [Arrival]) -> Li
     edges.push(arrival.edge)
   }
 
-  edges.extend(order[slot..to])
+  edges.extend(order[slot..end])
   edges
 }
 
-// Brings the slots from `from` to before `to` up to date. An edge there may have passed others
+// Brings the slots from `start` to before `end` up to date. An edge there may have passed others
 // beyond them, so the range grows until the edges on both sides of it are in order.
-fn Sweep.mend(edit self, from: Size, to: Size) {
-  proved require from <= to <= @front.order.size
+fn Sweep.mend(edit self, start: Size, end: Size) {
+  proved require start <= end <= @front.order.size
   claim is_permutation(@front.order, old @front.order)
 
-  var first = from, past = to, slot = from
-  while slot <= past and slot < @front.order.size {
+  var low = start, high = end, slot = start
+  while slot <= high and slot < @front.order.size {
     invariant is_permutation(@front.order, old @front.order)
     decreases @front.order.size - slot
 
@@ -275,12 +332,12 @@ fn Sweep.mend(edit self, from: Size, to: Size) {
       @front.swap(at)
     }
 
-    if at < slot { (first, past) = (min(first, at), max(past, slot + 1)) }
+    if at < slot { (low, high) = (min(low, at), max(high, slot + 1)) }
     slot += 1
   }
 
-  @walk(first, past)
-  for left in max(first - 1, 0)..min(past, @front.order.size - 1) { @watch(left) }
+  @walk(low, high)
+  for left in max(low - 1, 0)..min(high, @front.order.size - 1) { @watch(left) }
 }
 
 // The edge in this slot is known to be left of the next, and any meeting of theirs is in the heap.
@@ -312,13 +369,13 @@ fn Sweep.watch(edit self, slot: Size) {
   if meeting is some(y) { @meetings.push(Meeting { y, edge: left }, is_earlier) }
 }
 
-// Crosses the edges from slot `from` to before `to`, and notes which are borders now. A ring's
+// Crosses the edges from slot `start` to before `end`, and notes which are borders now. A ring's
 // edges begin and end in pairs, so the ground beyond the slots that changed is inside what it was.
-fn Sweep.walk(edit self, from: Size, to: Size) {
-  proved require from <= to <= @front.order.size
+fn Sweep.walk(edit self, start: Size, end: Size) {
+  proved require start <= end <= @front.order.size
 
-  var left = if from > 0 { @tracks[@front.order[from - 1]].inside } else { outside_all }
-  for slot in from..to {
+  var left = if start > 0 { @tracks[@front.order[start - 1]].inside } else { outside_all }
+  for slot in start..end {
     edge = @front.order[slot]
     var right = left
     right[@edges[edge].ring.part] ^= @edges[edge].ring.bit
