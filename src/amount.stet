@@ -4,7 +4,8 @@ import big { Integer }
 
 pub type Amount = small(i128) | large(Integer)
 
-const half: i128 = 1 << 64
+// An i128 is its high word times this, plus its low word.
+const word_base: i128 = 1 << 64
 
 type Natural = Int where it >= 0
 
@@ -43,10 +44,12 @@ pub inline fn Amount.plus(self, other: Amount) -> Amount {
 pub inline fn Amount.times(self, factor: Natural) -> Amount {
   claim result.value() == @value() * factor
 
-  // Multiplying each half is several times as fast as checked_mul.
+  // Multiplying each word is several times as fast as checked_mul.
   if self is :small(a) and a >= 0 {
-    (high, low) = (a / half * factor, a % half * factor)
-    if high < 1 << 63 and (high * half).checked_add(low) is some(product) { return :small(product) }
+    (high, low) = (a / word_base * factor, a % word_base * factor)
+    if high < 1 << 63 and (high * word_base).checked_add(low) is some(product) {
+      return :small(product)
+    }
   }
 
   :large(@to_big().mul_int(factor))

@@ -3,7 +3,7 @@
 import ./placement { Placement, are_fair, are_on_sites, homes_at, place, to_placements }
 import ./problem { Problem }
 import ./rooms { Filling, all_fit, fill, last_round }
-import ./site { Site, are_apart, total_room, total_weight }
+import ./site { Site, are_apart, total_room, total_site_weight }
 
 // Each placement has homes, and is on a site with room for them.
 pub spec fn are_within_rooms(placements: [Placement], sites: [Site]) -> Bool {
@@ -90,7 +90,7 @@ proof fn shares_stay_in_rooms(placements: [Placement], homes: Int, sites: [Site]
   require are_on_sites(placements, sites)
   claim are_within_rooms(placements, sites)
 
-  spec whole = total_weight(sites)
+  spec whole = total_site_weight(sites)
   prove every site in sites {
     homes_at(placements, site) * whole < site.room * whole + whole
   }

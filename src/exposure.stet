@@ -1,6 +1,7 @@
 // Counts a district's homes by the band of the value that they stand on, and summarizes the values.
 
 import math { ExactSum }
+import ./band_rounding { is_rounding_of, round_band_shares }
 import ./coverage { footprint, is_fault_of_zone, whole_cell }
 import ./frame { Frame }
 import ./grid { Grid, is_fault_of_grid }
@@ -10,8 +11,7 @@ import ./placement { Placement }
 import ./plots { are_good_placements, is_bad_placement, to_plots, total_homes }
 import ./portions { Portion, are_on_frame, portions_of }
 import ./problem { Problem }
-import ./rounding { is_rounding_of, round_shares }
-import ./summary { Reading, are_finite, scaled, statistics_of, to_ranks, totals_of }
+import ./summary { Reading, are_finite, scaled, statistics_of, to_ranks, weighted_sums }
 
 // Of the homes that have a value, by their unrounded shares. The rules are a summary's.
 pub data HomeStatistics {
@@ -65,7 +65,7 @@ export fn count_by_band(
   claim if succeeds { (result.statistics is none) == counted.is_empty() }
   claim if succeeds and result.statistics is some(stats) {
     stats.has_range_of(counted)
-      and identical(stats.mean, totals_of(counted).mean.clamp(stats.min, stats.max))
+      and identical(stats.mean, weighted_sums(counted).mean.clamp(stats.min, stats.max))
       and identical(stats.energy_mean, energy_mean(counted, stats.max).clamp(stats.min, stats.max))
   }
 
@@ -103,7 +103,7 @@ export fn count_by_band(
   Tally { shares, readings } = tally(portions, values, limits)
 
   // Each portion's share may be a unit out, and that mustn't decide a tie.
-  counts = round_shares(homes, shares, margin: portions.size)
+  counts = round_band_shares(homes, shares, margin: portions.size)
   Exposure {
     bands: copy counts[first_band_slot..],
     missing: counts[missing_slot],
@@ -286,7 +286,7 @@ spec fn HomeStatistics.has_range_of(self, readings: [Reading]) -> Bool {
 fn home_statistics_of(readings: [Reading], ranks: [Rank]) -> HomeStatistics fails Problem {
   require not readings.is_empty()
 
-  claim if are_finite(totals_of(readings)) { succeeds } else { fails :overflow }
+  claim if are_finite(weighted_sums(readings)) { succeeds } else { fails :overflow }
   claim if succeeds { result.has_range_of(readings) }
   claim if succeeds {
     result.percentiles.size == ranks.size

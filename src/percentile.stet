@@ -1,9 +1,9 @@
 // Weighted percentiles.
 
-import ./weight { Weight }
+import ./percentile_weight { PercentileWeight }
 
 pub type Number = F64 where not it.is_nan()
-pub data Weighted { value: Number, weight: Weight }
+pub data Weighted { value: Number, weight: PercentileWeight }
 
 // A percentage in whole millionths, so that 99.9% of 1,000 cells is exactly 999.
 const full_rank = 100_000_000
@@ -19,7 +19,7 @@ pub fn rank_of(percent: F64) -> Rank? {
   (percent * 1e6).round().to_int(0, full_rank)
 }
 
-pub spec fn weight_of(items: [Weighted]) -> Int { items.sum(item => item.weight) }
+pub spec fn total_item_weight(items: [Weighted]) -> Int { items.sum(item => item.weight) }
 
 pub spec fn weight_below(items: [Weighted], value: F64) -> Int {
   items.sum(item => if item.value < value { item.weight } else { 0 })
@@ -40,7 +40,7 @@ pub spec fn has_share(part: Int, whole: Int, rank: Int) -> Bool {
 // The value is one of the items', enough of the weight is at or below it, and that's so of no
 // smaller one.
 pub spec fn is_percentile(items: [Weighted], rank: Int, value: F64) -> Bool {
-  whole = weight_of(items)
+  whole = total_item_weight(items)
   below = weight_below(items, value)
   items.any(item => item.value == value)
     and has_share(weight_up_to(items, value), whole, rank)
@@ -90,8 +90,8 @@ fn percentile_of_sorted(items: [Weighted], totals: [i128], rank: Rank) -> F64 {
   margin = if rank == full_rank { 0 } else { whole / 10_000 }
   wanted = whole * rank - margin
   at = totals.partition_point(total => total * full_rank < wanted)
-  prove weight_of(items[..at + 1]) * full_rank >= wanted
-  prove at == 0 or weight_of(items[..at]) * full_rank < wanted
+  prove total_item_weight(items[..at + 1]) * full_rank >= wanted
+  prove at == 0 or total_item_weight(items[..at]) * full_rank < wanted
   proof split_at(items, at)
   items[at].value
 }
@@ -103,15 +103,16 @@ spec fn is_in_order(items: [Weighted]) -> Bool {
 }
 
 spec fn are_running_totals(totals: [i128], items: [Weighted]) -> Bool {
-  totals.size == items.size and every i in 0..items.size { totals[i] == weight_of(items[..i + 1]) }
+  totals.size == items.size
+    and every i in 0..items.size { totals[i] == total_item_weight(items[..i + 1]) }
 }
 
 // In a sorted list, the running totals on each side of an item bound the weight around its value,
 // however many items tie with it.
 proof fn split_at(items: [Weighted], at: Int) {
   require 0 <= at < items.size, is_in_order(items)
-  claim 0 <= weight_below(items, items[at].value) <= weight_of(items[..at])
-  claim weight_up_to(items, items[at].value) >= weight_of(items[..at + 1])
+  claim 0 <= weight_below(items, items[at].value) <= total_item_weight(items[..at])
+  claim weight_up_to(items, items[at].value) >= total_item_weight(items[..at + 1])
 }
 
 proof fn order_is_ignored(a: [Weighted], b: [Weighted], rank: Int, value: F64) {

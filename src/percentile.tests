@@ -1,4 +1,4 @@
-fn at(percents: [F64], pairs: [(F64, Weight)]) -> List<F64> {
+fn at(percents: [F64], pairs: [(F64, PercentileWeight)]) -> List<F64> {
   items = pairs.map(((value, weight)) => Weighted { value, weight })
   percentiles(items, percents.map(percent => rank_of(percent) else panic("not a percentage")))
 }
@@ -9,7 +9,7 @@ test "a percentile goes by weight, and isn't interpolated" {
 }
 
 test "a rank that's reached exactly takes the lower value" {
-  cells: List<(F64, Weight)> = List.filled_by(1000, i => (F64(1000 - i), 1 << 52))
+  cells: List<(F64, PercentileWeight)> = List.filled_by(1000, i => (F64(1000 - i), 1 << 52))
   expect at([0.1, 7.0, 50.0, 99.9], cells) == [1.0, 70.0, 500.0, 999.0]
 }
 
@@ -32,6 +32,6 @@ test "it agrees with a list that repeats each value by its weight" (pairs: List<
 
   repeated = pairs.flat_map(((value, weight)) => List.filled(weight, value)).sorted()
   expected = List.filled_by(101, p => F64(repeated[max((p * repeated.size).ceil_div(100), 1) - 1]))
-  weighted: List<(F64, Weight)> = pairs.map(((value, weight)) => (F64(value), weight))
+  weighted: List<(F64, PercentileWeight)> = pairs.map(((value, weight)) => (F64(value), weight))
   expect at(List.filled_by(101, p => F64(p)), weighted) == expected
 }

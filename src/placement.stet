@@ -1,7 +1,7 @@
 // Places a district's homes on its sites, by their weights alone.
 
 import ./problem { Cell, Problem }
-import ./site { Site, are_apart, total_weight, without_limits }
+import ./site { Site, are_apart, total_site_weight, without_limits }
 import ./split { is_near_share, split }
 import ./z_order { z_order, z_order_has_no_ties }
 
@@ -18,9 +18,9 @@ pub spec fn are_on_sites(placements: [Placement], sites: [Site]) -> Bool {
   }
 }
 
-// Each site's homes are less than 1 from its true share.
+// Each site's homes are less than 1 from its share.
 pub spec fn are_fair(placements: [Placement], homes: Int, sites: [Site]) -> Bool {
-  whole = total_weight(sites)
+  whole = total_site_weight(sites)
   every site in sites {
     is_near_share(homes_at(placements, site), homes, site.weight.value(), whole)
   }
@@ -42,7 +42,7 @@ pub fn place(homes: Int, take sites: List<Site>) -> List<Placement> fails Proble
 
   ordered = in_z_order(sites)
   placements = to_placements(ordered, split(homes, ordered.map(site => site.weight)))
-  spec whole = total_weight(old sites)
+  spec whole = total_site_weight(old sites)
   prove every site in ordered {
     is_near_share(homes_at(placements, site), homes, site.weight.value(), whole)
   }

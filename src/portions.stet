@@ -1,12 +1,12 @@
 // Works out how many of a district's homes stand in each of the values' cells.
 
+import ./band_rounding { one_home }
 import ./frame { Frame }
 import ./line { Border }
 import ./outline { Polygon, is_in_reach, outline }
 import ./overlay { Overlay, Patch }
 import ./plots { Plot }
 import ./problem { Cell, Problem }
-import ./rounding { one_home }
 import ./ruler { Axis, Ruler, ticks_for }
 
 // Some of a plot's homes, and the values' cell that they stand in, which is none off their grid.

@@ -3,8 +3,8 @@
 import big { Integer, exponents_add, power, power_of_two_is_shift }
 import ./amount { Amount }
 import ./coverage { Cover, whole_cell }
-import ./site { Room, Site, no_limit, total_room, total_weight }
-import ./true_weight { Unit }
+import ./site { Room, Site, no_limit, total_room, total_site_weight }
+import ./site_weight { Unit }
 
 // The ceiling times the covered fraction, to the nearest whole number, with a half going up.
 pub fn room_of(ceiling: Int?, cover: Cover) -> Room {
@@ -22,7 +22,7 @@ pub fn room_of(ceiling: Int?, cover: Cover) -> Room {
 
 // The site's share of the homes is above its room, when they're shared among these sites.
 pub spec fn is_over(site: Site, homes: Int, sites: [Site]) -> Bool {
-  homes * site.weight.value() > site.room * total_weight(sites)
+  homes * site.weight.value() > site.room * total_site_weight(sites)
 }
 
 pub spec fn all_fit(homes: Int, sites: [Site]) -> Bool {
@@ -55,7 +55,7 @@ type Sharing { homes: Int, unit: Unit, whole: Amount, leading: i128, dropped: Si
   claim @leading * power(2, @dropped) <= @whole.value()
 
 spec fn Sharing.is_among(self, sites: [Site]) -> Bool {
-  @whole.value() * @unit.value() == total_weight(sites)
+  @whole.value() * @unit.value() == total_site_weight(sites)
     and every site in sites { @unit.measures(site.weight) }
 }
 
@@ -138,9 +138,9 @@ pub fn fill(homes: Int, take sites: List<Site>) -> Filling {
 
     prove 0 <= total_room(over) < sharing.homes
     filled = unit.count_all(over.map(site => site.weight))
-    prove filled.value() * unit.value() == total_weight(over)
-    prove (sharing.whole.value() - filled.value()) * unit.value() == total_weight(open)
-    prove total_weight(open) >= 0
+    prove filled.value() * unit.value() == total_site_weight(over)
+    prove (sharing.whole.value() - filled.value()) * unit.value() == total_site_weight(open)
+    prove total_site_weight(open) >= 0
     prove sharing.whole.value() >= filled.value()
     left = sharing.homes - over.sum(site => site.room)
     sharing = Sharing(left, unit, sharing.whole.to_big().sub(filled.to_big()))
@@ -185,28 +185,28 @@ proof fn one_round(homes: Int, sites: [Site]) {
   spec others = other_sites(homes, sites)
   claim is_permutation(over + others, sites) and over.size + others.size == sites.size
   claim total_room(over) + total_room(others) == total_room(sites)
-  claim total_weight(over) + total_weight(others) == total_weight(sites)
+  claim total_site_weight(over) + total_site_weight(others) == total_site_weight(sites)
   claim if over.is_empty() {
     all_fit(homes, sites) and identical(others, sites)
   } else {
     not all_fit(homes, sites) and 0 <= total_room(over) < homes
   }
 
-  spec whole = total_weight(sites)
+  spec whole = total_site_weight(sites)
   rooms_are_below_shares(over, homes, whole)
-  prove 0 <= total_weight(over) <= whole
-  prove homes * total_weight(over) <= homes * whole
+  prove 0 <= total_site_weight(over) <= whole
+  prove homes * total_site_weight(over) <= homes * whole
 }
 
 proof fn rooms_are_below_shares(over: [Site], homes: Int, whole: Int) {
   require every site in over { homes * site.weight.value() > site.room * whole }
-  claim homes * total_weight(over) >= total_room(over) * whole + over.size
+  claim homes * total_site_weight(over) >= total_room(over) * whole + over.size
 }
 
 pub proof fn shares_that_fit_have_room(homes: Int, sites: [Site]) {
   claim if all_fit(homes, sites) and not sites.is_empty() { homes <= total_room(sites) }
 
-  spec whole = total_weight(sites)
+  spec whole = total_site_weight(sites)
   if all_fit(homes, sites) {
     sum_le(sites, site => homes * site.weight.value(), site => site.room * whole)
   }

@@ -1,4 +1,4 @@
-import ./true_weight { TrueWeight }
+import ./site_weight { SiteWeight }
 
 const half_cell = whole_cell / 2
 
@@ -16,7 +16,7 @@ fn fill_row(homes: Int, row: [(F64, Int)]) -> (List<Int>, Int) {
   sites = List.filled_by(row.size, column => Site {
     row: 0,
     column: u32(column),
-    weight: TrueWeight { density: row[column].0, cover: whole_cell },
+    weight: SiteWeight { density: row[column].0, cover: whole_cell },
     room: row[column].1,
   })
 

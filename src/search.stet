@@ -8,7 +8,7 @@ import ./land_uses {
 }
 import ./rooms { room_of }
 import ./site { Site, are_apart, no_limit, without_limits }
-import ./true_weight { TrueWeight }
+import ./site_weight { SiteWeight }
 
 // The cell has a land use, and that's listed with a weight above 0.
 pub spec fn is_suitable(land_use: Grid, uses: [LandUse], row: Int, column: Int) -> Bool {
@@ -41,7 +41,7 @@ spec fn cell_sites(cell: CoveredCell, land_use: Grid, uses: [LandUse]) -> [Site]
   code = land_use.value(cell.row, cell.column) else return []
   use = uses.first_where(use => F64(use.code) == code and use.weight > 0.0) else return []
   if not has_good_numbers(use) { return [] }  // Such a land use is refused.
-  weight = TrueWeight { density: use.weight, cover: cell.cover }
+  weight = SiteWeight { density: use.weight, cover: cell.cover }
   room = room_of(use.ceiling, cell.cover)
   [Site { row: u32(cell.row), column: u32(cell.column), weight, room }]
 }
@@ -109,7 +109,7 @@ inline fn Search.visit(edit self, run: Run, column: Index, land_use: Grid, liste
   @known += run.cover
   use = listed.get(code) else return
   @suitable += run.cover
-  weight = TrueWeight { density: use.weight, cover: run.cover }
+  weight = SiteWeight { density: use.weight, cover: run.cover }
   room = room_of(use.ceiling, run.cover)
   @sites.push(Site { row: u32(run.row), column: u32(column), weight, room })
 }

@@ -1,7 +1,7 @@
 // The cells on which homes can stand.
 
 import ./frame { max_cells }
-import ./true_weight { TrueWeight }
+import ./site_weight { SiteWeight }
 
 // The most homes that a cell may get.
 pub type Room = Int where it >= 0
@@ -13,13 +13,13 @@ pub const no_limit = Int.max_value()
 type ShortIndex = u32 where it < max_cells
 
 // A suitable cell. Its room is no_limit if its land use has no ceiling.
-pub data Site { row: ShortIndex, column: ShortIndex, weight: TrueWeight, room: Room }
+pub data Site { row: ShortIndex, column: ShortIndex, weight: SiteWeight, room: Room }
 
 pub spec fn are_apart(sites: [Site]) -> Bool { sites.all_distinct(site => (site.row, site.column)) }
 
 pub spec fn total_room(sites: [Site]) -> Int { sites.sum(site => site.room) }
 
-pub spec fn total_weight(sites: [Site]) -> Int { sites.sum(site => site.weight.value()) }
+pub spec fn total_site_weight(sites: [Site]) -> Int { sites.sum(site => site.weight.value()) }
 
 pub spec fn Site.without_limit(self) -> Site { Site { ..self, room: no_limit } }
 

@@ -1,9 +1,8 @@
 import ./coverage { whole_cell }
-import ./weight { Weight }
 
 // Splits by whole cells with these densities.
 fn split_by(total: Int, densities: [F64]) -> List<Int> {
-  split(total, densities.map(density => TrueWeight { density, cover: whole_cell }))
+  split(total, densities.map(density => SiteWeight { density, cover: whole_cell }))
 }
 
 expect split_by(60, [1.0, 2.0, 3.0]) == [10, 20, 30]
@@ -19,7 +18,13 @@ test "the largest total and weights don't overflow" {
   expect split_by(Int.max_value(), [weight, weight]) == [1 << 62, (1 << 62) - 1]
 }
 
-test "each running total is within a half of the exact one" (total: u32, weights: List<Weight>) {
+// A double holds any of these exactly.
+type WholeDensity = Int where 1 <= it <= 1 << 52
+
+test "each running total is within a half of the exact one" (
+  total: u32,
+  weights: List<WholeDensity>,
+) {
   if weights.is_empty() { return }
 
   var whole: i128 = 0, error: i128 = 0

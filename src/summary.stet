@@ -9,8 +9,8 @@ import ./frame { Index, max_cells }
 import ./grid { Grid, is_fault_of_grid }
 import ./outline { Polygon, is_in_reach }
 import ./percentile { Number, Rank, Weighted, is_percentile, percentiles, rank_of }
+import ./percentile_weight { Scale, largest_of }
 import ./problem { Areas, Cell, Problem }
-import ./weight { Scale, largest_of }
 
 // A cell's weight is its covered fraction, times its value in the grid of weights if there is one.
 // Only the cells that aren't missing and weigh more than 0 count.
@@ -48,7 +48,7 @@ export fn summarize(zone: [Polygon], values: Grid, weights: Grid?, percents: [F6
 
   claim if succeeds { (result.statistics is none) == counted.is_empty() }
   claim if succeeds and result.statistics is some(stats) {
-    has_totals(stats, totals_of(counted)) and has_range_of(stats, counted)
+    has_sums(stats, weighted_sums(counted)) and has_range_of(stats, counted)
   }
 
   // **Percentiles,** in the order that they were asked for.
@@ -61,7 +61,7 @@ export fn summarize(zone: [Polygon], values: Grid, weights: Grid?, percents: [F6
   // **Refused just if it's bad,** and for a true reason.
   spec is_well_formed = are_good_arguments(zone, values, weights, percents)
   spec is_readable = is_well_formed and are_good_cells(cells, values, weights)
-  claim succeeds == (is_readable and (counted.is_empty() or are_finite(totals_of(counted))))
+  claim succeeds == (is_readable and (counted.is_empty() or are_finite(weighted_sums(counted))))
   claim if fails problem {
     if is_readable {
       problem is :overflow
@@ -261,17 +261,17 @@ fn weight_at(weights: Grid?, cell: Cell) -> F64? {
 }
 
 // The weight and the total are in billionths.
-pub data Totals { weight: F64, total: F64, mean: F64 }
+pub data WeightedSums { weight: F64, total: F64, mean: F64 }
 
-pub spec fn are_finite(totals: Totals) -> Bool {
-  totals.weight.is_finite() and totals.total.is_finite()
+pub spec fn are_finite(sums: WeightedSums) -> Bool {
+  sums.weight.is_finite() and sums.total.is_finite()
 }
 
-spec fn has_totals(stats: Statistics, totals: Totals) -> Bool {
-  are_finite(totals)
-    and identical(stats.weight, totals.weight / F64(whole_cell))
-    and identical(stats.total, totals.total / F64(whole_cell))
-    and identical(stats.mean, totals.mean.clamp(stats.min, stats.max))
+spec fn has_sums(stats: Statistics, sums: WeightedSums) -> Bool {
+  are_finite(sums)
+    and identical(stats.weight, sums.weight / F64(whole_cell))
+    and identical(stats.total, sums.total / F64(whole_cell))
+    and identical(stats.mean, sums.mean.clamp(stats.min, stats.max))
 }
 
 spec fn has_range_of(stats: Statistics, readings: [Reading]) -> Bool {
@@ -289,9 +289,9 @@ pub spec fn scaled(readings: [Reading]) -> [Weighted] {
 pub fn statistics_of(readings: [Reading], ranks: [Rank]) -> Statistics fails Problem {
   require not readings.is_empty()
 
-  claim if are_finite(totals_of(readings)) { succeeds } else { fails :overflow }
+  claim if are_finite(weighted_sums(readings)) { succeeds } else { fails :overflow }
   claim if succeeds {
-    has_totals(result, totals_of(readings)) and has_range_of(result, readings)
+    has_sums(result, weighted_sums(readings)) and has_range_of(result, readings)
   }
 
   claim if succeeds {
@@ -299,7 +299,7 @@ pub fn statistics_of(readings: [Reading], ranks: [Rank]) -> Statistics fails Pro
       and every i, rank in ranks { is_percentile(scaled(readings), rank, result.percentiles[i]) }
   }
 
-  Totals { weight, total, mean } = totals_of(readings)
+  WeightedSums { weight, total, mean } = weighted_sums(readings)
   if not (weight.is_finite() and total.is_finite()) { fail :overflow }
 
   var low = readings[0].value, high = low, heaviest = 0.0
@@ -324,20 +324,20 @@ pub fn statistics_of(readings: [Reading], ranks: [Rank]) -> Statistics fails Pro
   }
 }
 
-pub fn totals_of(readings: [Reading]) -> Totals {
-  (weight, total) = exact_sums(readings)
-  if weight >= 1.0 { return Totals { weight, total, mean: total / weight } }
+pub fn weighted_sums(readings: [Reading]) -> WeightedSums {
+  (weight, total) = add_up_exactly(readings)
+  if weight >= 1.0 { return WeightedSums { weight, total, mean: total / weight } }
 
   // Tiny values times tiny weights can round to a total of 0, though they have a mean. So that's
   // taken with the weights scaled up by a power of two.
   exponent = -weight.frexp().1
   heavier = readings.map(reading => Reading { ..reading, weight: reading.weight.ldexp(exponent) })
-  (heavier_weight, heavier_total) = exact_sums(heavier)
-  Totals { weight, total, mean: heavier_total / heavier_weight }
+  (heavier_weight, heavier_total) = add_up_exactly(heavier)
+  WeightedSums { weight, total, mean: heavier_total / heavier_weight }
 }
 
 // Returns the sum of the weights, and of each value times its weight. Each is rounded only once.
-fn exact_sums(readings: [Reading]) -> (F64, F64) {
+fn add_up_exactly(readings: [Reading]) -> (F64, F64) {
   var weights = ExactSum.new(), products = ExactSum.new()
   for reading in readings {
     weights.add(reading.weight)

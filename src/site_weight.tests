@@ -11,7 +11,7 @@ test "a density is exactly its digits times a power of two, at any size" (seed: 
   }
 }
 
-fn looks_rounded(density: F64) -> Bool { TrueWeight { density, cover: whole_cell }.looks_rounded() }
+fn looks_rounded(density: F64) -> Bool { SiteWeight { density, cover: whole_cell }.looks_rounded() }
 
 expect looks_rounded(each(0.1, 1.0 / 3.0, 1234.56))
 expect not looks_rounded(each(1.0, 3.5, 0.0625, 4_320_489_140_986_505.0))

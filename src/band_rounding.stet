@@ -1,4 +1,5 @@
-// Rounds shares of homes to whole homes, by the largest remainders.
+// Rounds the bands' shares to whole homes, by the largest remainders. This is the rounding for
+// `count_by_band`, while split.stet has the one for `distribute`.
 
 // A share counts 2⁻⁶³ homes. That's as fine as lets an i128 hold the largest count.
 pub const one_home: i128 = 1 << 63
@@ -10,7 +11,7 @@ pub spec fn is_rounding_of(count: Int, share: Int) -> Bool {
 
 // Gives each share its whole part, and the homes that are left over to the largest remainders. On a
 // tie, the later share goes first. Remainders that differ by no more than `margin` are tied.
-pub fn round_shares(homes: Int, shares: [i128], margin: Size) -> List<Int> {
+pub fn round_band_shares(homes: Int, shares: [i128], margin: Size) -> List<Int> {
   proved require shares.sum() == homes * one_home and every share in shares { share >= 0 }
 
   claim result.size == shares.size and result.sum() == homes

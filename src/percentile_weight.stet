@@ -1,8 +1,9 @@
-// Turns weights into whole numbers, so that shares of their total can be compared exactly.
+// Rounds a percentile's weights to whole numbers, so that its running totals are exact. The weights
+// that homes are spread by are never rounded, and are in site_weight.stet.
 
 const weight_bits = 52
 
-pub type Weight = Int where 1 <= it <= 1 << weight_bits
+pub type PercentileWeight = Int where 1 <= it <= 1 << weight_bits
 
 // Multiplies by a power of two, which keeps the ratios of whole numbers exact.
 pub type Scale { exponent: Int }
@@ -17,6 +18,6 @@ pub spec fn largest_of(weights: [F64]) -> F64 {
 pub fn Scale.up_to(largest: F64) -> Scale { Scale { exponent: weight_bits - largest.frexp().1 } }
 
 // A weight that's tiny beside the largest becomes 1, since 0 would leave its cell out.
-pub fn Scale.whole(self, weight: F64) -> Weight {
+pub fn Scale.whole(self, weight: F64) -> PercentileWeight {
   weight.ldexp(@exponent).round().to_int_clamped(1, 1 << weight_bits)
 }

@@ -1,5 +1,5 @@
 fn round_eighths(eighths: [Int]) -> List<Int> {
-  round_shares(eighths.sum() / 8, eighths.map(count => one_home / 8 * count), 0)
+  round_band_shares(eighths.sum() / 8, eighths.map(count => one_home / 8 * count), 0)
 }
 
 expect round_eighths([]) == []
@@ -13,13 +13,13 @@ test "a tie goes to the later share" {
 
 test "remainders are tied if they're within the margin, and only then" {
   shares = [one_home / 2 + 2, one_home / 2 - 2]
-  expect round_shares(1, shares, 4) == [0, 1]
-  expect round_shares(1, shares, 3) == [1, 0]
+  expect round_band_shares(1, shares, 4) == [0, 1]
+  expect round_band_shares(1, shares, 3) == [1, 0]
 }
 
 test "the largest count doesn't overflow" {
   half = one_home / 2 * Int.max_value()
-  expect round_shares(Int.max_value(), [half, half], 0) == [(1 << 62) - 1, 1 << 62]
+  expect round_band_shares(Int.max_value(), [half, half], 0) == [(1 << 62) - 1, 1 << 62]
 }
 
 test "it agrees with handing out homes one by one to whichever is owed most" (

@@ -1,4 +1,4 @@
-// A cell's weight for its share of the homes, with nothing rounded.
+// The weight by which a suitable cell gets its share of the homes. It's kept exactly.
 //
 // Any rounding can turn a share of exactly 51 into one that may get 50 or 52. Every double is a
 // whole number times a power of two, so whole numbers can hold the weights exactly.
@@ -10,7 +10,7 @@ import ./coverage { Cover }
 pub type Density = F64 where 0.0 < it < F64.infinity()
 
 // A land use's weight, as it was given, times a cell's cover.
-pub data TrueWeight { density: Density, cover: Cover }
+pub data SiteWeight { density: Density, cover: Cover }
 
 type Digits = Int where 1 <= it < 1 << 53
 type Exponent = Int where 0 <= it <= 2046
@@ -24,7 +24,7 @@ fn digits_of(density: Density) -> Digits {
 fn exponent_of(density: Density) -> Exponent { max(Int(density.bits() >> 52) - 1, 0) }
 
 // In units of the smallest double, times a billionth of a cell.
-pub spec fn TrueWeight.value(self) -> Int {
+pub spec fn SiteWeight.value(self) -> Int {
   opaque
 
   claim result > 0
@@ -32,14 +32,15 @@ pub spec fn TrueWeight.value(self) -> Int {
   digits_of(@density) * @cover * power(2, exponent_of(@density))
 }
 
-pub spec fn total_of(weights: [TrueWeight]) -> Int { weights.sum(weight => weight.value()) }
-
 // The weight is too large for a double.
-pub fn TrueWeight.overflows(self) -> Bool { @density * F64(@cover) == F64.infinity() }
+pub fn SiteWeight.overflows(self) -> Bool { @density * F64(@cover) == F64.infinity() }
 
 // The density is a fraction with as many digits as 0.1 or 1/3, and so may only be the nearest to
 // what was meant.
-pub fn TrueWeight.looks_rounded(self) -> Bool {
+//
+// Such a fraction uses all 53 bits, and only about one in a million ends in 20 zeros. One that's
+// exact, such as 3.5 or 0.0625, ends in many more. So the 20 is only a margin between those two.
+pub fn SiteWeight.looks_rounded(self) -> Bool {
   digits_of(@density) % (1 << 20) != 0 and @density != @density.floor()
 }
 
@@ -54,11 +55,11 @@ pub spec fn Unit.value(self) -> Int {
 }
 
 // The weight is a whole number of this unit.
-pub spec fn Unit.measures(self, weight: TrueWeight) -> Bool {
+pub spec fn Unit.measures(self, weight: SiteWeight) -> Bool {
   @exponent <= exponent_of(weight.density)
 }
 
-pub fn Unit.for_all(weights: [TrueWeight]) -> Unit {
+pub fn Unit.for_all(weights: [SiteWeight]) -> Unit {
   claim every weight in weights { result.measures(weight) }
 
   var exponent: Exponent = 2046
@@ -66,7 +67,7 @@ pub fn Unit.for_all(weights: [TrueWeight]) -> Unit {
   Unit { exponent }
 }
 
-pub inline fn Unit.count(self, weight: TrueWeight) -> Amount {
+pub inline fn Unit.count(self, weight: SiteWeight) -> Amount {
   proved require @measures(weight)
   claim result.value() * @value() == weight.value()
 
@@ -80,9 +81,9 @@ pub inline fn Unit.count(self, weight: TrueWeight) -> Amount {
   :small(digits << shift)
 }
 
-pub fn Unit.count_all(self, weights: [TrueWeight]) -> Amount {
+pub fn Unit.count_all(self, weights: [SiteWeight]) -> Amount {
   proved require every weight in weights { @measures(weight) }
-  claim result.value() * @value() == total_of(weights)
+  claim result.value() * @value() == weights.sum(weight => weight.value())
 
   var total: Amount = :small(0)
   for weight in weights { total = total.plus(@count(weight)) }
@@ -92,7 +93,7 @@ pub fn Unit.count_all(self, weights: [TrueWeight]) -> Amount {
 
 // Returns at least the weight's count divided by 2^dropped, without working that count out. It's
 // none if the weight has no digits to drop.
-pub fn Unit.count_roughly(self, weight: TrueWeight, dropped: Size) -> i128? {
+pub fn Unit.count_roughly(self, weight: SiteWeight, dropped: Size) -> i128? {
   claim if result is some(most) { weight.value() <= most * (power(2, dropped) * @value()) }
 
   digits = i128(digits_of(weight.density)) * weight.cover
@@ -100,16 +101,17 @@ pub fn Unit.count_roughly(self, weight: TrueWeight, dropped: Size) -> i128? {
   if shift < 0 { return none }
   most = if shift > 83 { 1 } else { (digits >> shift) + 1 }
 
-  proof power_is_shift(min(shift, 83))
+  proof large_power_of_two_is_shift(min(shift, 83))
   prove digits <= most * power(2, shift)
   proof exponents_add(2, shift, exponent_of(weight.density))
   proof exponents_add(2, dropped, @exponent)
   most
 }
 
-proof fn power_is_shift(n: Int) {
+// big's power_of_two_is_shift stops at 2^64, and a weight's digits go up to 2^83.
+proof fn large_power_of_two_is_shift(n: Int) {
   require n >= 0
   claim power(2, n) == 1 << n
 
-  if n > 0 { power_is_shift(n - 1) }
+  if n > 0 { large_power_of_two_is_shift(n - 1) }
 }
