@@ -6,12 +6,14 @@ import ./coverage { footprint, is_fault_of_zone, whole_cell }
 import ./frame { Frame }
 import ./grid { Grid, is_fault_of_grid }
 import ./outline { Polygon, is_in_reach, validate_reach }
-import ./percentile { Rank, is_percentile, rank_of }
+import ./percentile { Rank, are_good_percents, is_bad_percent, is_percentile, to_ranks }
 import ./placement { Placement }
 import ./plots { are_good_placements, is_bad_placement, to_plots, total_homes }
 import ./portions { Portion, are_on_frame, portions_of }
 import ./problem { Problem }
-import ./summary { Reading, are_finite, scaled, statistics_of, to_ranks, weighted_sums }
+import ./statistics {
+  Reading, are_finite, are_percentiles_of, is_range_of, scaled, statistics_of, weighted_sums,
+}
 
 // Of the homes that have a value, by their unrounded shares. The rules are a summary's.
 pub data HomeStatistics {
@@ -64,15 +66,13 @@ export fn count_by_band(
   // **Missing.** The statistics are of just the homes that have a value.
   claim if succeeds { (result.statistics is none) == counted.is_empty() }
   claim if succeeds and result.statistics is some(stats) {
-    stats.has_range_of(counted)
+    is_range_of(counted, stats.min, stats.max)
       and identical(stats.mean, weighted_sums(counted).mean.clamp(stats.min, stats.max))
       and identical(stats.energy_mean, energy_mean(counted, stats.max).clamp(stats.min, stats.max))
   }
 
   claim if succeeds and result.statistics is some(stats) {
-    stats.percentiles.size == percents.size and every i, percent in percents {
-      rank_of(percent) is some(rank) and is_percentile(scaled(counted), rank, stats.percentiles[i])
-    }
+    are_percentiles_of(counted, percents, stats.percentiles)
   }
 
   // **Refused if it's bad,** and for a true reason.
@@ -122,7 +122,7 @@ spec fn are_good_arguments(
   frame.is_valid()
     and values.is_valid()
     and are_good_limits(limits)
-    and percents.all(percent => 0.0 <= percent <= 100.0)
+    and are_good_percents(percents)
     and is_in_reach(frame, district)
     and is_in_reach(values.frame, district)
 }
@@ -137,7 +137,7 @@ spec fn is_fault_of_arguments(
 ) -> Bool {
   match problem {
     :bad_limit(index) => is_bad_limit(limits, index)
-    :bad_percent(index) => percents.get(index) is some(percent) and not 0.0 <= percent <= 100.0
+    :bad_percent(index) => is_bad_percent(percents, index)
     else => is_fault_of_grid(problem, values)
       or is_fault_of_zone(problem, frame, district)
       or is_fault_of_zone(problem, values.frame, district)
@@ -277,17 +277,11 @@ fn band_of(value: F64, values: Grid, limits: [F64]) -> Size {
   limits.partition_point(limit => values.samples.as_stored(limit) <= value)
 }
 
-spec fn HomeStatistics.has_range_of(self, readings: [Reading]) -> Bool {
-  readings.all(reading => @min <= reading.value <= @max)
-    and readings.any(reading => reading.value == @min)
-    and readings.any(reading => reading.value == @max)
-}
-
 fn home_statistics_of(readings: [Reading], ranks: [Rank]) -> HomeStatistics fails Problem {
   require not readings.is_empty()
 
   claim if are_finite(weighted_sums(readings)) { succeeds } else { fails :overflow }
-  claim if succeeds { result.has_range_of(readings) }
+  claim if succeeds { is_range_of(readings, result.min, result.max) }
   claim if succeeds {
     result.percentiles.size == ranks.size
       and every i, rank in ranks { is_percentile(scaled(readings), rank, result.percentiles[i]) }

@@ -1,6 +1,7 @@
-// Weighted percentiles.
+// Checks a caller's percentages, and finds weighted percentiles.
 
 import ./percentile_weight { PercentileWeight }
+import ./problem { Problem }
 
 pub type Number = F64 where not it.is_nan()
 pub data Weighted { value: Number, weight: PercentileWeight }
@@ -10,13 +11,39 @@ const full_rank = 100_000_000
 
 pub type Rank = Int where 0 <= it <= full_rank
 
+spec fn is_good_percent(percent: F64) -> Bool { 0.0 <= percent <= 100.0 }
+
+pub spec fn are_good_percents(percents: [F64]) -> Bool {
+  percents.all(percent => is_good_percent(percent))
+}
+
+pub spec fn is_bad_percent(percents: [F64], index: Int) -> Bool {
+  percents.get(index) is some(percent) and not is_good_percent(percent)
+}
+
 // Returns none unless the percentage is from 0 to 100.
 pub fn rank_of(percent: F64) -> Rank? {
-  claim (result is not none) == (0.0 <= percent <= 100.0)
+  claim (result is not none) == is_good_percent(percent)
   claim if result is some(rank) { (F64(rank) / 1e6 - percent).abs() <= 5.001e-7 }
 
   if not 0.0 <= percent <= 100.0 { return none }
   (percent * 1e6).round().to_int(0, full_rank)
+}
+
+pub fn to_ranks(percents: [F64]) -> List<Rank> fails Problem {
+  claim if succeeds {
+    result.size == percents.size and every i, percent in percents { rank_of(percent) == result[i] }
+  }
+
+  claim succeeds == are_good_percents(percents)
+  claim if fails problem {
+    problem is :bad_percent(index) and is_bad_percent(percents, index)
+  }
+
+  var ranks = List<Rank>()
+  for index, percent in percents { ranks.push(rank_of(percent) else fail :bad_percent(index)) }
+
+  ranks
 }
 
 pub spec fn total_item_weight(items: [Weighted]) -> Int { items.sum(item => item.weight) }

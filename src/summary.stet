@@ -1,6 +1,5 @@
 // Summarizes the values of a grid that lie in a zone.
 
-import math { ExactSum }
 import ./coverage {
   CoveredCell, Run, are_inside, cells_before, cells_of, footprint, in_cells, is_among_cells,
   is_fault_of_zone, whole_cell,
@@ -8,22 +7,11 @@ import ./coverage {
 import ./frame { Index, max_cells }
 import ./grid { Grid, is_fault_of_grid }
 import ./outline { Polygon, is_in_reach }
-import ./percentile { Number, Rank, Weighted, is_percentile, percentiles, rank_of }
-import ./percentile_weight { Scale, largest_of }
+import ./percentile { are_good_percents, is_bad_percent, to_ranks }
 import ./problem { Areas, Cell, Problem }
-
-// A cell's weight is its covered fraction, times its value in the grid of weights if there is one.
-// Only the cells that aren't missing and weigh more than 0 count.
-pub data Statistics {
-  // The sum of the weights.
-  weight: F64,
-  // The sum of each value times its weight.
-  total: F64,
-  mean: F64,
-  min: F64,
-  max: F64,
-  // For each percentage, the smallest value with at least that share of the weight at or below it.
-  percentiles: List<F64>,
+import ./statistics {
+  Reading, Statistics, are_finite, are_percentiles_of, has_sums, is_range_of, statistics_of,
+  weighted_sums,
 }
 
 // There are no statistics if no cell counts, since a total of 0 would be taken for a measurement.
@@ -48,14 +36,12 @@ export fn summarize(zone: [Polygon], values: Grid, weights: Grid?, percents: [F6
 
   claim if succeeds { (result.statistics is none) == counted.is_empty() }
   claim if succeeds and result.statistics is some(stats) {
-    has_sums(stats, weighted_sums(counted)) and has_range_of(stats, counted)
+    has_sums(stats, weighted_sums(counted)) and is_range_of(counted, stats.min, stats.max)
   }
 
   // **Percentiles,** in the order that they were asked for.
   claim if succeeds and result.statistics is some(stats) {
-    stats.percentiles.size == percents.size and every i, percent in percents {
-      rank_of(percent) is some(rank) and is_percentile(scaled(counted), rank, stats.percentiles[i])
-    }
+    are_percentiles_of(counted, percents, stats.percentiles)
   }
 
   // **Refused just if it's bad,** and for a true reason.
@@ -89,24 +75,6 @@ export fn summarize(zone: [Polygon], values: Grid, weights: Grid?, percents: [F6
   }
 }
 
-pub fn to_ranks(percents: [F64]) -> List<Rank> fails Problem {
-  claim if succeeds {
-    result.size == percents.size and every i, percent in percents { rank_of(percent) == result[i] }
-  }
-
-  claim succeeds == percents.all(percent => 0.0 <= percent <= 100.0)
-  claim if fails problem {
-    problem is :bad_percent(index)
-      and percents.get(index) is some(percent)
-      and not 0.0 <= percent <= 100.0
-  }
-
-  var ranks = List<Rank>()
-  for index, percent in percents { ranks.push(rank_of(percent) else fail :bad_percent(index)) }
-
-  ranks
-}
-
 spec fn are_good_grids(values: Grid, weights: Grid?) -> Bool {
   values.is_valid()
     and if weights is some(grid) { grid.is_valid() and grid.frame == values.frame } else { true }
@@ -114,7 +82,7 @@ spec fn are_good_grids(values: Grid, weights: Grid?) -> Bool {
 
 spec fn are_good_arguments(zone: [Polygon], values: Grid, weights: Grid?, percents: [F64]) -> Bool {
   are_good_grids(values, weights)
-    and percents.all(percent => 0.0 <= percent <= 100.0)
+    and are_good_percents(percents)
     and is_in_reach(values.frame, zone)
 }
 
@@ -129,7 +97,7 @@ spec fn is_fault_of_arguments(
     :bad_frame | :bad_layout => is_fault_of_grid(problem, values)
       or (weights is some(grid) and is_fault_of_grid(problem, grid))
     :different_frames => weights is some(grid) and grid.frame != values.frame
-    :bad_percent(index) => percents.get(index) is some(percent) and not 0.0 <= percent <= 100.0
+    :bad_percent(index) => is_bad_percent(percents, index)
     else => is_fault_of_zone(problem, values.frame, zone)
   }
 }
@@ -160,9 +128,6 @@ spec fn is_fault_of_cell(
     else => false
   }
 }
-
-// A cell that counts. Its weight is in billionths, as covers are.
-pub data Reading { value: Number, weight: F64 }
 
 // The areas are in billionths of a cell.
 type Survey { readings: List<Reading> = [], known: i128 = 0, missing: i128 = 0 }
@@ -258,98 +223,4 @@ fn weight_at(weights: Grid?, cell: Cell) -> F64? {
   }
 
   if weights is some(grid) { grid.get(cell.row, cell.column) } else { 1.0 }
-}
-
-// The weight and the total are in billionths.
-pub data WeightedSums { weight: F64, total: F64, mean: F64 }
-
-pub spec fn are_finite(sums: WeightedSums) -> Bool {
-  sums.weight.is_finite() and sums.total.is_finite()
-}
-
-spec fn has_sums(stats: Statistics, sums: WeightedSums) -> Bool {
-  are_finite(sums)
-    and identical(stats.weight, sums.weight / F64(whole_cell))
-    and identical(stats.total, sums.total / F64(whole_cell))
-    and identical(stats.mean, sums.mean.clamp(stats.min, stats.max))
-}
-
-spec fn has_range_of(stats: Statistics, readings: [Reading]) -> Bool {
-  readings.all(reading => stats.min <= reading.value <= stats.max)
-    and readings.any(reading => reading.value == stats.min)
-    and readings.any(reading => reading.value == stats.max)
-}
-
-// The readings, with their weights as whole numbers.
-pub spec fn scaled(readings: [Reading]) -> [Weighted] {
-  scale = Scale.up_to(largest_of(readings.map(reading => reading.weight)))
-  readings.map(reading => Weighted { value: reading.value, weight: scale.whole(reading.weight) })
-}
-
-pub fn statistics_of(readings: [Reading], ranks: [Rank]) -> Statistics fails Problem {
-  require not readings.is_empty()
-
-  claim if are_finite(weighted_sums(readings)) { succeeds } else { fails :overflow }
-  claim if succeeds {
-    has_sums(result, weighted_sums(readings)) and has_range_of(result, readings)
-  }
-
-  claim if succeeds {
-    result.percentiles.size == ranks.size
-      and every i, rank in ranks { is_percentile(scaled(readings), rank, result.percentiles[i]) }
-  }
-
-  WeightedSums { weight, total, mean } = weighted_sums(readings)
-  if not (weight.is_finite() and total.is_finite()) { fail :overflow }
-
-  var low = readings[0].value, high = low, heaviest = 0.0
-  for done, reading in readings {
-    invariant every earlier in readings[..done] { low <= earlier.value <= high }
-    invariant readings.any(r => r.value == low) and readings.any(r => r.value == high)
-    invariant identical(heaviest, largest_of(readings[..done].map(r => r.weight)))
-
-    if reading.value < low { low = reading.value }
-    if reading.value > high { high = reading.value }
-    if reading.weight > heaviest { heaviest = reading.weight }
-  }
-
-  Statistics {
-    weight: weight / F64(whole_cell),
-    total: total / F64(whole_cell),
-    // Rounding could otherwise put the mean of equal values just beside them.
-    mean: mean.clamp(low, high),
-    min: low,
-    max: high,
-    percentiles: percentiles_of(readings, Scale.up_to(heaviest), ranks),
-  }
-}
-
-pub fn weighted_sums(readings: [Reading]) -> WeightedSums {
-  (weight, total) = add_up_exactly(readings)
-  if weight >= 1.0 { return WeightedSums { weight, total, mean: total / weight } }
-
-  // Tiny values times tiny weights can round to a total of 0, though they have a mean. So that's
-  // taken with the weights scaled up by a power of two.
-  exponent = -weight.frexp().1
-  heavier = readings.map(reading => Reading { ..reading, weight: reading.weight.ldexp(exponent) })
-  (heavier_weight, heavier_total) = add_up_exactly(heavier)
-  WeightedSums { weight, total, mean: heavier_total / heavier_weight }
-}
-
-// Returns the sum of the weights, and of each value times its weight. Each is rounded only once.
-fn add_up_exactly(readings: [Reading]) -> (F64, F64) {
-  var weights = ExactSum.new(), products = ExactSum.new()
-  for reading in readings {
-    weights.add(reading.weight)
-    products.add_product(reading.weight, reading.value)
-  }
-
-  (weights.value(), products.value())
-}
-
-fn percentiles_of(readings: [Reading], scale: Scale, ranks: [Rank]) -> List<F64> {
-  require not readings.is_empty()
-
-  if ranks.is_empty() { return [] }  // This saves the sort.
-  percentiles(readings.map(r => Weighted { value: r.value, weight: scale.whole(r.weight) }), ranks)
 }
