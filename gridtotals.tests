@@ -8,18 +8,11 @@ import ./src/grid { Grid }
 import ./src/land_uses { LandUse }
 import ./src/placement { Placement }
 import ./src/problem { Areas, Cell, PointIndex }
-import ./src/shapes { box, grid_of, hectare_frame, unit_frame }
+import ./src/shapes { box, grid_of, hectare_frame, random_ring, unit_frame }
 import ./src/summary { summarize }
 
 const size = 4
 const missing = -1.0
-
-fn random_ring(edit rng: random.Rng) -> List<Point> {
-  List.filled_by(3 + rng.below(4), _ => Point {
-    x: rng.float() * 6.0 - 1.0,
-    y: rng.float() * 6.0 - 1.0,
-  })
-}
 
 // Each is missing, or a whole number from 0 to 3.
 fn random_values(edit rng: random.Rng) -> List<F64> {

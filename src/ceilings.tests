@@ -7,7 +7,7 @@ import ./distribution { distribute }
 import ./frame { Point }
 import ./land_uses { LandUse }
 import ./outline { Polygon }
-import ./shapes { box, grid_of, unit_frame }
+import ./shapes { box, grid_of, random_ring, unit_frame }
 
 const size = 4
 const billion = 1_000_000_000
@@ -20,10 +20,7 @@ fn random_job(edit rng: random.Rng) -> Job {
   outer = if rng.below(2) == 0 {
     box(0.0, 0.0, F64(1 + rng.below(16)) / 4.0, F64(1 + rng.below(16)) / 4.0)
   } else {
-    List.filled_by(3 + rng.below(4), _ => Point {
-      x: rng.float() * 6.0 - 1.0,
-      y: rng.float() * 6.0 - 1.0,
-    })
+    random_ring(edit rng)
   }
 
   uses = List.filled_by(5, code => LandUse {

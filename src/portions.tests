@@ -1,8 +1,8 @@
 import random
 import ./coverage { footprint }
 import ./frame { Point, max_cells }
-import ./plain_coverage { on_map, plain_area, random_ring, real_frames }
-import ./shapes { box, unit_frame }
+import ./plain_area { plain_area }
+import ./shapes { box, lattice_ring, on_map, real_frames, unit_frame }
 
 // Lists the homes of one plot that stand in each of the values' cells, row by row, and last those
 // that are off the grid.
@@ -43,7 +43,7 @@ test "homes stand where the plain version says, on any two frames" (seed: u64) {
   frame = Frame { ..real_frames[rng.below(real_frames.size)], rows: 3, columns: 3 }
   fineness = [1, 2, 3, 997][rng.below(4)]
   rings =
-    List.filled_by(3, _ => random_ring(edit rng, fineness).map(at => on_map(frame, at.x, at.y)))
+    List.filled_by(3, _ => lattice_ring(edit rng, fineness).map(at => on_map(frame, at.x, at.y)))
   district = [
     Polygon { outer: rings[0], holes: [rings[1]] },
     Polygon { outer: rings[2], holes: [] },
