@@ -210,6 +210,7 @@ test "a message names the cause, and where it is" {
     (:bad_frame, "a frame needs"),
     (:bad_point(point), "point 5 of ring 2 of polygon 1 "),
     (:bad_layout, "stride"),
+    (:bad_layout, "two cells read the same item"),
     (:different_frames, "different frames"),
     (:infinite_value(cell), "value at row 3, column 7 "),
     (:bad_weight(cell), "weight at row 3, column 7 "),
@@ -267,36 +268,4 @@ test "whichever numbers are too large, in whichever call, the message names them
   expect message_of(() => {
     _ = bands_of([homes, Int.max_value() - rng.below(homes)], [1.0, 1.0])
   }).contains("homes")
-}
-
-const items: List<F64> = [1.0, 2.0, 3.0, 10.0, 20.0, 30.0, 100.0, 200.0]
-
-// A grid of three columns. The layout is its first item, its row stride and its column stride.
-fn laid_out(rows: Int, layout: (Int, Int, Int)) -> Grid {
-  (first, row_stride, column_stride) = layout
-  Grid { ..grid_of(3, items), frame: unit_frame(3, rows), first, row_stride, column_stride }
-}
-
-fn total_of(grid: Grid) -> F64? {
-  all = box(0.0, 0.0, F64(grid.frame.columns), F64(grid.frame.rows))
-  summarize([Polygon { outer: all, holes: [] }], grid, none, []).statistics?.total
-}
-
-test "each call refuses a grid whose cells share an item, even if the zone has just one cell" {
-  bad = laid_out(2, each((0, 2, 1), (0, 1, 1), (2, -2, 1)))
-  good = laid_out(2, (0, 3, 1))
-  outer = each(box(0.0, 0.0, 3.0, 2.0), box(0.0, 0.0, 1.0, 1.0))
-  zone = [Polygon { outer, holes: [] }]
-
-  expect summarize(zone, bad, none, []) fails :bad_layout
-  expect summarize(zone, good, bad, []) fails :bad_layout
-  expect distribute(zone, 5, bad, [LandUse { code: 1, weight: 1.0 }]) fails :bad_layout
-  expect count_by_band(zone, [], good.frame, bad, [], []) fails :bad_layout
-  expect describe(:bad_layout).contains("two cells read the same item")
-}
-
-test "a grid whose cells share no item is read, even if its rows interleave" {
-  expect total_of(laid_out(2, each((0, 3, 1), (0, 1, 2), (3, -3, 1)))) == 66.0
-  expect total_of(laid_out(2, (0, 3, 2))) == 264.0
-  expect total_of(laid_out(1, (0, each(1, 0, Int.min_value()), 1))) == 6.0
 }

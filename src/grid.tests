@@ -1,11 +1,15 @@
+import ./distribution { distribute }
+import ./exposure { count_by_band }
+import ./land_uses { LandUse }
 import ./outline { Polygon }
 import ./shapes { box, grid_of, hectare_frame, unit_frame }
 import ./summary { summarize }
 
 const numbers: List<F64> = List.filled_by(12, i => F64(i))
 
-fn laid_out(first: Int, row_stride: Int, column_stride: Int) -> Grid {
-  Grid { ..grid_of(3, numbers), frame: unit_frame(3, 2), first, row_stride, column_stride }
+// A grid of three columns and two rows. With the usual items, a cell's value is its item's index.
+fn laid_out(first: Int, row_stride: Int, column_stride: Int, items: [F64] = numbers) -> Grid {
+  Grid { ..grid_of(3, items), frame: unit_frame(3, 2), first, row_stride, column_stride }
 }
 
 fn cells(grid: Grid) -> List<Int> {
@@ -46,6 +50,33 @@ test "a huge stride doesn't wrap around" {
 
 test "a single row needs no row stride" {
   Grid { ..grid_of(12, numbers), row_stride: 0 }.validate()
+}
+
+test "each call refuses a grid whose cells share an item, even if the zone has just one cell" {
+  bad = each(laid_out(0, 2, 1), laid_out(0, 1, 1), laid_out(2, -2, 1))
+  good = laid_out(0, 3, 1)
+  outer = each(box(0.0, 0.0, 3.0, 2.0), box(0.0, 0.0, 1.0, 1.0))
+  zone = [Polygon { outer, holes: [] }]
+
+  expect summarize(zone, bad, none, []) fails :bad_layout
+  expect summarize(zone, good, bad, []) fails :bad_layout
+  expect distribute(zone, 5, bad, [LandUse { code: 1, weight: 1.0 }]) fails :bad_layout
+  expect count_by_band(zone, [], good.frame, bad, [], []) fails :bad_layout
+}
+
+fn total_in(grid: Grid) -> F64? {
+  all = box(0.0, 0.0, F64(grid.frame.columns), F64(grid.frame.rows))
+  summarize([Polygon { outer: all, holes: [] }], grid, none, []).statistics?.total
+}
+
+test "a grid whose cells share no item is read, even if its rows interleave" {
+  items = [1.0, 2.0, 3.0, 10.0, 20.0, 30.0, 100.0, 200.0]
+  (first, row_stride, column_stride) = each((0, 3, 1), (0, 1, 2), (3, -3, 1))
+  expect total_in(laid_out(first, row_stride, column_stride, items)) == 66.0
+  expect total_in(laid_out(0, 3, 2, items)) == 264.0
+
+  one_row = Grid { ..laid_out(0, each(1, 0, Int.min_value()), 1, items), frame: unit_frame(3, 1) }
+  expect total_in(one_row) == 6.0
 }
 
 test "a grid that was made in one step can be given another layout" {
