@@ -1,45 +1,28 @@
 import ./frame { Frame, Point }
-import ./shapes { box, grid_of, hectare_frame }
+import ./hectares { flats, houses, in_row, over_hectares, terraces, uses, water, weighted }
+import ./shapes { box, grid_of }
 
-const water = 0.0
-const houses = 1.0
-const flats = 2.0
 const unlisted = 9.0
 const missing = -1.0
 
-const uses: List<LandUse> = [
-  LandUse { code: 0, weight: 0.0 },
-  LandUse { code: 1, weight: 1.0 },
-  LandUse { code: 2, weight: 4.0 },
-]
-
-// Distributes homes over a row of cells, from x = 0 to `right`.
-fn over_row(homes: Int, right: F64, codes: [F64], listed: [LandUse] = uses) -> Distribution {
-  district = [Polygon { outer: box(0.0, 0.0, right, 1.0), holes: [] }]
-  distribute(district, homes, grid_of(codes.size, codes), listed)
-}
-
-fn by_column(distribution: Distribution) -> List<(Int, Int)> {
-  distribution.placements.map(placement => (placement.column, placement.homes))
-}
-
 test "homes go by the land use's weight and the covered fraction" {
-  expect by_column(over_row(70, 2.5, [houses, flats, flats, flats])) == [(0, 10), (1, 40), (2, 20)]
+  found = over_hectares(70, [houses, flats, flats, flats], uses, right: 250.0)
+  expect found.placements.map(at => (at.column, at.homes)) == [(0, 10), (1, 40), (2, 20)]
 }
 
 test "water, unlisted codes and missing cells get none, and the total is kept" {
-  found = over_row(7, 6.0, [water, unlisted, missing, 1.5, houses])
-  expect by_column(found) == [(4, 7)]
+  found = over_hectares(7, [water, unlisted, missing, 1.5, houses], uses, right: 600.0)
+  expect in_row(found, columns: 5) == [0, 0, 0, 0, 7]
   expect found.areas == Areas { known: 4.0, missing: 1.0, off_grid: 1.0 } and found.suitable == 1.0
 }
 
 test "a missing cell isn't taken for code 0, or for its mark's code" {
   listed = [LandUse { code: 0, weight: 1.0 }, LandUse { code: -1, weight: 1.0 }]
-  expect by_column(over_row(5, 3.0, [missing, F64.nan(), 0.0], listed)) == [(2, 5)]
+  expect in_row(over_hectares(5, [missing, F64.nan(), 0.0], listed)) == [0, 0, 5]
 }
 
 test "a district with no suitable cell is reported, even if it borders one" {
-  _ = over_row(each(0, 12), 2.0, [water, missing, houses]) catch problem {
+  _ = over_hectares(each(0, 12), [water, missing, houses], uses, right: 200.0) catch problem {
     expect problem == :no_suitable_cell(Areas { known: 1.0, missing: 1.0, off_grid: 0.0 })
     return
   }
@@ -55,21 +38,19 @@ test "a lake's homes don't land on the shore beside it, in UTM with cells of 5 c
   expect distribute(lake, 500, Grid { ..grid_of(1, codes), frame }, uses) fails :no_suitable_cell(_)
 }
 
-test "no homes make no placements" { expect over_row(0, 1.0, [houses]).placements.is_empty() }
+test "no homes make no placements" {
+  expect over_hectares(0, [houses], uses).placements.is_empty()
+}
 
 test "bad counts, weights and grids are refused" {
-  expect over_row(-1, 1.0, [houses]) fails :negative_homes
-
-  bad = each(-1.0, F64.nan(), F64.infinity())
-  expect over_row(1, 1.0, [houses], uses + [LandUse { code: 7, weight: bad }]) fails :bad_land_use(
-    3
-  )
-  expect over_row(1, 1.0, [houses], uses + [LandUse { code: 0, weight: 1.0 }]) fails :bad_land_use(
-    3
-  )
-  expect over_row(1, 1.0, [houses], [LandUse { code: 1, weight: F64.max_value() }]) fails :overflow
-
   codes = [houses]
+  expect over_hectares(-1, codes, uses) fails :negative_homes
+
+  bad_weight = LandUse { code: 7, weight: each(-1.0, F64.nan(), F64.infinity()) }
+  repeated = LandUse { code: 0, weight: 1.0 }
+  expect over_hectares(1, codes, uses + [bad_weight]) fails :bad_land_use(3)
+  expect over_hectares(1, codes, uses + [repeated]) fails :bad_land_use(3)
+  expect over_hectares(1, codes, [LandUse { code: 1, weight: F64.max_value() }]) fails :overflow
   expect distribute([], 1, Grid { ..grid_of(1, codes), first: 1 }, uses) fails :bad_layout
 }
 
@@ -80,9 +61,7 @@ test "sparse homes are spread over the whole district" {
   expect Set.of(placements.map(placement => (placement.row / 4, placement.column / 4))).size == 16
 }
 
-const terraces = 3.0
-
-// The ticket on ceilings lists houses, flats and terraces.
+// Houses, flats and terraces, with ceilings.
 fn zoning(for_houses: Int? = none, for_flats: Int? = 50) -> List<LandUse> {
   [
     LandUse { code: 1, weight: 1.0, ceiling: for_houses },
@@ -91,57 +70,39 @@ fn zoning(for_houses: Int? = none, for_flats: Int? = 50) -> List<LandUse> {
   ]
 }
 
-// Distributes homes over a row of hectares, from x = `left` to `right`.
-fn over_hectares(
-  homes: Int,
-  codes: [F64],
-  listed: [LandUse],
-  right: F64 = 300.0,
-  left: F64 = 0.0,
-) -> Distribution {
-  land_use = Grid { ..grid_of(codes.size, codes), frame: hectare_frame(codes.size) }
-  distribute([Polygon { outer: box(left, 100.0, right, 0.0), holes: [] }], homes, land_use, listed)
-}
-
-fn Distribution.in_row(self) -> List<Int> {
-  var homes = List.filled(3, 0)
-  for at in @placements { homes[at.column] += at.homes }
-  homes
-}
-
 test "a cell at its ceiling leaves its other homes to the rest" {
-  expect over_hectares(120, [houses, flats, houses], zoning()).in_row() == [35, 50, 35]
-  expect over_hectares(120, [houses, flats, houses], uses).in_row() == [20, 80, 20]
+  expect in_row(over_hectares(120, [houses, flats, houses], zoning())) == [35, 50, 35]
+  expect in_row(over_hectares(120, [houses, flats, houses], uses)) == [20, 80, 20]
 }
 
 test "a ceiling that isn't reached changes nothing" {
-  expect over_hectares(60, [houses, flats, houses], zoning()).in_row() == [10, 40, 10]
+  expect in_row(over_hectares(60, [houses, flats, houses], zoning())) == [10, 40, 10]
 }
 
 test "a second round fills another cell" {
   found = over_hectares(140, [houses, terraces, flats], zoning(for_houses: 60))
-  expect found.in_row() == [48, 42, 50]
+  expect in_row(found) == [48, 42, 50]
 }
 
 test "a border cell's room goes by its fraction, with a half going up" {
   codes = [houses, houses, flats]
-  expect over_hectares(101, codes, zoning(for_flats: 25), 250.0).in_row() == [44, 44, 13]
-  expect over_hectares(102, codes, zoning(for_flats: 25), 209.0).in_row() == [50, 50, 2]
+  expect in_row(over_hectares(101, codes, zoning(for_flats: 25), 250.0)) == [44, 44, 13]
+  expect in_row(over_hectares(102, codes, zoning(for_flats: 25), 209.0)) == [50, 50, 2]
 }
 
 test "a sliver has no room, but is still suitable" {
   found = over_hectares(1000, [houses, houses, flats], zoning(), 200.5)
-  expect found.in_row() == [500, 500, 0] and found.placements.size == 2
+  expect in_row(found) == [500, 500, 0] and found.placements.size == 2
   expect found.suitable == 2.005
 }
 
 test "the other cells' shares are rounded" {
-  expect over_hectares(121, [houses, flats, houses], zoning()).in_row() == [36, 50, 35]
+  expect in_row(over_hectares(121, [houses, flats, houses], zoning())) == [36, 50, 35]
 }
 
 test "water's ceiling gives it no room" {
   listed = zoning() + [LandUse { code: 0, weight: 0.0, ceiling: 100 }]
-  expect over_hectares(120, [flats, water, houses], listed).in_row() == [50, 0, 70]
+  expect in_row(over_hectares(120, [flats, water, houses], listed)) == [50, 0, 70]
   expect over_hectares(120, [flats, water, flats], listed) fails :too_little_room(100)
 }
 
@@ -157,15 +118,15 @@ test "a ceiling below 1 is refused, even with a weight of 0" {
 test "the smallest and the largest ceilings work" {
   codes = [houses, flats, houses]
   most = Int.max_value()
-  expect over_hectares(121, codes, zoning(for_flats: 1)).in_row() == [60, 1, 60]
-  expect over_hectares(120, codes, zoning(for_flats: most)).in_row() == [20, 80, 20]
-  expect over_hectares(most, codes, zoning(for_houses: most, for_flats: 1)).in_row()
+  expect in_row(over_hectares(121, codes, zoning(for_flats: 1))) == [60, 1, 60]
+  expect in_row(over_hectares(120, codes, zoning(for_flats: most))) == [20, 80, 20]
+  expect in_row(over_hectares(most, codes, zoning(for_houses: most, for_flats: 1)))
     == [most / 2, 1, most / 2]
 }
 
 test "a district can be filled, and is refused with one home more" {
   codes = [houses, terraces, flats]
-  expect over_hectares(152, codes, zoning(for_houses: 60)).in_row() == [60, 42, 50]
+  expect in_row(over_hectares(152, codes, zoning(for_houses: 60))) == [60, 42, 50]
   expect over_hectares(153, codes, zoning(for_houses: 60)) fails :too_little_room(152)
 }
 
@@ -178,7 +139,7 @@ test "a district with no room at all is refused only if it has homes" {
 
 test "the others go by their own weights, however heavy the full cell is" {
   listed = uses + [LandUse { code: 3, weight: each(1e18, 1e290), ceiling: 42 }]
-  expect over_hectares(142, [houses, terraces, flats], listed).in_row() == [20, 42, 80]
+  expect in_row(over_hectares(142, [houses, terraces, flats], listed)) == [20, 42, 80]
 }
 
 test "a weight that overflows is refused, even if its cell would be full" {
@@ -205,59 +166,53 @@ test "decimal weights place homes as the whole ones that they stand for, ceiling
   homes = 25 * (light + heavy)
   expected = over_hectares(homes, codes, weighted(F64(light), F64(2 * heavy)))
   listed = weighted(F64(light) / divisor, F64(2 * heavy) / divisor, each(none, 25 * heavy))
-  expect over_hectares(homes, codes, listed).in_row() == expected.in_row()
-}
-
-// Houses and flats with these weights, and with no ceiling on houses.
-fn weighted(for_houses: F64, for_flats: F64, ceiling: Int? = none) -> List<LandUse> {
-  [LandUse { code: 1, weight: for_houses }, LandUse { code: 2, weight: for_flats, ceiling }]
+  expect in_row(over_hectares(homes, codes, listed)) == in_row(expected)
 }
 
 test "thirds give a whole share exactly, with or without a ceiling that it reaches" {
   (for_houses, for_flats) = each((1.0 / 3.0, 2.0 / 3.0), (1.0, 2.0))
   listed = weighted(for_houses, for_flats, each(none, 51))
-  expect over_hectares(102, [houses, flats, houses], listed).in_row() == [26, 51, 25]
+  expect in_row(over_hectares(102, [houses, flats, houses], listed)) == [26, 51, 25]
 }
 
 test "equal weights give a whole share exactly, between two half cells" {
   codes = [houses, flats, houses]
-  district = [Polygon { outer: box(0.5, 0.0, 2.5, 1.0), holes: [] }]
-  found = distribute(district, 102, grid_of(3, codes), weighted(100.0 / 3.0, 100.0 / 3.0))
-  expect found.in_row() == [26, 51, 25]
+  found = over_hectares(102, codes, weighted(100.0 / 3.0, 100.0 / 3.0), right: 250.0, left: 50.0)
+  expect in_row(found) == [26, 51, 25]
 }
 
 test "a whole share is exact with the most homes, and beside a far lighter cell" {
   third = Int.max_value() / 3
   listed = weighted(1.0 / 3.0, 2.0 / 3.0)
-  expect over_hectares(3 * third, [houses, flats, water], listed).in_row() == [third, 2 * third, 0]
+  expect in_row(over_hectares(3 * third, [houses, flats, water], listed)) == [third, 2 * third, 0]
 
   // The flats' share is a hair below 2^62.
-  found = over_hectares(1 << 62, [houses, flats, houses], weighted(5e-324, 1e290)).in_row()
+  found = in_row(over_hectares(1 << 62, [houses, flats, houses], weighted(5e-324, 1e290)))
   expect found == [0, 1 << 62, 0]
 }
 
 test "a share that's truly above its room is passed on, however little" {
   free = [LandUse { code: 1, weight: 1.0 }, LandUse { code: 2, weight: 2.0 + 1e-12 }]
   limited = [free[0], LandUse { ..free[1], ceiling: 51 }]
-  expect over_hectares(102, [houses, houses, flats], free).in_row() == [25, 26, 51]
-  expect over_hectares(102, [houses, houses, flats], limited).in_row() == [26, 25, 51]
+  expect in_row(over_hectares(102, [houses, houses, flats], free)) == [25, 26, 51]
+  expect in_row(over_hectares(102, [houses, houses, flats], limited)) == [26, 25, 51]
 }
 
 test "two districts that share a cell each have their own room in it" {
   (codes, listed) = ([flats, houses, houses], zoning(for_flats: 25))
   (left, right) = each((0.0, 50.0), (50.0, 100.0))
-  expect over_hectares(13, codes, listed, right, left).in_row() == [13, 0, 0]
+  expect in_row(over_hectares(13, codes, listed, right, left)) == [13, 0, 0]
   expect over_hectares(26, codes, listed, right: 100.0) fails :too_little_room(25)
 }
 
 test "a home can go to a far lighter cell, and pass over the heavy ones" {
   (codes, listed) = ([houses, flats, houses], weighted(1.0, 0.001))
-  expect over_hectares(1, codes, listed).in_row() == [0, 1, 0]
-  expect over_hectares(2, codes, listed).in_row() == [1, 0, 1]
+  expect in_row(over_hectares(1, codes, listed)) == [0, 1, 0]
+  expect in_row(over_hectares(2, codes, listed)) == [1, 0, 1]
 }
 
 test "an infinite land use is a code that isn't listed, and isn't missing" {
   found = over_hectares(10, [F64.infinity(), houses, -F64.infinity()], uses)
-  expect found.in_row() == [0, 10, 0]
+  expect in_row(found) == [0, 10, 0]
   expect found.areas == Areas { known: 3.0, missing: 0.0, off_grid: 0.0 } and found.suitable == 1.0
 }
