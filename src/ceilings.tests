@@ -1,79 +1,133 @@
-// Tests distributing with ceilings against a slow, exact model, on generated districts.
+// Tests distributing with ceilings: first case by case, and then against a slow, exact model.
 
-import big { Integer }
 import random
-import ../gridtotals { cover }
-import ./distribution { distribute }
-import ./frame { Point }
+import ./hectares { flats, houses, in_row, over_hectares, terraces, uses, water }
+import ./jobs { PlainCell, homes_on, random_job }
 import ./land_uses { LandUse }
-import ./outline { Polygon }
-import ./shapes { box, grid_of, random_ring, unit_frame }
 
-const size = 4
-const billion = 1_000_000_000
-
-// Each code is an index in `uses`.
-data Job { outer: List<Point>, codes: List<F64>, uses: List<LandUse> }
-
-// The weights are whole numbers, so that the model is exact.
-fn random_job(edit rng: random.Rng) -> Job {
-  outer = if rng.below(2) == 0 {
-    box(0.0, 0.0, F64(1 + rng.below(16)) / 4.0, F64(1 + rng.below(16)) / 4.0)
-  } else {
-    random_ring(edit rng)
-  }
-
-  uses = List.filled_by(5, code => LandUse {
-    code: i32(code),
-    weight: F64(rng.below(9)),
-    ceiling: if rng.below(6) == 0 { none } else { 1 + rng.below(60) },
-  })
-
-  codes = List.filled_by(size * size, _ => F64(rng.below(5)))
-  Job { outer, codes, uses }
+// Houses, flats and terraces, with ceilings.
+fn zoning(for_houses: Int? = none, for_flats: Int? = 50) -> List<LandUse> {
+  [
+    LandUse { code: 1, weight: 1.0, ceiling: for_houses },
+    LandUse { code: 2, weight: 4.0, ceiling: for_flats },
+    LandUse { code: 3, weight: 2.0, ceiling: 42 },
+  ]
 }
 
-fn Job.place(self, homes: Int) -> List<Placement> {
-  distribute([Polygon { outer: @outer, holes: [] }], homes, grid_of(size, @codes), @uses).placements
+test "a cell at its ceiling leaves its other homes to the rest" {
+  expect in_row(over_hectares(120, [houses, flats, houses], zoning())) == [35, 50, 35]
+  expect in_row(over_hectares(120, [houses, flats, houses], uses)) == [20, 80, 20]
 }
 
-fn Job.without_ceilings(self) -> Job {
-  Job { ..self, uses: @uses.map(use => LandUse { ..use, ceiling: none }) }
+test "a ceiling that isn't reached changes nothing" {
+  expect in_row(over_hectares(60, [houses, flats, houses], zoning())) == [10, 40, 10]
 }
 
-data PlainCell { row: Int, column: Int, weight: Int, room: Int?, is_full: Bool = false }
+test "a second round fills another cell" {
+  found = over_hectares(140, [houses, terraces, flats], zoning(for_houses: 60))
+  expect in_row(found) == [48, 42, 50]
+}
 
-fn Job.suitable_cells(self) -> List<PlainCell> {
-  var cells = List<PlainCell>()
-  for span in cover(unit_frame(size, size), [Polygon { outer: @outer, holes: [] }]).spans {
-    part = (span.fraction * 1e9).round().to_int() else panic("a fraction is finite")
-    for column in span.column..span.column + span.count {
-      use = @uses.first_where(use => F64(use.code) == @codes[span.row * size + column])
-        else continue
-      weight = use.weight.to_int() else panic("a weight is finite")
-      room = use.ceiling.map(most => most.mul_div(part, billion, :half_up) else panic("it's small"))
-      if weight > 0 {
-        cells.push(PlainCell { row: span.row, column, weight: weight * part, room })
-      }
-    }
-  }
+test "a border cell's room goes by its fraction, with a half going up" {
+  codes = [houses, houses, flats]
+  expect in_row(over_hectares(101, codes, zoning(for_flats: 25), 250.0)) == [44, 44, 13]
+  expect in_row(over_hectares(102, codes, zoning(for_flats: 25), 209.0)) == [50, 50, 2]
+}
 
-  cells
+test "a sliver has no room, but is still suitable" {
+  found = over_hectares(1000, [houses, houses, flats], zoning(), 200.5)
+  expect in_row(found) == [500, 500, 0] and found.placements.size == 2
+  expect found.suitable == 2.005
+}
+
+test "the other cells' shares are rounded" {
+  expect in_row(over_hectares(121, [houses, flats, houses], zoning())) == [36, 50, 35]
+}
+
+test "water's ceiling gives it no room" {
+  listed = zoning() + [LandUse { code: 0, weight: 0.0, ceiling: 100 }]
+  expect in_row(over_hectares(120, [flats, water, houses], listed)) == [50, 0, 70]
+  expect over_hectares(120, [flats, water, flats], listed) fails :too_little_room(100)
+}
+
+test "a ceiling below 1 is refused, even with a weight of 0" {
+  codes = [houses, flats, houses]
+  ceiling = each(0, -1, Int.min_value())
+  expect over_hectares(120, codes, zoning(for_flats: ceiling)) fails :bad_land_use(1)
+
+  listed = zoning() + [LandUse { code: 0, weight: 0.0, ceiling }]
+  expect over_hectares(120, codes, listed) fails :bad_land_use(3)
+}
+
+test "the smallest and the largest ceilings work" {
+  codes = [houses, flats, houses]
+  most = Int.max_value()
+  expect in_row(over_hectares(121, codes, zoning(for_flats: 1))) == [60, 1, 60]
+  expect in_row(over_hectares(120, codes, zoning(for_flats: most))) == [20, 80, 20]
+  expect in_row(over_hectares(most, codes, zoning(for_houses: most, for_flats: 1)))
+    == [most / 2, 1, most / 2]
+}
+
+test "a district can be filled, and is refused with one home more" {
+  codes = [houses, terraces, flats]
+  expect in_row(over_hectares(152, codes, zoning(for_houses: 60))) == [60, 42, 50]
+  expect over_hectares(153, codes, zoning(for_houses: 60)) fails :too_little_room(152)
+}
+
+test "a district with no room at all is refused only if it has homes" {
+  codes = [water, water, flats]
+  expect over_hectares(0, codes, zoning(), 200.5).placements.is_empty()
+  expect over_hectares(1, codes, zoning(), 200.5) fails :too_little_room(0)
+  expect over_hectares(1, codes, zoning(), 200.0) fails :no_suitable_cell(_)
+}
+
+test "the others go by their own weights, however heavy the full cell is" {
+  listed = uses + [LandUse { code: 3, weight: each(1e18, 1e290), ceiling: 42 }]
+  expect in_row(over_hectares(142, [houses, terraces, flats], listed)) == [20, 42, 80]
+}
+
+test "a weight that overflows is refused, even if its cell would be full" {
+  listed = uses + [LandUse { code: 3, weight: F64.max_value(), ceiling: 42 }]
+  expect over_hectares(100, [each(houses, water), terraces, water], listed) fails :overflow
+}
+
+test "a ceiling that's exactly reached changes nothing, whatever the weights' unit" {
+  unit = F64(each(1..100)) / each(3.0, 10.0, 100.0)
+  free = [LandUse { code: 1, weight: unit }, LandUse { code: 2, weight: 2.0 * unit }]
+  limited = [free[0], LandUse { ..free[1], ceiling: 51 }]
+
+  // The houses' shares are 25.5 each, so the least change to them could swap their roundings.
+  codes = [houses, houses, flats]
+  expect over_hectares(102, codes, limited) == over_hectares(102, codes, free)
+}
+
+test "a share that's truly above its room is passed on, however little" {
+  free = [LandUse { code: 1, weight: 1.0 }, LandUse { code: 2, weight: 2.0 + 1e-12 }]
+  limited = [free[0], LandUse { ..free[1], ceiling: 51 }]
+  expect in_row(over_hectares(102, [houses, houses, flats], free)) == [25, 26, 51]
+  expect in_row(over_hectares(102, [houses, houses, flats], limited)) == [26, 25, 51]
+}
+
+test "two districts that share a cell each have their own room in it" {
+  (codes, listed) = ([flats, houses, houses], zoning(for_flats: 25))
+  (left, right) = each((0.0, 50.0), (50.0, 100.0))
+  expect in_row(over_hectares(13, codes, listed, right, left)) == [13, 0, 0]
+  expect over_hectares(26, codes, listed, right: 100.0) fails :too_little_room(25)
 }
 
 // Fills one cell at a time. Returns each cell's share, and the number that they're all divided by.
 fn plain_shares(homes: Int, take cells: List<PlainCell>) -> (List<Int>, Int) {
   var left = homes
   loop {
-    whole = cells.sum(cell => if cell.is_full { 0 } else { cell.weight })
+    whole = cells.sum(cell => if cell.is_full { 0 } else { cell.weight() })
     shares = cells.map(cell => if cell.is_full and cell.room is some(room) {
       room * whole
     } else {
-      left * cell.weight
+      left * cell.weight()
     })
 
     over = cells.find_where(cell => {
-      not cell.is_full and cell.room is some(room) and left * cell.weight > room * whole
+      not cell.is_full and cell.room is some(room) and left * cell.weight() > room * whole
     })
 
     at = over else return (shares, whole)
@@ -101,8 +155,7 @@ test "the homes are the model's shares, rounded along the z order" (seed: u64) {
     (shares, whole) = plain_shares(homes, cells)
     var placed = 0, due = 0
     for i, cell in cells {
-      found = placements.first_where(at => (at.row, at.column) == (cell.row, cell.column))
-      count = found?.homes else 0
+      count = homes_on(placements, cell)
       if cell.room is some(most) { expect count <= most }
 
       placed += count
@@ -138,83 +191,4 @@ test "with weights of any size, the homes add up and stay within their rooms" (s
         and at.homes <= most
     })
   }
-}
-
-// The double as a whole number of the smallest double's units.
-fn exactly(weight: F64) -> Integer {
-  (fraction, exponent) = weight.frexp()
-  digits = Integer.from_float(fraction.ldexp(53)) else panic("a weight is finite")
-  digits.shl(1074 + exponent).shr(53)
-}
-
-// A cell's weight as it was given, times its cover. `cell` was made with a weight of 1.
-fn Job.true_weight(self, cell: PlainCell) -> Integer {
-  code = @codes[cell.row * size + cell.column]
-  use = @uses.first_where(use => F64(use.code) == code) else panic("the cell is suitable")
-  exactly(use.weight).mul_int(cell.weight)
-}
-
-// Checks the placements against the true shares, in whole numbers of any size.
-fn Job.expect_true_shares(self, homes: Int, placements: [Placement]) {
-  var open = @with_weights(_ => 1.0).suitable_cells(), left = homes
-  loop {
-    var whole = Integer.from_int(0)
-    for cell in open { whole = whole.add(@true_weight(cell)) }
-    over = open.find_where(cell => {
-      cell.room is some(room) and @true_weight(cell).mul_int(left).compare(whole.mul_int(room)) > 0
-    })
-
-    if over is some(at) {
-      full = open.remove(at)
-      expect homes_on(placements, full) == full.room
-      left -= homes_on(placements, full)
-      continue
-    }
-
-    for cell in open {
-      error = whole.mul_int(homes_on(placements, cell)).sub(@true_weight(cell).mul_int(left))
-      expect error.abs().compare(whole) < 0
-    }
-
-    if open.size == @suitable_count() { expect placements == @without_ceilings().place(homes) }
-    return
-  }
-}
-
-fn Job.suitable_count(self) -> Int { @with_weights(_ => 1.0).suitable_cells().size }
-
-// Gives each land use the weight for its code.
-fn Job.with_weights(self, weight_of: fn(Int) -> F64) -> Job {
-  Job { ..self, uses: @uses.map(use => LandUse { ..use, weight: weight_of(use.code) }) }
-}
-
-fn homes_on(placements: [Placement], cell: PlainCell) -> Int {
-  placements.first_where(at => (at.row, at.column) == (cell.row, cell.column))?.homes else 0
-}
-
-// Rounding does harm where shares are whole or halves, and where rooms are just reached. So the
-// weights are small multiples of one unit, apart from some that are far lighter or heavier.
-test "each cell is less than 1 from its true share, whatever the weights" (seed: u64) {
-  var rng = random.new(seed)
-  multiples = List.filled_by(5, _ => F64(1 + rng.below(4)))
-  var job = random_job(edit rng).with_weights(code => multiples[code])
-  weights = job.suitable_cells().map(cell => cell.weight)
-  if weights.is_empty() { return }
-
-  // Each share is then a whole number of halves, at `level` homes for a whole cell of weight 1.
-  var common = 0
-  for weight in weights { common = common.gcd(weight) }
-  homes = weights.sum() / common * (1 + rng.below(1 << rng.below(26))) / 2
-  level = F64(homes) * 1e9 / F64(weights.sum())
-  for edit use in job.uses {
-    reached = max((level * use.weight).round().to_int() else panic("a share is finite"), 1)
-    use.ceiling = [none, none, reached, reached, reached + 1, 1 + reached / 2][rng.below(6)]
-  }
-
-  unit = (F64(1 + rng.below(100)) / [3.0, 7.0, 10.0][rng.below(3)]).ldexp(rng.below(1400) - 700)
-  shifts = List.filled_by(5, _ => if rng.below(8) == 0 { rng.below(600) - 370 } else { 0 })
-  job = job.with_weights(code => (multiples[code] * unit).ldexp(shifts[code]))
-
-  placements = job.place(homes) catch :too_little_room(_) { return }
-  job.expect_true_shares(homes, placements)
 }
