@@ -1,5 +1,4 @@
 // Tests what only a C caller can get wrong or see: layouts in memory, zeroed structs and threads.
-#include <math.h>
 #include <pthread.h>
 #include <string.h>
 #include "check.h"
@@ -7,16 +6,20 @@
 static const gridtotals_Point corners[] = {{0, 0}, {1.5, 0}, {1.5, 2}, {0, 2}};
 static const gridtotals_Polygon district = {.outer = {corners, COUNT(corners)}};
 
-// Two bands side by side, stored from the last row up, with padding after each row.
-static const int16_t bands[] = {
+// A raster with two layers, whose items alternate. It's stored from the last row up, with padding
+// after each row.
+enum { LAND_USE, NOISE };
+static const int16_t raster[] = {
   1, 70, 0, -9999, 777,
   1, 50, 1, 60, 777,
 };
 
-static gridtotals_Grid band(int index) {
+// This grid is filled in by hand on purpose, to test that a job can still do that. It's safer to
+// make one with a call, as the other tests do.
+static gridtotals_Grid layer(int index) {
   return (gridtotals_Grid){
     .frame = unit_frame(2, 2),
-    .samples = {.kind = gridtotals_Samples_int16, .int16 = {bands, COUNT(bands)}},
+    .samples = {.kind = gridtotals_Samples_int16, .int16 = {raster, COUNT(raster)}},
     .first = 5 + index, .row_stride = -5, .column_stride = 2, .nodata = {true, -9999},
   };
 }
@@ -35,7 +38,7 @@ static void test_cover(void) {
 }
 
 static void test_summarize(void) {
-  gridtotals_Grid noise = band(1);
+  gridtotals_Grid noise = layer(NOISE);
   double percent = 50;
   gridtotals_SummaryOrProblem result =
     gridtotals_summarize(zone_of(&district), &noise, no_weights, (gridtotals_F64Slice){&percent, 1});
@@ -47,7 +50,7 @@ static void test_summarize(void) {
 }
 
 static void test_distribute(void) {
-  gridtotals_Grid land = band(0);
+  gridtotals_Grid land = layer(LAND_USE);
   gridtotals_DistributionOrProblem result =
     gridtotals_distribute(zone_of(&district), 50, &land, (gridtotals_LandUseSlice){&houses, 1});
   CHECK(result.kind == gridtotals_DistributionOrProblem_ok);
@@ -61,7 +64,7 @@ static void test_distribute(void) {
 }
 
 static gridtotals_ExposureOrProblem count_by_band(gridtotals_PlacementSlice placements, gridtotals_F64Slice limits) {
-  gridtotals_Grid noise = band(1);
+  gridtotals_Grid noise = layer(NOISE);
   gridtotals_Frame one_cell = {.step_x = 2, .step_y = 2, .columns = 1, .rows = 1};
   return gridtotals_count_by_band(zone_of(&district), placements, &one_cell, &noise, limits, (gridtotals_F64Slice){0});
 }
@@ -85,10 +88,9 @@ static void test_count_by_band(void) {
 }
 
 static void check_summary(gridtotals_Grid grid, double mean, double missing) {
-  double right = grid.frame.columns, bottom = grid.frame.rows;
-  const gridtotals_Point all[] = {{0, 0}, {right, 0}, {right, bottom}, {0, bottom}};
-  gridtotals_SummaryOrProblem result =
-    gridtotals_summarize(zone_of(&(gridtotals_Polygon){.outer = {all, 4}}), &grid, no_weights, (gridtotals_F64Slice){0});
+  Rectangle all = around(grid.frame);
+  gridtotals_Polygon shape = {.outer = ring_of(&all)};
+  gridtotals_SummaryOrProblem result = gridtotals_summarize(zone_of(&shape), &grid, no_weights, (gridtotals_F64Slice){0});
   CHECK(result.kind == gridtotals_SummaryOrProblem_ok && result.ok.statistics.is_some);
   CHECK(result.ok.statistics.value.mean == mean && result.ok.areas.missing == missing);
   gridtotals_drop_Summary(&result.ok);
@@ -134,16 +136,16 @@ static void check_refused(const gridtotals_Polygon *shape, gridtotals_Grid land,
 
 static void test_refusals(void) {
   check_refused(&district, (gridtotals_Grid){0}, gridtotals_Problem_bad_frame, "a frame needs");
-  check_refused(&(gridtotals_Polygon){0}, band(0), gridtotals_Problem_no_suitable_cell, "no suitable cell");
+  check_refused(&(gridtotals_Polygon){0}, layer(LAND_USE), gridtotals_Problem_no_suitable_cell, "no suitable cell");
 
-  gridtotals_Grid no_array = band(0), no_stride = band(0);
+  gridtotals_Grid no_array = layer(LAND_USE), no_stride = layer(LAND_USE);
   no_array.samples = (gridtotals_Samples){0};
   no_stride.column_stride = 0;
   check_refused(&district, no_array, gridtotals_Problem_bad_layout, "outside its array");
   check_refused(&district, no_stride, gridtotals_Problem_bad_layout, "stride is 0");
 
   gridtotals_Point broken[] = {{0, 0}, {1, 0}, {NAN, 1}};
-  check_refused(&(gridtotals_Polygon){.outer = {broken, 3}}, band(0), gridtotals_Problem_bad_point,
+  check_refused(&(gridtotals_Polygon){.outer = {broken, 3}}, layer(LAND_USE), gridtotals_Problem_bad_point,
     "point 2 of ring 0 of polygon 0");
 }
 

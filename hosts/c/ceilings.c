@@ -1,6 +1,4 @@
 // Distributes homes under ceilings: on three cells, and on a million with thousands of land uses.
-#include <math.h>
-#include <time.h>
 #include "check.h"
 
 enum { SIDE = 1000, CELLS = SIDE * SIDE, USES = 5000 };
@@ -13,13 +11,11 @@ static gridtotals_LandUse limited(int32_t code, double weight, int64_t ceiling) 
 }
 
 static gridtotals_DistributionOrProblem distribute(int64_t homes, int columns, int rows, size_t use_count) {
-  gridtotals_Grid land = {
-    .frame = unit_frame(columns, rows), .row_stride = columns, .column_stride = 1,
-    .samples = {.kind = gridtotals_Samples_int32, .int32 = {codes, CELLS}},
-  };
-  const gridtotals_Point all[] = {{0, 0}, {columns, 0}, {columns, rows}, {0, rows}};
-  return gridtotals_distribute(
-    zone_of(&(gridtotals_Polygon){.outer = {all, 4}}), homes, &land, (gridtotals_LandUseSlice){uses, use_count});
+  gridtotals_Frame frame = unit_frame(columns, rows);
+  gridtotals_Grid land = gridtotals_int32_grid(&frame, (gridtotals_I32Slice){codes, CELLS}, NAN);
+  Rectangle all = around(frame);
+  gridtotals_Polygon shape = {.outer = ring_of(&all)};
+  return gridtotals_distribute(zone_of(&shape), homes, &land, (gridtotals_LandUseSlice){uses, use_count});
 }
 
 static void test_refusals(void) {
@@ -50,9 +46,9 @@ static long double homes_per_weight(int64_t homes) {
 }
 
 static void run_million(const char *name, int64_t homes) {
-  clock_t start = clock();
+  double start = now();
   gridtotals_DistributionOrProblem result = distribute(homes, SIDE, SIDE, USES);
-  printf("%s: %.2f s\n", name, (double)(clock() - start) / CLOCKS_PER_SEC);
+  printf("%s: %.2f s\n", name, now() - start);
   CHECK(result.kind == gridtotals_DistributionOrProblem_ok);
 
   long double level = homes_per_weight(homes);

@@ -1,6 +1,4 @@
 // Counts a city's homes by band, and prints the times: 40,000 hectares, with noise on 10 m cells.
-#include <math.h>
-#include <time.h>
 #include "check.h"
 
 // The noise is shifted by a few meters, so that none of its walls is a hectare's.
@@ -12,19 +10,10 @@ enum { BANDS = COUNT(limits) + 1, MISSING = BANDS };
 static uint8_t land_use[HECTARES * HECTARES];
 static float noise[SIDE * SIDE];
 
-static const gridtotals_Grid land_grid = {
-  .frame = {{WEST, NORTH}, 100, -100, HECTARES, HECTARES}, .row_stride = HECTARES, .column_stride = 1,
-  .samples = {.kind = gridtotals_Samples_uint8, .uint8 = {land_use, COUNT(land_use)}},
-};
-
-static const gridtotals_Grid noise_grid = {
-  .frame = {{WEST - SHIFT_X, NORTH + SHIFT_Y}, 10, -10, SIDE, SIDE}, .row_stride = SIDE, .column_stride = 1,
-  .samples = {.kind = gridtotals_Samples_float32, .float32 = {noise, COUNT(noise)}},
-};
+static const gridtotals_Frame land_frame = {{WEST, NORTH}, 100, -100, HECTARES, HECTARES};
+static const gridtotals_Frame noise_frame = {{WEST - SHIFT_X, NORTH + SHIFT_Y}, 10, -10, SIDE, SIDE};
 
 static double seconds_counting;
-
-static double now(void) { return (double)clock() / CLOCKS_PER_SEC; }
 
 // How many meters of a hectare's side are in the nth of the 11 noise cells along it.
 static int overlap(int nth, int shift) { return nth == 0 ? 10 - shift : nth == 10 ? shift : 10; }
@@ -49,6 +38,8 @@ static void check_shares(const gridtotals_Distribution *placed, const gridtotals
 static void run_district(const gridtotals_Polygon *shape, int64_t homes, bool has_whole_cells) {
   const double percents[] = {5, 50, 95};
   const gridtotals_LandUse houses = {.code = 0, .weight = 1};
+  gridtotals_Grid land_grid = gridtotals_uint8_grid(&land_frame, (gridtotals_Bytes){land_use, COUNT(land_use)}, NAN);
+  gridtotals_Grid noise_grid = gridtotals_float32_grid(&noise_frame, (gridtotals_F32Slice){noise, COUNT(noise)}, NAN);
   gridtotals_DistributionOrProblem placed =
     gridtotals_distribute(zone_of(shape), homes, &land_grid, (gridtotals_LandUseSlice){&houses, 1});
   CHECK(placed.kind == gridtotals_DistributionOrProblem_ok);
@@ -56,7 +47,7 @@ static void run_district(const gridtotals_Polygon *shape, int64_t homes, bool ha
   double start = now();
   gridtotals_ExposureOrProblem found = gridtotals_count_by_band(
     zone_of(shape), (gridtotals_PlacementSlice){placed.ok.placements.data, placed.ok.placements.size},
-    &land_grid.frame, &noise_grid, (gridtotals_F64Slice){limits, COUNT(limits)}, (gridtotals_F64Slice){percents, 3});
+    &land_frame, &noise_grid, (gridtotals_F64Slice){limits, COUNT(limits)}, (gridtotals_F64Slice){percents, 3});
   seconds_counting += now() - start;
 
   CHECK(found.kind == gridtotals_ExposureOrProblem_ok && found.ok.bands.size == BANDS && found.ok.off_grid == 0);
@@ -102,7 +93,7 @@ int main(void) {
   }
   finish("100 districts of 4,000 points");
 
-  const gridtotals_Point all[] = {{WEST, NORTH}, {WEST + WIDTH, NORTH}, {WEST + WIDTH, NORTH - WIDTH}, {WEST, NORTH - WIDTH}};
-  run_district(&(gridtotals_Polygon){.outer = {all, 4}}, 450001, true);
+  Rectangle all = around(land_frame);
+  run_district(&(gridtotals_Polygon){.outer = ring_of(&all)}, 450001, true);
   finish("the city as one district");
 }

@@ -1,6 +1,5 @@
 // Tests that crowded input doesn't take far longer than its size calls for. Each case should take
 // a second or two at most, so the limit leaves room for a slow machine.
-#include <math.h>
 #include <signal.h>
 #include <string.h>
 #include <sys/time.h>
@@ -23,15 +22,12 @@ static void begin(const char *name) {
 }
 
 static double area_of(gridtotals_PolygonSlice zone) {
-  gridtotals_Frame frame = unit_frame(SIDE, SIDE);
-  gridtotals_CoverageOrProblem cover = gridtotals_cover(&frame, zone);
-  CHECK(cover.kind == gridtotals_CoverageOrProblem_ok && cover.ok.off_grid == 0);
+  gridtotals_Coverage coverage = cover(unit_frame(SIDE, SIDE), zone);
+  CHECK(coverage.off_grid == 0);
 
   double area = 0;
-  for (size_t i = 0; i < cover.ok.spans.size; i++) {
-    area += cover.ok.spans.data[i].count * cover.ok.spans.data[i].fraction;
-  }
-  gridtotals_drop_Coverage(&cover.ok);
+  for (Walk at = walk(&coverage, SIDE); next_cell(&at);) area += at.fraction;
+  gridtotals_drop_Coverage(&coverage);
   return area;
 }
 
@@ -69,9 +65,9 @@ static void test_crowd(Crowd crowd) {
   }
 
   begin(crowd.name);
-  const gridtotals_Point all[] = {{0, 0}, {SIDE, 0}, {SIDE, SIDE}, {0, SIDE}};
+  Rectangle all = around(unit_frame(SIDE, SIDE));
   double inside = area_of((gridtotals_PolygonSlice){parts, RINGS});
-  double outside = area_of(zone_of(&(gridtotals_Polygon){.outer = {all, 4}, .holes = {rings, RINGS}}));
+  double outside = area_of(zone_of(&(gridtotals_Polygon){.outer = ring_of(&all), .holes = {rings, RINGS}}));
   CHECK(fabs(inside + outside - SIDE * SIDE) < 1e-4);
 
   // A crowd that's dense enough leaves no gap, and reaches well past its square.
@@ -115,17 +111,14 @@ typedef double Fractions[POLDER_CELLS * POLDER_CELLS];
 
 // Returns the zone's area.
 static double cover_hectares(gridtotals_PolygonSlice zone, Fractions fractions) {
-  gridtotals_CoverageOrProblem cover = gridtotals_cover(&hectares, zone);
-  CHECK(cover.kind == gridtotals_CoverageOrProblem_ok);
-
+  gridtotals_Coverage coverage = cover(hectares, zone);
   double area = 0;
   memset(fractions, 0, sizeof(Fractions));
-  for (size_t i = 0; i < cover.ok.spans.size; i++) {
-    gridtotals_Span span = cover.ok.spans.data[i];
-    for (int64_t k = 0; k < span.count; k++) fractions[span.row * POLDER_CELLS + span.column + k] = span.fraction;
-    area += span.count * span.fraction;
+  for (Walk at = walk(&coverage, POLDER_CELLS); next_cell(&at);) {
+    fractions[at.cell] = at.fraction;
+    area += at.fraction;
   }
-  gridtotals_drop_Coverage(&cover.ok);
+  gridtotals_drop_Coverage(&coverage);
   return area;
 }
 
@@ -145,9 +138,9 @@ static void check_as_parts(const gridtotals_PointSlice *rings, size_t count, gri
 }
 
 static void check_as_holes(const gridtotals_PointSlice *rings, size_t count, gridtotals_PointSlice square, int n) {
-  const gridtotals_Point all[] = {{125000, 433000}, {185000, 433000}, {185000, 493000}, {125000, 493000}};
-  check_same_ground(zone_of(&(gridtotals_Polygon){.outer = {all, 4}, .holes = {rings, count}}),
-    (gridtotals_Polygon){.outer = {all, 4}, .holes = {&square, 1}}, 360000 - 0.09 * n * n);
+  Rectangle all = around(hectares);
+  check_same_ground(zone_of(&(gridtotals_Polygon){.outer = ring_of(&all), .holes = {rings, count}}),
+    (gridtotals_Polygon){.outer = ring_of(&all), .holes = {&square, 1}}, 360000 - 0.09 * n * n);
 }
 
 static void test_ditches(void) {
@@ -206,13 +199,11 @@ static void test_parcels(void) {
   for (int i = 0; i < PARCELS; i++) uses[i] = (gridtotals_LandUse){.code = i, .weight = i % 2};
 
   begin("250,000 parcels");
-  gridtotals_Grid land = {
-    .frame = unit_frame(ACROSS, ACROSS), .row_stride = ACROSS, .column_stride = 1,
-    .samples = {.kind = gridtotals_Samples_int32, .int32 = {codes, CELLS}},
-  };
-  const gridtotals_Point all[] = {{0, 0}, {ACROSS, 0}, {ACROSS, ACROSS}, {0, ACROSS}};
+  gridtotals_Frame frame = unit_frame(ACROSS, ACROSS);
+  gridtotals_Grid land = gridtotals_int32_grid(&frame, (gridtotals_I32Slice){codes, CELLS}, NAN);
+  Rectangle all = around(frame);
   gridtotals_DistributionOrProblem spread = gridtotals_distribute(
-    zone_of(&(gridtotals_Polygon){.outer = {all, 4}}), CELLS / 2, &land, (gridtotals_LandUseSlice){uses, PARCELS});
+    zone_of(&(gridtotals_Polygon){.outer = ring_of(&all)}), CELLS / 2, &land, (gridtotals_LandUseSlice){uses, PARCELS});
 
   CHECK(spread.kind == gridtotals_DistributionOrProblem_ok && spread.ok.placements.size == CELLS / 2);
   for (size_t i = 0; i < spread.ok.placements.size; i++) {

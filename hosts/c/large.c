@@ -1,6 +1,4 @@
 // Runs a large municipality through each call, and prints the times: 40 by 40 km in 10 m cells.
-#include <math.h>
-#include <time.h>
 #include "check.h"
 
 enum { SIDE = 4000, CELLS = SIDE * SIDE, ACROSS = 20, POINTS_PER_BORDER = 1000, HOLES_ACROSS = 200 };
@@ -13,26 +11,22 @@ static gridtotals_Grid land_grid, noise_grid;
 static const gridtotals_LandUse uses[] = {{.code = HOUSES, .weight = 1}, {.code = FLATS, .weight = 3.5}};
 static double seconds_covering, seconds_summarizing, seconds_distributing;
 
-static double now(void) { return (double)clock() / CLOCKS_PER_SEC; }
-
 static void make_grids(void) {
   for (int i = 0; i < CELLS; i++) {
     land_use[i] = (uint8_t)(4 * hash(1, i));
     noise[i] = hash(2, i) < 0.05 ? NAN : (float)(40 + 35 * hash(3, i));
   }
 
-  land_grid = (gridtotals_Grid){.frame = unit_frame(SIDE, SIDE), .row_stride = SIDE, .column_stride = 1};
-  noise_grid = land_grid;
-  land_grid.samples = (gridtotals_Samples){.kind = gridtotals_Samples_uint8, .uint8 = {land_use, CELLS}};
-  land_grid.nodata = (gridtotals_F64OrNone){true, UNSURVEYED};
-  noise_grid.samples = (gridtotals_Samples){.kind = gridtotals_Samples_float32, .float32 = {noise, CELLS}};
+  gridtotals_Frame frame = unit_frame(SIDE, SIDE);
+  land_grid = gridtotals_uint8_grid(&frame, (gridtotals_Bytes){land_use, CELLS}, UNSURVEYED);
+  noise_grid = gridtotals_float32_grid(&frame, (gridtotals_F32Slice){noise, CELLS}, NAN);
 }
 
 // Makes all three calls, checks that they agree with each other, and adds the zone to `covered`.
 static void run_zone(const gridtotals_Polygon *shape, int64_t homes) {
   const double percents[] = {5, 50, 95};
   double start = now();
-  gridtotals_CoverageOrProblem cover = gridtotals_cover(&land_grid.frame, zone_of(shape));
+  gridtotals_Coverage coverage = cover(land_grid.frame, zone_of(shape));
   seconds_covering += now() - start;
 
   start = now();
@@ -45,21 +39,19 @@ static void run_zone(const gridtotals_Polygon *shape, int64_t homes) {
     gridtotals_distribute(zone_of(shape), homes, &land_grid, (gridtotals_LandUseSlice){uses, COUNT(uses)});
   seconds_distributing += now() - start;
 
-  CHECK(cover.kind == gridtotals_CoverageOrProblem_ok && spread.kind == gridtotals_DistributionOrProblem_ok);
+  CHECK(spread.kind == gridtotals_DistributionOrProblem_ok);
   CHECK(summary.kind == gridtotals_SummaryOrProblem_ok && summary.ok.statistics.is_some);
   gridtotals_Statistics found = summary.ok.statistics.value;
 
   long double total = 0, known = 0, below_median = 0, up_to_median = 0;
-  for (size_t i = 0; i < cover.ok.spans.size; i++) {
-    gridtotals_Span span = cover.ok.spans.data[i];
-    for (int64_t cell = span.row * SIDE + span.column, left = span.count; left > 0; cell++, left--) {
-      covered[cell] += span.fraction;
-      if (isnan(noise[cell])) continue;
-      known += span.fraction;
-      total += span.fraction * noise[cell];
-      if (noise[cell] < found.percentiles.data[1]) below_median += span.fraction;
-      if (noise[cell] <= found.percentiles.data[1]) up_to_median += span.fraction;
-    }
+  for (Walk at = walk(&coverage, SIDE); next_cell(&at);) {
+    covered[at.cell] += at.fraction;
+    float value = noise[at.cell];
+    if (isnan(value)) continue;
+    known += at.fraction;
+    total += at.fraction * value;
+    if (value < found.percentiles.data[1]) below_median += at.fraction;
+    if (value <= found.percentiles.data[1]) up_to_median += at.fraction;
   }
   CHECK(fabsl(found.total / total - 1) < 1e-12 && fabsl(summary.ok.areas.known / known - 1) < 1e-12);
   CHECK(below_median < known / 2 && known / 2 <= up_to_median);
@@ -72,7 +64,7 @@ static void run_zone(const gridtotals_Polygon *shape, int64_t homes) {
   }
   CHECK(homes == 0);
 
-  gridtotals_drop_Coverage(&cover.ok);
+  gridtotals_drop_Coverage(&coverage);
   gridtotals_drop_Summary(&summary.ok);
   gridtotals_drop_Distribution(&spread.ok);
 }
@@ -134,17 +126,13 @@ static void run_one_zone_with_ponds(void) {
 
     // The pond's own coverage should make up for the hole.
     gridtotals_Polygon water = {.outer = holes[i]};
-    gridtotals_CoverageOrProblem pond = gridtotals_cover(&land_grid.frame, zone_of(&water));
-    CHECK(pond.kind == gridtotals_CoverageOrProblem_ok);
-    for (size_t j = 0; j < pond.ok.spans.size; j++) {
-      gridtotals_Span span = pond.ok.spans.data[j];
-      for (int64_t k = 0; k < span.count; k++) covered[span.row * SIDE + span.column + k] += span.fraction;
-    }
-    gridtotals_drop_Coverage(&pond.ok);
+    gridtotals_Coverage pond = cover(land_grid.frame, zone_of(&water));
+    for (Walk at = walk(&pond, SIDE); next_cell(&at);) covered[at.cell] += at.fraction;
+    gridtotals_drop_Coverage(&pond);
   }
 
-  const gridtotals_Point all[] = {{0, 0}, {SIDE, 0}, {SIDE, SIDE}, {0, SIDE}};
-  run_zone(&(gridtotals_Polygon){.outer = {all, 4}, .holes = {holes, COUNT(holes)}}, 480000);
+  Rectangle all = around(land_grid.frame);
+  run_zone(&(gridtotals_Polygon){.outer = ring_of(&all), .holes = {holes, COUNT(holes)}}, 480000);
   finish("one zone with 40,000 holes");
 }
 
