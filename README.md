@@ -129,6 +129,6 @@ The proofs take Stet's own library as given. They say nothing of how long a call
 
 [hosts/c/city.c](hosts/c/city.c) has 40,000 hectares in 100 districts, with noise on 10 m cells. `count_by_band` takes about 2 seconds for all of them. Its work goes by the district's borders and the cells on which homes stand, and not by the size of either grid. It needs about 100 bytes for each of the values' cells that has homes, and 200 for each placement.
 
-Coverage takes time in proportion to a zone's points and the places where its edges cross, at several million crossings a second. So one zone with 40,000 holes, or 100,000 buildings, takes half a second, and 400 long ditches that cross 400 others take 0.3. Parts and holes are merged a few at a time, which skips most crossings where they overlap widely. [hosts/c/crowded.c](hosts/c/crowded.c) has 4,000 buffers around addresses, which take 0.1 seconds, and a district with its own 1,200 ditches, which takes 0.2.
+Coverage takes time in proportion to a zone's points and the places where its edges cross, at several million crossings a second. So one zone with 40,000 holes, or 100,000 buildings, takes half a second, and 400 long ditches that cross 400 others take 0.3. Parts and holes are merged a few at a time, which skips most crossings where they overlap widely. [hosts/c/buffers.c](hosts/c/buffers.c) has 4,000 buffers around addresses, which take 0.1 seconds, and [hosts/c/ditches.c](hosts/c/ditches.c) a district with its own 1,200 ditches, which takes 0.2.
 
 Long, thin parts still cost their crossings, even if the outline is simple. So that district takes 9 seconds with 8,000 ditches, and 4 if its 1,200 are both cut out as holes and put back as parts. Each point also costs a little for each edge that one horizontal line meets, so an east-west border that zigzags through 100,000 points takes 0.6 seconds.

@@ -33,14 +33,8 @@ for kind in float64:F64Slice:double float32:F32Slice:float int32:I32Slice:int32_
   done
 done
 
-compile large
-dist/large
-
-compile crowded
-dist/crowded
-
-compile city
-dist/city
-
-compile ceilings
-dist/ceilings
+# These have the largest inputs. They run one at a time, since they measure their own times.
+for test in large city ceilings buffers ditches parcels; do
+  compile $test
+  dist/$test
+done
