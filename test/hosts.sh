@@ -4,11 +4,28 @@ set -eu
 
 stet build --lib c gridtotals.stet -o dist/c
 
+compile_file() {
+  file=$1
+  shift
+  cc -O2 -Wall -Wextra -Werror "$@" -iquote dist/c "$file" dist/c/libgridtotals.a -pthread -lm -o "dist/$(basename "$file" .c)"
+}
+
 compile() {
   name=$1
   shift
-  cc -O2 -Wall -Wextra -Werror "$@" -iquote dist/c "hosts/c/$name.c" dist/c/libgridtotals.a -pthread -lm -o "dist/$name"
+  compile_file "hosts/c/$name.c" "$@"
 }
+
+# Prints the block of README.md that's marked with this language.
+readme_block() {
+  sed -n "/^\`\`\`$1\$/,/^\`\`\`\$/p" README.md | sed '1d;$d'
+}
+
+# README.md's example prints what it's said to.
+readme_block c > dist/homes.c
+compile_file dist/homes.c
+dist/homes > dist/homes.txt
+readme_block text | diff - dist/homes.txt
 
 compile demo
 dist/demo > dist/demo.txt
