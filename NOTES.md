@@ -19,44 +19,39 @@ None.
 13. Bad shapes, grids and numbers get an error. They never crash the job, or cause a read outside its arrays.
 
 ## Other rules
-- The job lists the land-use codes that can hold homes, each with a weight. Every other code is excluded.
-- If part of a district is off the grid, or its land use is missing, all of its homes go to the cells that are known to be suitable. The unknown area is reported.
-- Any cover of 10⁻⁸ of a cell or more counts. So a district that's all water, but whose border strays 1 mm onto a hectare of houses, puts all its homes there and isn't reported. Only a tiny `suitable` area shows it.
-- A summary weighs each cell by its covered fraction, times a second grid if the job passes one.
-- Points are rounded to a billionth of a cell, and so are fractions. A cover below 10⁻⁸ of a cell (1 cm² of a hectare) counts as none, so a cell that a zone only touches isn't in it.
+
+### Zones and grids
+- Points and fractions are rounded to billionths of a cell. A cover below 10⁻⁸ of a cell (1 cm² of a hectare) counts as none, and any other counts. So a district that's all water, but whose border strays 1 mm onto a hectare of houses, puts all its homes there and isn't reported. Only a tiny `suitable` area shows it.
 - A point that's on a cell's wall to within the rounding of a `double` (3 nanometers in UTM) is put exactly on it. Slanted edges aren't mended like that, so with cells of a few centimeters in UTM, two rings that follow one line by different points can leave a sliver that counts.
 - `off_grid` is exactly 0 if no ring leaves the frame. A spike that leaves it, and encloses nothing, can give about 10⁻⁸.
-- A frame has 1 to 10⁹ rows and columns, and a point has to be within 10⁹ cells of its origin.
-- A ring that crosses itself encloses the ground that it goes round an odd number of times. One with fewer than three points encloses nothing.
+- A ring encloses the ground that it goes round an odd number of times. One with fewer than three points encloses nothing.
 - A grid's rows may interleave without meeting, and a single row or column may have any stride in that direction.
 - For a `float` grid, `nodata` is rounded to a float before it's compared.
-- A grid of weights has exactly the same frame as the values. A weight is taken to be spread evenly over its cell, so a border cell's homes count towards each zone by its fraction.
-- A summary refuses an infinite value, or a negative or infinite weight, if it's in a cell of the zone that isn't missing. An infinite land use is just a code that isn't listed.
-- Weights, and values times weights, are refused as `overflow` from about 10²⁹⁹.
-- A total that's too small for a `double` is 0, and the zone still gets its mean.
-- A zone with no cell that counts has no statistics, and not a total of 0.
-- Percentages are rounded to six decimal places, so 200/3 of three equal cells gives the third. 0 gives the minimum, and 100 the maximum. A share that's short by no more than 10⁻¹² counts as reached, so that the rounding of weights doesn't decide a tie. The rounding of fractions still can: a zone that covers 1/3, 1/3 and 2/3 of cells with 50, 50 and 70 has a median of 70.
-- A cell's share of the homes goes by its covered fraction times its land use's weight.
-- Roundings are spread over the map, and don't go to the largest remainders. So a home can go to a far lighter cell, and pass over the heavy ones: on cells that weigh 1, 0.001 and 1, a district's only home goes to the middle one. The same input always gives the same homes.
-- Weights such as 0.1 and 0.3 aren't exactly 1 to 3 as `double`s. So that this doesn't tip a rounding, their shares are rounded as those of 1 and 3 would be, as far as rule 4 allows. A ceiling that such a share is meant to reach then changes no cell's homes, though it may change the placements' order.
-- A land-use code may be listed only once.
 
-### Ceilings
-- A land use may have a ceiling, which is the most homes on one whole cell of it. Without one it has no limit. A ceiling below 1 is a `bad_land_use`, even if the weight is 0.
-- A cell's room is its ceiling times its covered fraction, in billionths as coverage gives it, rounded to the nearest whole number with a half going up. Each district has its own room in a cell that they share, so together they can pass its ceiling by those roundings.
-- A cell whose share is above its room gets exactly its room. The other homes are shared among the other suitable cells, and that repeats until no share is above its room. Only then are the shares rounded.
-- Ceilings don't change the areas. A cell with a room of 0 is still suitable, so a district of such cells gets `too_little_room` if it has homes, and never `no_suitable_cell`.
+### Summaries
+- A grid of weights has exactly the same frame as the values. A weight is taken to be spread evenly over its cell.
+- An infinite value, or a negative or infinite weight, is refused if it's in a cell of the zone that isn't missing.
+- A total that's too small for a `double` is 0, and the zone still gets its mean.
+- A percentage is from 0, which gives the minimum, to 100, which gives the maximum.
+- Rounding can decide a percentile. Of three equal cells, the percentage 200/3 gives the third. And a zone that covers 1/3, 1/3 and 2/3 of cells with 50, 50 and 70 has a median of 70.
+
+### Spreading homes
+- A land-use code may be listed only once. An infinite land use is just a code that isn't listed.
+- If part of a district is off the grid, or its land use is missing, all of its homes go to the cells that are known to be suitable.
+- Roundings are carried from cell to cell, and don't go to the largest remainders. So on cells that weigh 1, 0.001 and 1, a district's only home goes to the middle one. They can also line up: 2,048 homes on 64 by 64 equal cells leave every odd column empty. The same input always gives the same homes.
+- Weights such as 0.1 and 0.3 aren't exactly 1 to 3 as `double`s. Their shares are rounded as those of 1 and 3 would be, as far as rule 4 allows. A ceiling that such a share is meant to reach then changes no cell's homes, though it may change the placements' order.
+- A land use without a ceiling has no limit. A ceiling below 1 is a `bad_land_use`, even if the weight is 0.
+- A room that ends in a half is rounded up. Each district has its own room in a cell that they share, so together they can pass its ceiling by those roundings.
+- A cell with a room of 0 is still suitable, and counts in the areas. So a district of such cells, like a ribbon 49 m wide on hectares with a ceiling of 1, gets `too_little_room` if it has homes, and never `no_suitable_cell`.
 - `too_little_room` comes after every other problem, including `overflow`.
 
-### Homes by band
-- All of a placement's homes count, spread evenly over the part of its cell that the district covers. Each value's cell gets the share that stands in it, whatever its frame.
+### Counting by band
 - Ground that's less than 10⁻⁸ of the smaller cell thick, or within a `double`'s rounding, gets no homes. The exception is ground that's at least a thousandth of the most that its placement has in one of the values' cells, so that a sliver's homes are still spread along it.
 - If a cell's cover is nothing but rounding, and no ground is found in it, its homes stand at its middle.
-- A value that equals a limit is in the band above it. For a `float` grid, limits are checked as given and then rounded to floats, so two that round alike have an empty band between them.
+- A limit has to be finite, and above the one before. That's checked before it's rounded for a `float` grid, so two that round alike have an empty band between them.
 - Counts are rounded once for the district. Each gets the whole part of its share, and the homes left over go to the largest remainders. On a tie the highest band goes first, then the lower ones, then missing, then off the grid.
 - Shares are kept to 2⁻⁶³ of a home, and remainders that only that rounding could have parted are tied. The rounding of areas can still decide a tie, as on a slanted border.
-- The statistics are of the homes that have a value, weighted by their unrounded shares. There are none if no home has a value. The energy mean lies from the minimum to the maximum, and never causes an overflow.
-- A limit has to be finite, and above the one before.
+- The statistics weigh the homes by their unrounded shares. The energy mean lies from the minimum to the maximum, and never causes an overflow.
 - A placement is refused if it's outside its frame or repeats an earlier one's cell (even with 0 homes), if its homes are negative, or if it has homes on a cell that the district doesn't cover. The first such one is named.
-- An infinite value is refused only where homes stand. Homes that add up beyond 2⁶³ − 1 are an `overflow`, as are values times homes from about 10²⁹⁹.
+- An infinite value is refused only where homes stand. Values times homes are an `overflow` from about 10²⁹⁹.
 - The district's points have to be within 10⁹ cells of both frames' origins.
