@@ -89,11 +89,6 @@ proof fn shares_stay_in_rooms(placements: [Placement], homes: Int, sites: [Site]
   require all_fit(homes, sites), are_fair(placements, homes, sites)
   require are_on_sites(placements, sites)
   claim are_within_rooms(placements, sites)
-
-  spec whole = total_site_weight(sites)
-  prove every site in sites {
-    homes_at(placements, site) * whole < site.room * whole + whole
-  }
 }
 
 proof fn parts_join(

@@ -244,7 +244,6 @@ fn tally(portions: [Portion], values: Grid, limits: [F64]) -> Tally fails Proble
   var shares = List.filled(first_band_slot + limits.size + 1, i128(0)), readings = List<Reading>()
   for done, portion in portions {
     invariant are_shares_of(shares, portions[..done], values, limits)
-    invariant are_good_values(portions[..done], values)
 
     cell = portion.cell else {
       shares[off_grid_slot] += portion.share

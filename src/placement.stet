@@ -89,7 +89,6 @@ pub fn to_placements(sites: [Site], shares: [Int]) -> List<Placement> {
       homes_at(placements, other) == if j < i { shares[j] } else { 0 }
     }
 
-    invariant placements == listing(positions(sites), shares[..i])
     invariant placements.sum(placement => placement.homes) == shares[..i].sum()
 
     if shares[i] > 0 {
@@ -122,7 +121,6 @@ proof fn orders_agree(sites: [Site], limited: [Site], free: [Site]) {
   claim identical(free, without_limits(limited))
 
   permutation_map(limited, sites, site => site.without_limit())
-  prove are_apart(limited)
   prove every i in 1..limited.size { is_earlier(limited[i - 1], limited[i]) } by {
     z_order_has_no_ties(
       limited[i - 1].row,
@@ -132,5 +130,6 @@ proof fn orders_agree(sites: [Site], limited: [Site], free: [Site]) {
     )
   }
 
+  // So dropping the rooms after sorting gives the one sorted order of the sites without them.
   permutation_sorted(free, without_limits(limited), is_earlier)
 }

@@ -206,8 +206,6 @@ inline fn Sweep.end_edges(edit self, ended: Size, live: Size) -> Window {
 
   var window = Window { start: @front.order.size, end: 0 }
   for edge in ended..live {
-    invariant window.has_ended_edges(@front.order, edge)
-
     @change(edge, none)
     if @front.slot_of(edge) is some(slot) {
       window = Window { start: min(window.start, slot), end: max(window.end, slot + 1) }
@@ -229,11 +227,7 @@ inline fn Sweep.find_slots(self, edit arrivals: [Arrival], vacated: Window) -> W
   claim every arrival in arrivals { result.start <= arrival.slot <= result.end }
 
   var window = vacated
-  for done, edit arrival in arrivals {
-    invariant edges_of(arrivals) == edges_of(old arrivals)
-    invariant window.start <= vacated.start and vacated.end <= window.end <= @front.order.size
-    invariant every earlier in arrivals[..done] { window.start <= earlier.slot <= window.end }
-
+  for edit arrival in arrivals {
     edge = @edges[arrival.edge]
     arrival.slot = @front.order.partition_point(i => not edge.is_left_of(@edges[i], @y))
     window = Window { start: min(window.start, arrival.slot), end: max(window.end, arrival.slot) }
@@ -300,7 +294,6 @@ fn with_arrivals(order: [Size], start: Size, end: Size, arrivals: [Arrival]) -> 
   var edges = List<Size>(), slot = start
   edges.reserve(end - start + arrivals.size)
   for done, arrival in arrivals {
-    invariant start <= slot <= end
     invariant is_permutation(edges, order[start..slot] + edges_of(arrivals[..done]))
 
     if arrival.slot > slot {
