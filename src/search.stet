@@ -101,6 +101,10 @@ inline fn Search.visit(edit self, run: Run, column: Index, land_use: Grid, liste
   proved require listed.is_valid()
   proved require land_use.is_valid() and land_use.frame.has_cell(run.row, column)
 
+  // Without this claim, proving find_sites takes a minute and not a second or two.
+  spec cell = CoveredCell { row: run.row, column, cover: run.cover }
+  claim identical(@sites[..], (old @sites)[..] + cell_sites(cell, land_use, listed.uses))
+
   code = land_use.get(run.row, column) else {
     @missing += run.cover
     return
