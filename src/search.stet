@@ -90,6 +90,9 @@ pub fn find_sites(runs: [Run], land_use: Grid, listed: LandUseIndex) -> Search {
       invariant search.is_of(cells_of(runs[..done]) + cells_before(run, column), land_use, uses)
       invariant search.fits_in(done * max_cells + column)
 
+      // This step and visit's claim keep the proof to seconds. Without them it takes a minute.
+      prove cells_before(run, column + 1)
+        == cells_before(run, column) + [CoveredCell { row: run.row, column, cover: run.cover }]
       search.visit(run, column, land_use, listed)
     }
   }
@@ -101,7 +104,6 @@ inline fn Search.visit(edit self, run: Run, column: Index, land_use: Grid, liste
   proved require listed.is_valid()
   proved require land_use.is_valid() and land_use.frame.has_cell(run.row, column)
 
-  // Without this claim, proving find_sites takes a minute and not a second or two.
   spec cell = CoveredCell { row: run.row, column, cover: run.cover }
   claim identical(@sites[..], (old @sites)[..] + cell_sites(cell, land_use, listed.uses))
 
