@@ -20,34 +20,29 @@ pub data Edge { stretch: Stretch, ring: Ring }
 
 pub spec fn Edge.spans(self, y: Int) -> Bool { @stretch.from <= y <= @stretch.to }
 
-inline fn Edge.x_at(self, y: Position) -> Position {
-  proved require @spans(y)
-
-  @stretch.line.x_at(y)
-}
-
-fn Edge.is_wholly_left_of(self, other: Edge) -> Bool {
-  (own, its) = (@stretch.line, other.stretch.line)
-  max(own.top.x, own.bottom.x) < min(its.top.x, its.bottom.x)
-}
-
 // The edge is left of the other at y, or they part there and it goes to the left.
 pub inline fn Edge.is_left_of(self, other: Edge, y: Position) -> Bool {
   proved require @spans(y) and other.spans(y)
 
-  if other.is_wholly_left_of(self) { return false }
-  if @is_wholly_left_of(other) { return true }
+  line = @stretch.line
+  other_line = other.stretch.line
+  if other_line.is_wholly_left_of(line) { return false }
+  if line.is_wholly_left_of(other_line) { return true }
 
-  gap = other.x_at(y) - @x_at(y)
+  gap = other_line.x_at(y) - line.x_at(y)
   to = min(@stretch.to, other.stretch.to)
-  if gap != 0 { gap > 0 } else { @x_at(to) < other.x_at(to) }
+  if gap != 0 { gap > 0 } else { line.x_at(to) < other_line.x_at(to) }
 }
 
 // Orders edges that begin together from left to right. Where two parts share an edge, the later
 // part is usually on the right. Entering it before leaving the other drops the edge between them.
 pub inline fn Edge.rank(self) -> (Position, F64, Int) {
   Line { top, bottom } = @stretch.line
-  (@x_at(@stretch.from), F64(bottom.x - top.x) / F64(bottom.y - top.y), -Int(@ring.part))
+  (
+    @stretch.line.x_at(@stretch.from),
+    F64(bottom.x - top.x) / F64(bottom.y - top.y),
+    -Int(@ring.part),
+  )
 }
 
 // Returns the y at which the edge has passed its right neighbor, if it does. That's always below
@@ -56,14 +51,16 @@ pub fn Edge.meeting(self, right: Edge, y: Position) -> Position? {
   proved require @spans(y) and right.spans(y)
   claim if result is some(later) { y < later }
 
+  line = @stretch.line
+  right_line = right.stretch.line
   to = min(@stretch.to, right.stretch.to)
-  if to == y or @is_wholly_left_of(right) { return none }
+  if to == y or line.is_wholly_left_of(right_line) { return none }
 
-  overshoot = @x_at(to) - right.x_at(to)
+  overshoot = line.x_at(to) - right_line.x_at(to)
   if overshoot <= 0 { return none }
 
   // Rounding can leave two edges that nearly coincide the wrong way round.
-  gap = right.x_at(y) - @x_at(y)
+  gap = right_line.x_at(y) - line.x_at(y)
   if gap <= 0 { return y + 1 }
   to - Int(i128(to - y) * overshoot / (gap + overshoot))
 }

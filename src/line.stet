@@ -18,6 +18,10 @@ pub inline fn Line.x_at(self, y: Position) -> Position {
   @top.x + Int(run.floor_div(@bottom.y - @top.y))
 }
 
+pub fn Line.is_wholly_left_of(self, other: Line) -> Bool {
+  max(@top.x, @bottom.x) < min(other.top.x, other.bottom.x)
+}
+
 // The part of a line from the height `from` down to the height `to`. It's never empty.
 pub data Stretch { line: Line, from: Position, to: Position }
   where line.top.y <= from < to <= line.bottom.y

@@ -350,7 +350,7 @@ fn Sweep.is_out_of_order(self, slot: Size) -> Bool {
 
 // Looks out for the edge in this slot passing the next. The first edges to cross are always
 // neighbors.
-fn Sweep.watch(edit self, slot: Size) {
+inline fn Sweep.watch(edit self, slot: Size) {
   proved require slot + 1 < @front.order.size
 
   if @is_watched(slot) { return }
